@@ -1,15 +1,36 @@
 // Decides who holds the keyboard. It uses no ports, and knows people only by name.
 
+// How long the holder has to stop typing before a turn that's due to end does.
+const pause_after_line = 1s
+const pause_inside_line = 5s
+
+// The least time between one turn's keys and the next one's. A program reads Esc and a key that
+// follows it closely as one key, with Alt.
+const handover_gap = 500ms
+
+// `overtime` is how long a turn that's due to end may wait for a pause in the typing.
+pub data Timing { turn: Duration, overtime: Duration }
+
 pub data Member { name: Text }
 
-pub data Turn { number: Int, holder: Text }
+pub data Turn {
+  number: Int,
+  holder: Text,
+  due_at: MonotonicTime,
+  busy_until: MonotonicTime,      // The holder counts as typing until then.
+  is_mid_input: Bool = false,     // A paste or a special key has begun to arrive, and hasn't ended.
+  cutoff: MonotonicTime? = none,  // When overtime ends, once it has begun.
+}
 
 // `members` are the people who want turns, in the order that they asked, including the holder.
 // `holders` has the holder of every turn so far, so turn n was held by `holders[n - 1]`.
 pub type Rotation {
+  pub readonly timing: Timing,
   pub readonly members: List<Member> = [],
   pub readonly holders: List<Text> = [],
   pub readonly turn: Turn? = none,
+  pub readonly last_input_at: MonotonicTime = MonotonicTime.distant_past(),
+  pub readonly open_line_by: Text? = none,  // Who typed last, if they didn't end their line.
 }
   // The current turn is the latest one, and its holder wants it.
   claim if @turn is some(turn) {
@@ -22,7 +43,7 @@ pub type Rotation {
     @holders == old @holders and (@turn is none or old @turn is not none)
   }
 
-pub fn Rotation.new() -> Rotation { Rotation {} }
+pub fn Rotation.new(timing: Timing) -> Rotation { Rotation { timing } }
 
 pub fn Rotation.has(self, name: Str) -> Bool { @members.any(member => member.name == name) }
 
@@ -81,17 +102,90 @@ pub fn Rotation.pass(edit self, name: Str) -> PassResult {
   }
 
   if not @is_held_by(name) { return :not_holder }
-  if @members.all(member => member.name == name) { return :nobody_waiting }
+  if not @is_anyone_waiting() { return :nobody_waiting }
   @turn = none
   :passed
 }
 
-// Gives a free keyboard to whoever has gone longest without it, and returns the new turn.
-pub fn Rotation.start_turn(edit self) -> Turn? {
+// Records that the holder's keys have gone to the program.
+pub fn Rotation.note_input(edit self, ends_line: Bool, now: MonotonicTime) {
+  require @turn is not none
+
+  claim @members == old @members and @last_input_at == now
+  claim @turn is some(turn) and turn.busy_until == now + if ends_line { 1s } else { 5s }
+
+  edit turn = @turn else panic("somebody holds the keyboard")
+  turn.busy_until = now + if ends_line { pause_after_line } else { pause_inside_line }
+  @open_line_by = if ends_line { none } else { turn.holder }
+  @last_input_at = now
+}
+
+// Records whether `name` is partway through a paste or a special key of turn `number`.
+pub fn Rotation.note_mid_input(edit self, name: Str, number: Int, is_mid_input: Bool) {
   claim @members == old @members
-  claim (result is not none) == (old @turn is none and not @members.is_empty())
+  claim if (old self).admits(name, number) {
+    @turn is some(turn) and turn.is_mid_input == is_mid_input
+  } else {
+    @turn == old @turn
+  }
+
+  if @admits(name, number) and edit @turn is some(turn) { turn.is_mid_input = is_mid_input }
+}
+
+pub fn Rotation.is_anyone_waiting(self) -> Bool {
+  claim result == any member in @members { not @is_held_by(member.name) }
+
+  @members.any(member => not @is_held_by(member.name))
+}
+
+// Ends a turn whose time is up, if somebody is waiting and it's a good moment or overtime is over.
+// Returns the turn that ended.
+pub fn Rotation.end_due_turn(edit self, now: MonotonicTime) -> Turn? {
+  claim @members == old @members
+  claim (result is not none) == (old @turn is not none and @turn is none)
+
+  // Nobody loses the keyboard early, or to nobody.
+  claim if old @turn is some(turn) and @turn is none {
+    now >= turn.due_at and (old self).is_anyone_waiting()
+  }
+
+  // Nobody is interrupted as they type or paste, until their overtime is over.
+  claim if old @turn is some(turn) and @turn is none {
+    if turn.is_mid_input or now < turn.busy_until {
+      now >= (turn.cutoff else now + @timing.overtime)
+    }
+  }
+
+  // Typing doesn't put off the end of overtime, and a pause ends the turn sooner.
+  claim if old @turn is some(turn) and now >= turn.due_at and (old self).is_anyone_waiting() {
+    if @turn is some(after) {
+      after.cutoff is some(cutoff)
+        and now < cutoff
+        and cutoff == (turn.cutoff else now + @timing.overtime)
+        and (turn.is_mid_input or now < turn.busy_until)
+    }
+  }
+
+  is_wanted = @is_anyone_waiting()
+  edit turn = @turn else return none
+  if now < turn.due_at or not is_wanted {
+    turn.cutoff = none
+    return none
+  }
+
+  cutoff = turn.cutoff else now + @timing.overtime
+  turn.cutoff = cutoff
+  is_typing = turn.is_mid_input or now < turn.busy_until
+  if is_typing and now < cutoff { none } else { @turn.take() }
+}
+
+// Gives a free keyboard to whoever has gone longest without it, and returns the new turn.
+pub fn Rotation.start_turn(edit self, now: MonotonicTime) -> Turn? {
+  claim @members == old @members
+  claim (result is not none)
+    == (old @turn is none and not @members.is_empty() and now - @last_input_at >= 500ms)
   claim if result is some(turn) {
-    @turn == turn and @holders == old @holders + [turn.holder]
+    @turn == turn and @holders == old @holders + [turn.holder] and turn.due_at == now + @timing.turn
   } else {
     @turn == old @turn and @holders == old @holders
   }
@@ -107,9 +201,15 @@ pub fn Rotation.start_turn(edit self) -> Turn? {
     }
   }
 
-  if @turn is not none { return none }
+  if @turn is not none or now - @last_input_at < handover_gap { return none }
   next = try @members.min_by(member => last_turn(@holders, member.name))
-  turn = Turn { number: @holders.size + 1, holder: next.name }
+  turn = Turn {
+    number: @holders.size + 1,
+    holder: next.name,
+    due_at: now + @timing.turn,
+    busy_until: now,
+  }
+
   @holders.push(turn.holder)
   @turn = turn
   turn

@@ -1,5 +1,10 @@
+const timing = Timing { turn: 60s, overtime: 20s }
+
+// The simulated clock stands still in these tests.
+fn at(time: Duration) -> MonotonicTime { Clock.monotonic() + time }
+
 fn rotation_of(names: [Str]) -> Rotation {
-  var rotation = Rotation.new()
+  var rotation = Rotation.new(timing)
   for name in names { rotation.request(name) }
   rotation
 }
@@ -7,7 +12,7 @@ fn rotation_of(names: [Str]) -> Rotation {
 // Has the holder pass, if there is one, and returns who's next.
 fn Rotation.next_holder(edit self) -> Text? {
   if @turn is some(turn) { _ = @pass(turn.holder) }
-  @start_turn()?.holder
+  @start_turn(at(0s))?.holder
 }
 
 test "turns go round in the order of the requests" {
@@ -33,7 +38,7 @@ test "leaving and asking again doesn't jump the line" {
 
 test "only the holder can pass, and only to somebody" {
   var rotation = rotation_of(["ann"])
-  _ = rotation.start_turn()
+  _ = rotation.start_turn(at(0s))
   expect rotation.pass("ann") == :nobody_waiting
   rotation.request("bob")
   expect rotation.pass("bob") == :not_holder
@@ -45,4 +50,66 @@ test "keys from my last turn are refused in my next one" {
   for _ in 0..3 { _ = rotation.next_holder() }
   expect rotation.admits("ann", 3)
   expect not rotation.admits("ann", 1) and not rotation.admits("bob", 3)
+}
+
+// Returns a rotation in which ann's turn began at 0s, and bob is waiting.
+fn ann_then_bob() -> Rotation {
+  var rotation = rotation_of(["ann", "bob"])
+  _ = rotation.start_turn(at(0s))
+  rotation
+}
+
+// Expects the current turn to last until exactly this time.
+fn Rotation.expect_end(edit self, time: Duration) {
+  expect @end_due_turn(at(time - 1ms)) is none
+  expect @end_due_turn(at(time)) is not none
+}
+
+test "an idle holder hands over on time" {
+  var rotation = ann_then_bob()
+  rotation.expect_end(60s)
+}
+
+test "a turn goes on while nobody is waiting, and overtime starts with the request" {
+  var rotation = rotation_of(["ann"])
+  _ = rotation.start_turn(at(0s))
+  expect rotation.end_due_turn(at(1h)) is none
+  rotation.note_input(false, at(1h))
+  rotation.request("bob")
+  rotation.expect_end(1h + 5s)
+}
+
+test "a handover waits for a pause, and longer inside a line" {
+  (ends_line, pause) = each((true, 1s), (false, 5s))
+  var rotation = ann_then_bob()
+  rotation.note_input(ends_line, at(59.5s))
+  rotation.expect_end(59.5s + pause)
+  expect (rotation.open_line_by is none) == ends_line
+}
+
+test "a handover waits for the rest of a paste" {
+  var rotation = ann_then_bob()
+  rotation.note_mid_input("ann", 1, true)
+  expect rotation.end_due_turn(at(60s)) is none and rotation.end_due_turn(at(70s)) is none
+  rotation.note_mid_input("ann", 1, false)
+  rotation.note_input(false, at(70s))
+  rotation.expect_end(75s)
+}
+
+test "somebody who never pauses still hands over" {
+  var rotation = ann_then_bob()
+  for second in 0..80 {
+    rotation.note_input(false, at(second * 1s))
+    expect rotation.end_due_turn(at(second * 1s)) is none
+  }
+
+  rotation.expect_end(80s)
+}
+
+test "the next person's key can't run into my Esc" {
+  var rotation = ann_then_bob()
+  rotation.note_input(false, at(10s))
+  _ = rotation.pass("ann")
+  expect rotation.start_turn(at(10.499s)) is none
+  expect rotation.start_turn(at(10.5s))?.holder == "bob"
 }
