@@ -8,10 +8,12 @@ const pause_inside_line = 5s
 // follows it closely as one key, with Alt.
 const handover_gap = 500ms
 
-// `overtime` is how long a turn that's due to end may wait for a pause in the typing.
-pub data Timing { turn: Duration, overtime: Duration }
+// `overtime` is how long a turn that's due to end may wait for a pause in the typing, and
+// `grace` is how long a dropped connection keeps its turn or its place.
+pub data Timing { turn: Duration, overtime: Duration, grace: Duration }
 
-pub data Member { name: Text }
+// `away_until` is the end of the grace period, if their connection has dropped.
+pub data Member { name: Text, away_until: MonotonicTime? = none }
 
 pub data Turn {
   number: Int,
@@ -90,6 +92,46 @@ pub fn Rotation.withdraw(edit self, name: Str) {
   @members.retain(member => member.name != name)
 }
 
+// Starts the grace period of `name`. Whatever they were partway through sending is gone.
+pub fn Rotation.disconnect(edit self, name: Str, now: MonotonicTime) {
+  claim @is_held_by(name) == (old self).is_held_by(name) and (@turn is none) == (old @turn is none)
+  claim @members == (old @members).map(member => {
+    if member.name == name { Member { name, away_until: now + @timing.grace } } else { member }
+  })
+
+  @note_mid_input(name, @holders.size, false)
+  @set_away_until(name, now + @timing.grace)
+}
+
+// Ends the grace period of `name`, who has a new connection.
+pub fn Rotation.reconnect(edit self, name: Str) {
+  claim @is_held_by(name) == (old self).is_held_by(name) and (@turn is none) == (old @turn is none)
+  claim @members
+    == (old @members).map(member => if member.name == name { Member { name } } else { member })
+
+  @note_mid_input(name, @holders.size, false)
+  @set_away_until(name, none)
+}
+
+fn Rotation.set_away_until(edit self, name: Str, away_until: MonotonicTime?) {
+  @members = @members.map(member => {
+    if member.name == name { Member { name, away_until } } else { member }
+  })
+}
+
+// Returns somebody whose grace period is over, for the caller to withdraw.
+pub fn Rotation.first_overdue(self, now: MonotonicTime) -> Text? {
+  claim (result is not none)
+    == any member in @members { member.away_until is some(end) and now >= end }
+  claim if result is some(name) {
+    any member in @members {
+      member.name == name and member.away_until is some(end) and now >= end
+    }
+  }
+
+  @members.first_where(member => member.away_until is some(end) and now >= end)?.name
+}
+
 pub type PassResult = passed | not_holder | nobody_waiting
 
 // Ends the turn of `name` early. They stay in the rotation.
@@ -132,10 +174,12 @@ pub fn Rotation.note_mid_input(edit self, name: Str, number: Int, is_mid_input: 
   if @admits(name, number) and edit @turn is some(turn) { turn.is_mid_input = is_mid_input }
 }
 
+// Whether somebody is waiting and connected. No turn is ended for somebody who may not come back.
 pub fn Rotation.is_anyone_waiting(self) -> Bool {
-  claim result == any member in @members { not @is_held_by(member.name) }
+  claim result
+    == any member in @members { member.away_until is none and not @is_held_by(member.name) }
 
-  @members.any(member => not @is_held_by(member.name))
+  @members.any(member => member.away_until is none and not @is_held_by(member.name))
 }
 
 // Ends a turn whose time is up, if somebody is waiting and it's a good moment or overtime is over.

@@ -1,4 +1,4 @@
-const timing = Timing { turn: 60s, overtime: 20s }
+const timing = Timing { turn: 60s, overtime: 20s, grace: 15s }
 
 // The simulated clock stands still in these tests.
 fn at(time: Duration) -> MonotonicTime { Clock.monotonic() + time }
@@ -112,4 +112,66 @@ test "the next person's key can't run into my Esc" {
   _ = rotation.pass("ann")
   expect rotation.start_turn(at(10.499s)) is none
   expect rotation.start_turn(at(10.5s))?.holder == "bob"
+}
+
+test "a dropped holder keeps the turn for the grace period" {
+  var rotation = ann_then_bob()
+  rotation.disconnect("ann", at(10s))
+  expect rotation.first_overdue(at(24.999s)) is none and rotation.first_overdue(at(25s)) == "ann"
+  rotation.reconnect("ann")
+  expect rotation.first_overdue(at(1h)) is none and rotation.admits("ann", 1)
+}
+
+test "a paste that was cut off doesn't hold up the handover" {
+  var rotation = ann_then_bob()
+  rotation.note_mid_input("ann", 1, true)
+  rotation.disconnect("ann", at(59s))
+  rotation.expect_end(60s)
+}
+
+test "somebody who has dropped keeps their place, but ends nobody's turn" {
+  var rotation = ann_then_bob()
+  rotation.disconnect("bob", at(59s))
+  expect rotation.end_due_turn(at(60s)) is none and rotation.pass("ann") == :nobody_waiting
+  rotation.request("cy")
+  expect rotation.next_holder() == "bob"
+}
+
+type Person = ann | bob | cy | di | ed
+
+type Step =
+  | request(Person)
+  | withdraw(Person)
+  | pass(Person)
+  | drop(Person)
+  | come_back(Person)
+  | type_key
+  | wait(seconds: u8)
+
+test "however people come and go, nobody overtakes a waiting person twice" (steps: List<Step>) {
+  var rotation = Rotation.new(timing), now = at(0s)
+  var overtaken_by = Map<Text, Set<Text>>()
+  for step in steps {
+    match step {
+      :request(person) => rotation.request(person.name)
+      :withdraw(person) => rotation.withdraw(person.name)
+      :pass(person) => _ = rotation.pass(person.name)
+      :drop(person) => rotation.disconnect(person.name, now)
+      :come_back(person) => rotation.reconnect(person.name)
+      :type_key => if rotation.turn is not none { rotation.note_input(false, now) }
+      :wait(seconds) => now += Int(seconds) * 1s
+    }
+
+    while rotation.first_overdue(now) is some(name) { rotation.withdraw(name) }
+    _ = rotation.end_due_turn(now)
+    overtaken_by.retain((name, _) => rotation.has(name))
+
+    shown_as_next = copy rotation.waiting().first()
+    turn = rotation.start_turn(now) else continue
+    expect turn.holder == shown_as_next
+    _ = overtaken_by.swap_remove(turn.holder)
+    for name in rotation.waiting() {
+      expect overtaken_by.get_or_insert(name, Set()).add(turn.holder)
+    }
+  }
 }
