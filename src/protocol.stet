@@ -1,0 +1,64 @@
+// What a session's server and its viewers say to each other. Each message is a line of JSON.
+import json { Json }
+import streams
+import system
+import unicode
+
+// Both sides keep the same number, so that their copies of the screen stay alike.
+pub const scrollback_lines = 2000
+
+pub type Name = Text where is_name(it), "has to be one word of up to 20 characters"
+
+fn is_name(text: Str) -> Bool {
+  1 <= text.char_count() <= 20
+    and text.chars.all(char => unicode.is_printable(char) and not char.is_space())
+}
+
+// The shared screen's size. Below this range a resize would shred everyone's scrollback.
+pub data ScreenSize { columns: Columns, rows: Rows }
+type Columns = Int where 20 <= it <= 1000
+type Rows = Int where 5 <= it <= 1000
+
+pub fn ScreenSize.nearest(columns: Int, rows: Int) -> ScreenSize {
+  ScreenSize { columns: columns.clamp(20, 1000), rows: rows.clamp(5, 1000) }
+}
+
+pub type ToServer = hello(name: Name, room: ScreenSize) | resize(room: ScreenSize) | stop
+
+pub type ToViewer = snapshot(Snapshot) | output(List<u8>) | goodbye(reason: Text)
+
+// `top_line` is the number of the screen's top row among all the lines that the program has shown.
+pub data Snapshot { size: ScreenSize, top_line: Size, bytes: List<u8> }
+
+pub ToServer is Json
+pub ToViewer is Json
+
+pub fn encode<T: Json>(message: T) -> Text { json.encode(message) + "\n" }
+
+// Collects what a connection receives, and gives it back as whole messages.
+pub type Inbox { lines: streams.LineReader, unread: List<u8> = [] }
+
+pub data BadMessage {}
+
+pub fn Inbox.new() -> Inbox { Inbox { lines: streams.LineReader.new(system.no_limit) } }
+
+pub fn Inbox.push(edit self, bytes: [u8]) { @unread.extend(bytes) }
+
+pub fn Inbox.next<T: Json + Owned>(edit self) -> T? {
+  has_line = @lines.next_from_buffer(edit @unread, false) catch _ { panic("lines have no limit") }
+  if not has_line { return none }
+  json.decode<T>(@lines.line()) catch _ { fail BadMessage {} }
+}
+
+test "messages arrive whole, however the reads are split" (sent: List<ToServer>, read_size: u8) {
+  var inbox = Inbox.new(), received = List<ToServer>()
+  wire = sent.map(message => encode(message)).join("")
+  for piece in wire.bytes.chunks(Int(read_size) + 1) {
+    inbox.push(piece)
+    while inbox.next<ToServer>() is some(message) { received.push(message) }
+  }
+
+  expect received == sent
+}
+
+expect is_name("Zoë") and not is_name("") and not is_name("a b") and not is_name("a\u{1b}[2J")
