@@ -20,7 +20,7 @@ pub fn reserve(folder: Path) -> io.Lock {
   }
 }
 
-pub fn wait_until_free(folder: Path) { _ = io.lock("{folder}/", 10s) }
+pub fn wait_until_free(folder: Path) { _lock = io.lock("{folder}/", 10s) }
 
 pub fn listen(folder: Path) -> net.Conn { net.listen_at("{folder}/socket") }
 

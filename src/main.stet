@@ -5,6 +5,7 @@ import sockets
 import system
 import ./folder
 import ./protocol { ToServer }
+import ./rotation { Timing }
 import ./server
 
 // Shares one terminal session among teammates, who take turns at the keyboard.
@@ -12,7 +13,17 @@ type Action =
   | serve(Serve)            // run a session in the foreground, without attaching to it
   | stop(folder: cli.File)  // hang up on a session's program, and end the session
 
-data Serve { folder: cli.File, program: cli.Setting?, arguments: cli.Rest }
+data Serve {
+  folder: cli.File,
+  program: cli.Setting?,  // $SHELL, unless you name one
+  arguments: cli.Rest,
+  turn: TurnLength = 5m,      // how long a turn lasts if somebody is waiting
+  overtime: Allowance = 20s,  // how much longer it may last while its holder is typing
+  grace: Allowance = 30s,     // how long a dropped connection keeps its turn or its place
+}
+
+type TurnLength = Duration where it >= 1s, "has to be at least 1s"
+type Allowance = Duration where it >= 0s, "can't be negative"
 
 Action is cli.Cli
 
@@ -22,8 +33,9 @@ Serve is cli.Cli {
 
 fn serve(options: Serve) {
   command = options.program?.setting() else Env.get("SHELL") else "sh"
+  timing = Timing { turn: options.turn, overtime: options.overtime, grace: options.grace }
   _ = sockets.until_signal([:term, :int, :hup], 10s, () => {
-    server.run(options.folder.path(), command, options.arguments.texts())
+    server.run(options.folder.path(), command, options.arguments.texts(), timing)
   })
 }
 

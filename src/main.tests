@@ -4,7 +4,7 @@ import net
 import tasks
 import extra/tui
 import server/scenarios { CommandResult, HostProcess, run_command, start_command }
-import ./protocol { Inbox, ScreenSize, ToViewer }
+import ./protocol { Inbox, Refusal, ScreenSize, Status, ToViewer }
 
 with scenarios
 
@@ -12,7 +12,7 @@ with scenarios
 fn with_session(steps: [ScriptStep], scene: fn(HostProcess)) {
   scenarios.run(main, autostart: false, () => {
     Exec.register("shell", Script { steps })
-    session = start_command("serve s shell")
+    session = start_command("serve --turn 60s s shell")
     _ = tasks.sleep(100ms)
     scene(session)
   })
@@ -24,6 +24,8 @@ type Probe {
   inbox: Inbox,
   pane: tui.Pane,
   snapshots: Int = 0,
+  status: Status = Status {},
+  refusals: List<Refusal> = [],
   goodbye: Text? = none,
 }
 
@@ -52,6 +54,8 @@ fn Probe.listen(edit self) {
         @snapshots += 1
       }
       :output(output) => _ = @pane.push(output)
+      :status(status) => @status = status
+      :refused(refusal) => @refusals.push(refusal)
       :goodbye(reason) => @goodbye = reason
     }
   }
@@ -115,5 +119,86 @@ test "a folder has one session, until it's stopped" {
     expect session.wait_for_exit(1m) == 0 and Exec.signals.has(:hup)
     expect run_command("stop s")
       == CommandResult { exit_code: 1, stderr: "ptk: no session is running in that folder\n" }
+  })
+}
+
+// Returns a viewer who has asked for a turn.
+fn member(name: Str) -> Probe {
+  var probe = Probe(name)
+  probe.say(:request)
+  probe
+}
+
+fn Probe.type_in(edit self, turn: Int, text: Str) {
+  @say(:keys(turn, text.char_list().map(char => tui.Event.key(:char(char), :plain))))
+}
+
+fn Probe.holder(edit self) -> Text? {
+  @listen()
+  @status.turn?.holder
+}
+
+fn program_input() -> Text {
+  _ = tasks.sleep(10ms)
+  Exec.stdin_of(0)
+}
+
+fn wait(time: Duration) { _ = tasks.sleep(time) }
+
+test "only the holder's keys of this turn reach the program" {
+  with_session([:read_to_end], _ => {
+    var ann = member("ann"), bob = member("bob"), cy = Probe("cy")
+    ann.type_in(1, "a")
+    bob.type_in(each(1, 2), "X")
+    cy.type_in(1, "X")
+    expect cy.status.waiting == ["bob"] and cy.status.watching == ["cy"]
+    wait(61s)
+    ann.type_in(1, "X")
+    bob.type_in(2, "b")
+    bob.say(:pass)
+    wait(1s)
+    ann.type_in(1, "X")
+    ann.type_in(3, "c")
+    expect program_input() == "abc" and ann.refusals == [:late_keys, :late_keys]
+  })
+}
+
+test "keys and pastes are sent as the program asked for them" {
+  with_session([:stdout("\u{1b}[?1h\u{1b}[?2004h"), :read_to_end], _ => {
+    var ann = member("ann")
+    ann.say(:keys(1, [:key(:up, :plain), :paste("a\nb")]))
+    expect program_input() == "\u{1b}OA\u{1b}[200~a\rb\u{1b}[201~"
+  })
+}
+
+test "a dropped holder can come back, and is passed over if they don't" {
+  with_session([:read_to_end], _ => {
+    var ann = member("ann"), bob = member("bob")
+    _ = take ann
+    wait(29s)
+    expect bob.holder() == "ann" and bob.status.away == ["ann"]
+    var back = Probe("ann")
+    back.type_in(1, "a")
+    _ = take back
+    wait(30.2s)
+    expect bob.holder() == "bob" and bob.status.waiting == [] and program_input() == "a"
+  })
+}
+
+test "somebody who leaves on purpose gets no grace period" {
+  with_session([:read_to_end], _ => {
+    var ann = member("ann"), bob = member("bob")
+    ann.say(each(ToServer.leave, ToServer.withdraw))
+    expect bob.holder() == "bob"
+  })
+}
+
+test "attaching again takes over from the old connection" {
+  with_session([:read_to_end], _ => {
+    var stale = member("ann"), fresh = Probe("ann")
+    stale.type_in(1, "X")
+    fresh.type_in(1, "a")
+    expect program_input() == "a" and stale.goodbye == "you attached from somewhere else"
+    expect fresh.status.away == []
   })
 }

@@ -3,6 +3,7 @@ import json { Json }
 import streams
 import system
 import unicode
+import extra/tui
 
 // Both sides keep the same number, so that their copies of the screen stay alike.
 pub const scrollback_lines = 2000
@@ -23,12 +24,41 @@ pub fn ScreenSize.nearest(columns: Int, rows: Int) -> ScreenSize {
   ScreenSize { columns: columns.clamp(20, 1000), rows: rows.clamp(5, 1000) }
 }
 
-pub type ToServer = hello(name: Name, room: ScreenSize) | resize(room: ScreenSize) | stop
+pub type ToServer =
+  | hello(name: Name, room: ScreenSize)
+  | resize(room: ScreenSize)
+  | request
+  | pass
+  | withdraw
+  | leave  // A connection that closes without this has dropped, and gets the grace period.
+  | keys(turn: Int, events: List<tui.Event>)  // An event is a whole key or a whole paste.
+  | mid_input(turn: Int, is_mid_input: Bool)
+  | stop
 
-pub type ToViewer = snapshot(Snapshot) | output(List<u8>) | goodbye(reason: Text)
+pub type ToViewer =
+  | snapshot(Snapshot)
+  | output(List<u8>)
+  | status(Status)
+  | refused(Refusal)
+  | goodbye(reason: Text)
 
 // `top_line` is the number of the screen's top row among all the lines that the program has shown.
 pub data Snapshot { size: ScreenSize, top_line: Size, bytes: List<u8> }
+
+pub data Status {
+  turn: TurnStatus? = none,
+  waiting: List<Text> = [],  // These are in the order of their turns.
+  watching: List<Text> = [],
+  away: List<Text> = [],
+  open_line_by: Text? = none,
+}
+
+pub data TurnStatus { number: Int, holder: Text, clock: TurnClock }
+
+// A turn is unlimited while nobody is waiting. The numbers are the seconds that are left.
+pub type TurnClock = unlimited | running(Int) | overtime(Int)
+
+pub type Refusal = late_keys | not_holder | nobody_waiting
 
 pub ToServer is Json
 pub ToViewer is Json

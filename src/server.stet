@@ -8,13 +8,19 @@ import tasks
 import extra/tui
 import ./folder
 import ./program
-import ./protocol { Inbox, Name, ScreenSize, Snapshot, ToServer, ToViewer }
+import ./protocol { Inbox, Name, ScreenSize, Snapshot, Status, ToServer, ToViewer }
+import ./rotation { Rotation, Timing }
+
+part server_turns
 
 const first_size = ScreenSize { columns: 80, rows: 24 }
 
 // A viewer with more than this waiting skips ahead, and a program gets no more replies to queries.
 const max_backlog_bytes = 256 << 10
 const max_connections = 1000
+
+// How often the rotation's clocks are looked at, while anybody is in it.
+const tick = 100ms
 
 type Peer = program | viewer(id: Int)
 
@@ -30,6 +36,8 @@ type Server {
   peers: Conns<Peer>,
   terminal: net.ConnId,
   pane: tui.Pane,
+  rotation: Rotation,
+  status: Status = Status {},  // This is what the viewers were last told.
   viewers: Map<Int, Viewer> = Map(),
   next_id: Int = 0,
   has_output_ended: Bool = false,
@@ -37,20 +45,27 @@ type Server {
 }
 
 // Runs a session until its program ends, somebody stops it or this task is canceled.
-pub fn run(place: Path, command: Setting, arguments: [Text]) {
+pub fn run(place: Path, command: Setting, arguments: [Text], timing: Timing) {
   _lock = folder.reserve(place)
   listener = folder.listen(place)
   child = program.start(command, arguments, first_size)
-  var server = Server.new(Exec.stream(child, :input) else panic("the program has a terminal"))
+  terminal = Exec.stream(child, :input) else panic("the program has a terminal")
+  var server = Server.new(terminal, timing)
 
   var reason: Text? = none
   while reason is none and not server.is_stopping and not tasks.is_canceled() {
-    (_, end) = tasks.race(
+    next_tick = if server.rotation.members.is_empty() { forever } else { tick }
+    (_, end, _) = tasks.race(
       () => server.peers.wait_and_accept([listener.id()]),
       () => exec.wait_for_end(child),
+      () => tasks.sleep(next_tick),
     )
 
+    // This comes first, so that keys are too late once their turn is due to end.
+    server.keep_time()
     server.handle_events()
+    server.keep_time()
+    server.publish_status()
     reason = program.describe_end(end)
   }
 
@@ -59,7 +74,7 @@ pub fn run(place: Path, command: Setting, arguments: [Text]) {
   tasks.uncanceled(forever, () => server.finish(reason else "the session was stopped"))
 }
 
-fn Server.new(terminal: net.ConnId) -> Server {
+fn Server.new(terminal: net.ConnId, timing: Timing) -> Server {
   var peers = Conns<Peer>.new(conns.Limits {
     max_unsent_bytes: max_backlog_bytes,
     max_connections,
@@ -70,7 +85,7 @@ fn Server.new(terminal: net.ConnId) -> Server {
   if not peers.add(:program, terminal.into_owner()) { panic("it's the first connection") }
   peers.set_max_unsent(:program, system.no_limit)
   pane = tui.Pane.new(first_size.columns, first_size.rows, protocol.scrollback_lines)
-  Server { peers, terminal, pane }
+  Server { peers, terminal, pane, rotation: Rotation.new(timing) }
 }
 
 fn Server.handle_events(edit self) {
@@ -136,47 +151,67 @@ fn Server.handle_message(edit self, id: Int, message: ToServer) {
   edit viewer = @viewers.get(id) else panic("only a viewer's messages are read")
   match (viewer.person?.name, message) {
     (_, :stop) => @is_stopping = true
-    (none, :hello(name, room)) => {
-      viewer.person = Person { name, room }
-      @welcome(id)
-    }
+    (none, :hello(name, room)) => @welcome(id, Person { name, room })
     (some(name), :resize(room)) => {
       viewer.person = Person { name, room }
-      _ = @fit_screen()
+      @fit_screen()
     }
+    (some(name), :request) => @rotation.request(name)
+    (some(name), :pass) => @pass(id, name)
+    (some(name), :withdraw) => @rotation.withdraw(name)
+    (some(name), :leave) => {
+      @rotation.withdraw(name)
+      @dismiss(id, "you left the session")
+    }
+    (some(name), :keys(turn, events)) => @type_keys(id, name, turn, events)
+    (some(name), :mid_input(turn, is_mid_input)) =>
+      @rotation.note_mid_input(name, turn, is_mid_input)
     (none, _) | (some(_), :hello(..)) => @dismiss(id, "the server got a message out of order")
   }
 }
 
-fn Server.welcome(edit self, id: Int) {
-  if not @fit_screen() { @send(id, protocol.encode(@snapshot())) }
+// A name has one connection. The newer one wins, since the older may be a link that has silently
+// died.
+fn Server.welcome(edit self, id: Int, person: Person) {
+  for other in @viewers.keys() {
+    if @viewers.get(other)?.person?.name == person.name {
+      @dismiss(other, "you attached from somewhere else")
+    }
+  }
+
+  edit viewer = @viewers.get(id) else panic("only a viewer says hello")
+  viewer.person = person
+  @rotation.reconnect(person.name)
+  @fit_screen()
+  @send_everything(id)
 }
 
 // Closes a viewer's connection, after telling them why.
 fn Server.dismiss(edit self, id: Int, reason: Str) {
   @peers.set_max_unsent(:viewer(id), system.no_limit)
   @catch_up(id)
-  @send(id, protocol.encode(ToViewer.goodbye(reason)))
+  @tell(id, :goodbye(reason))
   @drop_viewer(id)
 }
 
 fn Server.drop_viewer(edit self, id: Int) {
   @peers.close(:viewer(id))
-  if @viewers.swap_remove(id) is not none { _ = @fit_screen() }
+  viewer = @viewers.swap_remove(id) else return
+  person = viewer.person else return
+  @rotation.disconnect(person.name, Clock.monotonic())
+  @fit_screen()
 }
 
-// Makes the screen as large as every viewer has room for. If that changes it, this sends them all
-// a snapshot and returns true.
-fn Server.fit_screen(edit self) -> Bool {
+// Makes the screen as large as every viewer has room for.
+fn Server.fit_screen(edit self) {
   rooms = @viewers.filter_map((_, viewer) => viewer.person?.room)
-  columns = rooms.map(room => room.columns).min() else return false
-  rows = rooms.map(room => room.rows).min() else return false
-  if columns == @pane.columns and rows == @pane.rows { return false }
+  columns = rooms.map(room => room.columns).min() else return
+  rows = rooms.map(room => room.rows).min() else return
+  if columns == @pane.columns and rows == @pane.rows { return }
 
   @pane.resize(columns, rows)
   _ = Exec.resize(@terminal, rows, columns)  // It only fails once the terminal has closed.
   @broadcast(@snapshot())
-  true
 }
 
 fn Server.snapshot(self) -> ToViewer {
@@ -189,7 +224,19 @@ fn Server.snapshot(self) -> ToViewer {
 
 fn Server.catch_up(edit self, id: Int) {
   edit viewer = @viewers.get(id) else return
-  if replace(edit viewer.is_behind, false) { @send(id, protocol.encode(@snapshot())) }
+  if replace(edit viewer.is_behind, false) { @send_everything(id) }
+}
+
+// It's one write, or a large snapshot would leave no room for the status, again and again.
+fn Server.send_everything(edit self, id: Int) {
+  @send(id, protocol.encode(@snapshot()) + protocol.encode(ToViewer.status(@status)))
+}
+
+// Sends a message that no snapshot would make up for, even to a viewer who's behind.
+fn Server.tell(edit self, id: Int, message: ToViewer) {
+  @peers.set_max_unsent(:viewer(id), system.no_limit)
+  _ = @peers.send(:viewer(id), protocol.encode(message))
+  @peers.set_max_unsent(:viewer(id), max_backlog_bytes)
 }
 
 fn Server.broadcast(edit self, message: ToViewer) {

@@ -1,0 +1,64 @@
+// How the server applies the rotation: whose keys go through, and when the keyboard moves on.
+part of server
+
+fn Server.keep_time(edit self) {
+  now = Clock.monotonic()
+  while @rotation.first_overdue(now) is some(name) { @rotation.withdraw(name) }
+  _ = @rotation.end_due_turn(now)
+  _ = @rotation.start_turn(now)
+}
+
+fn Server.pass(edit self, id: Int, name: Str) {
+  match @rotation.pass(name) {
+    :passed => {}
+    :not_holder => @tell(id, :refused(:not_holder))
+    :nobody_waiting => @tell(id, :refused(:nobody_waiting))
+  }
+}
+
+// The events are queued for the program in one piece or not at all, so no handover can split one.
+fn Server.type_keys(edit self, id: Int, name: Str, turn: Int, events: [tui.Event]) {
+  if not @rotation.admits(name, turn) { return @tell(id, :refused(:late_keys)) }
+
+  last = events.last() else return
+  keys = events.flat_map(event => @pane.encode_event(event, 0, 0))
+  @write_keys(keys)
+  @rotation.note_input(ends_line(last), Clock.monotonic())
+}
+
+// The queue has no limit for keys, so they're only lost if the program has closed its terminal.
+fn Server.write_keys(edit self, keys: [u8]) { _ = @peers.send(:program, keys) }
+
+// Whether a shell would have nothing half typed after this. A paste waits on the line for Enter.
+fn ends_line(event: tui.Event) -> Bool {
+  event is :key(:enter, :plain) | :key(:char('c' | 'j'), :ctrl)
+}
+
+fn Server.publish_status(edit self) {
+  status = Status {
+    turn: @rotation.turn.map(turn => protocol.TurnStatus {
+      number: turn.number,
+      holder: turn.holder,
+      clock: @turn_clock(turn, Clock.monotonic()),
+    }),
+    waiting: @rotation.waiting(),
+    watching: @viewers
+      .filter_map((_, viewer) => viewer.person.map(person => Text(person.name)))
+      .filter(name => not @rotation.has(name))
+      .sorted(),
+    away: @rotation.members
+      .filter(member => member.away_until is not none)
+      .map(member => member.name),
+    open_line_by: @rotation.open_line_by,
+  }
+
+  if status == @status { return }
+  @status = status
+  @broadcast(:status(status))
+}
+
+fn Server.turn_clock(self, turn: rotation.Turn, now: MonotonicTime) -> protocol.TurnClock {
+  if not @rotation.is_anyone_waiting() { return :unlimited }
+  seconds_left = ((turn.cutoff else turn.due_at) - now).round_up(1s).seconds()
+  if turn.cutoff is none { :running(seconds_left) } else { :overtime(seconds_left) }
+}
