@@ -1,9 +1,13 @@
 // These tests run the real main on a simulated machine. The shared program is a script.
 import exec { Script, ScriptStep }
+import json
 import net
 import tasks
 import extra/tui
-import server/scenarios { CommandResult, HostProcess, run_command, start_command }
+import server/scenarios {
+  CommandResult, HostProcess, read_file, run_command, set_disk_fault, start_command,
+}
+import ./journal
 import ./protocol { Inbox, Refusal, ScreenSize, Status, ToViewer }
 
 with scenarios
@@ -200,5 +204,53 @@ test "attaching again takes over from the old connection" {
     fresh.type_in(1, "a")
     expect program_input() == "a" and stale.goodbye == "you attached from somewhere else"
     expect fresh.status.away == []
+  })
+}
+
+// Returns the log's entries, without their times.
+fn logged() -> List<Text> {
+  (read_file("s/log.jsonl") else "").lines().map(line => {
+    entry = json.decode<journal.Entry>(line)
+    [entry.event.name, entry.name else "", entry.text else ""].join(" ").trim()
+  })
+}
+
+test "the log says who typed what, and keeps nothing of discarded keys" {
+  with_session([:read_until("b")], session => {
+    var ann = member("ann"), bob = member("bob")
+    ann.type_in(1, "a")
+    ann.say(:pass)
+    ann.type_in(1, "X")
+    ann.say(:leave)
+    wait(1s)
+    bob.type_in(2, "b")
+    expect session.wait_for_exit(1m) == 0
+    expect logged().join(", ")
+      == "started  shell, attached ann, requested ann, turn_began ann, "
+        + "attached bob, requested bob, typed ann a, passed ann, discarded ann, withdrew ann, "
+        + "left ann, turn_began bob, typed bob b, left bob, ended  the program exited with code 0"
+  })
+}
+
+test "a password is typed, but not logged" {
+  with_session([:read_to_end], _ => {
+    var ann = member("ann"), modes = exec.TerminalModes {}
+    modes.set([:echo], false)
+    Exec.terminal = modes
+    ann.type_in(1, "hunter2")
+    expect program_input() == "hunter2" and logged().last() == "typed_hidden ann"
+  })
+}
+
+test "keys that can't be logged aren't typed, and the session carries on" {
+  with_session([:read_to_end], _ => {
+    var ann = member("ann")
+    set_disk_fault(:full)
+    _bob = member("bob")
+    ann.type_in(1, "X")
+    set_disk_fault(:ok)
+    ann.type_in(1, "a")
+    expect program_input() == "a" and ann.refusals == [:log_failed]
+    expect logged().last_items(3) == ["attached bob", "requested bob", "typed ann a"]
   })
 }

@@ -58,7 +58,7 @@ pub data TurnStatus { number: Int, holder: Text, clock: TurnClock }
 // A turn is unlimited while nobody is waiting. The numbers are the seconds that are left.
 pub type TurnClock = unlimited | running(Int) | overtime(Int)
 
-pub type Refusal = late_keys | not_holder | nobody_waiting
+pub type Refusal = late_keys | log_failed | not_holder | nobody_waiting
 
 pub ToServer is Json
 pub ToViewer is Json

@@ -7,6 +7,7 @@ import system
 import tasks
 import extra/tui
 import ./folder
+import ./journal { Journal }
 import ./program
 import ./protocol { Inbox, Name, ScreenSize, Snapshot, Status, ToServer, ToViewer }
 import ./rotation { Rotation, Timing }
@@ -37,6 +38,7 @@ type Server {
   terminal: net.ConnId,
   pane: tui.Pane,
   rotation: Rotation,
+  journal: Journal,
   status: Status = Status {},  // This is what the viewers were last told.
   viewers: Map<Int, Viewer> = Map(),
   next_id: Int = 0,
@@ -47,10 +49,12 @@ type Server {
 // Runs a session until its program ends, somebody stops it or this task is canceled.
 pub fn run(place: Path, command: Setting, arguments: [Text], timing: Timing) {
   _lock = folder.reserve(place)
+  var log = Journal.open(place)
   listener = folder.listen(place)
   child = program.start(command, arguments, first_size)
   terminal = Exec.stream(child, :input) else panic("the program has a terminal")
-  var server = Server.new(terminal, timing)
+  log.note(:started, text: (["{command}"] + arguments).join(" "))
+  var server = Server.new(terminal, timing, log)
 
   var reason: Text? = none
   while reason is none and not server.is_stopping and not tasks.is_canceled() {
@@ -66,6 +70,7 @@ pub fn run(place: Path, command: Setting, arguments: [Text], timing: Timing) {
     server.handle_events()
     server.keep_time()
     server.publish_status()
+    server.journal.flush() catch _ {}  // The next round tries again, and no key gets by meanwhile.
     reason = program.describe_end(end)
   }
 
@@ -74,7 +79,7 @@ pub fn run(place: Path, command: Setting, arguments: [Text], timing: Timing) {
   tasks.uncanceled(forever, () => server.finish(reason else "the session was stopped"))
 }
 
-fn Server.new(terminal: net.ConnId, timing: Timing) -> Server {
+fn Server.new(terminal: net.ConnId, timing: Timing, take journal: Journal) -> Server {
   var peers = Conns<Peer>.new(conns.Limits {
     max_unsent_bytes: max_backlog_bytes,
     max_connections,
@@ -85,7 +90,7 @@ fn Server.new(terminal: net.ConnId, timing: Timing) -> Server {
   if not peers.add(:program, terminal.into_owner()) { panic("it's the first connection") }
   peers.set_max_unsent(:program, system.no_limit)
   pane = tui.Pane.new(first_size.columns, first_size.rows, protocol.scrollback_lines)
-  Server { peers, terminal, pane, rotation: Rotation.new(timing) }
+  Server { peers, terminal, pane, rotation: Rotation.new(timing), journal }
 }
 
 fn Server.handle_events(edit self) {
@@ -95,7 +100,7 @@ fn Server.handle_events(edit self) {
       :data(:program, bytes) => @show_output(bytes)
       :data(:viewer(id), bytes) => @receive(id, bytes)
       :read_closed(:program) | :closed(:program, _) => @has_output_ended = true
-      :read_closed(:viewer(id)) | :closed(:viewer(id), _) => @drop_viewer(id)
+      :read_closed(:viewer(id)) | :closed(:viewer(id), _) => @remove_viewer(id, :dropped)
       :writable(:viewer(id)) => @catch_up(id)
       :writable(:program) => {}
     }
@@ -109,6 +114,8 @@ fn Server.finish(edit self, reason: Str) {
   for id in @viewers.keys() { @dismiss(id, reason) }
   @peers.abort(:program)
   @serve_until(2s, server => server.peers.is_empty())
+  @journal.note(:ended, text: reason)
+  @journal.close()
 }
 
 fn Server.serve_until(edit self, limit: Duration, is_done: fn(Server) -> Bool) {
@@ -156,11 +163,11 @@ fn Server.handle_message(edit self, id: Int, message: ToServer) {
       viewer.person = Person { name, room }
       @fit_screen()
     }
-    (some(name), :request) => @rotation.request(name)
+    (some(name), :request) => @request(name)
     (some(name), :pass) => @pass(id, name)
-    (some(name), :withdraw) => @rotation.withdraw(name)
+    (some(name), :withdraw) => @withdraw(name)
     (some(name), :leave) => {
-      @rotation.withdraw(name)
+      @withdraw(name)
       @dismiss(id, "you left the session")
     }
     (some(name), :keys(turn, events)) => @type_keys(id, name, turn, events)
@@ -182,6 +189,7 @@ fn Server.welcome(edit self, id: Int, person: Person) {
   edit viewer = @viewers.get(id) else panic("only a viewer says hello")
   viewer.person = person
   @rotation.reconnect(person.name)
+  @journal.note(:attached, person.name)
   @fit_screen()
   @send_everything(id)
 }
@@ -191,13 +199,14 @@ fn Server.dismiss(edit self, id: Int, reason: Str) {
   @peers.set_max_unsent(:viewer(id), system.no_limit)
   @catch_up(id)
   @tell(id, :goodbye(reason))
-  @drop_viewer(id)
+  @remove_viewer(id, :left)
 }
 
-fn Server.drop_viewer(edit self, id: Int) {
+fn Server.remove_viewer(edit self, id: Int, how: journal.Event) {
   @peers.close(:viewer(id))
   viewer = @viewers.swap_remove(id) else return
   person = viewer.person else return
+  @journal.note(how, person.name)
   @rotation.disconnect(person.name, Clock.monotonic())
   @fit_screen()
 }

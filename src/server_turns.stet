@@ -3,14 +3,33 @@ part of server
 
 fn Server.keep_time(edit self) {
   now = Clock.monotonic()
-  while @rotation.first_overdue(now) is some(name) { @rotation.withdraw(name) }
-  _ = @rotation.end_due_turn(now)
-  _ = @rotation.start_turn(now)
+  while @rotation.first_overdue(now) is some(name) {
+    @rotation.withdraw(name)
+    @journal.note(:grace_expired, name)
+  }
+
+  if @rotation.end_due_turn(now) is some(turn) {
+    @journal.note(:turn_expired, turn.holder, turn.number)
+  }
+
+  if @rotation.start_turn(now) is some(turn) {
+    @journal.note(:turn_began, turn.holder, turn.number)
+  }
+}
+
+fn Server.request(edit self, name: Str) {
+  if not @rotation.has(name) { @journal.note(:requested, name) }
+  @rotation.request(name)
+}
+
+fn Server.withdraw(edit self, name: Str) {
+  if @rotation.has(name) { @journal.note(:withdrew, name) }
+  @rotation.withdraw(name)
 }
 
 fn Server.pass(edit self, id: Int, name: Str) {
   match @rotation.pass(name) {
-    :passed => {}
+    :passed => @journal.note(:passed, name, @rotation.holders.size)
     :not_holder => @tell(id, :refused(:not_holder))
     :nobody_waiting => @tell(id, :refused(:nobody_waiting))
   }
@@ -18,10 +37,20 @@ fn Server.pass(edit self, id: Int, name: Str) {
 
 // The events are queued for the program in one piece or not at all, so no handover can split one.
 fn Server.type_keys(edit self, id: Int, name: Str, turn: Int, events: [tui.Event]) {
-  if not @rotation.admits(name, turn) { return @tell(id, :refused(:late_keys)) }
+  if not @rotation.admits(name, turn) {
+    @journal.note(:discarded, name, turn)
+    return @tell(id, :refused(:late_keys))
+  }
 
   last = events.last() else return
   keys = events.flat_map(event => @pane.encode_event(event, 0, 0))
+  if keys.is_empty() { return }
+
+  is_password = Exec.modes(@terminal) is :ok(modes) and modes.hides_lines()
+  @journal.record_input(name, turn, keys, is_password) catch _ {
+    return @tell(id, :refused(:log_failed))
+  }
+
   @write_keys(keys)
   @rotation.note_input(ends_line(last), Clock.monotonic())
 }

@@ -1,0 +1,86 @@
+// The session log: log.jsonl in the session's folder, with one JSON object on each line.
+import io
+import json { Json }
+
+pub type Event =
+  | started
+  | ended
+  | attached
+  | left
+  | dropped
+  | grace_expired
+  | requested
+  | withdrew
+  | passed
+  | turn_began
+  | turn_expired
+  | typed
+  | typed_hidden
+  | discarded
+
+pub data Entry {
+  at: Moment,
+  event: Event,
+  name: Text? = none,
+  turn: Int? = none,
+  text: Text? = none,  // The keys as the program got them, the command, or why the session ended.
+}
+
+pub Entry is Json
+
+pub fn path(folder: Path) -> Path { "{folder}/log.jsonl" }
+
+// `unwritten` waits for the next flush that succeeds, so a full disk only delays those entries.
+pub type Journal { path: Path, unwritten: Text = "" }
+
+// Fails if the log can't be written. An earlier session's entries are kept.
+pub fn Journal.open(folder: Path) -> Journal {
+  journal = Journal { path: path(folder) }
+  journal.append("")
+  journal
+}
+
+pub fn Journal.note(
+  edit self,
+  event: Event,
+  name: Str? = none,
+  turn: Int? = none,
+  text: Str? = none,
+) {
+  @unwritten.add(json.encode(Entry { at: Clock.now(), event, name, turn, text }) + "\n")
+}
+
+// Writes an input to the log now, or fails and forgets it. A password's keys are left out.
+pub fn Journal.record_input(edit self, name: Str, turn: Int, keys: [u8], is_hidden: Bool) {
+  claim if succeeds { io.Appender.add returned _ }
+
+  entry = Entry {
+    at: Clock.now(),
+    event: if is_hidden { :typed_hidden } else { :typed },
+    name,
+    turn,
+    text: if is_hidden { none } else { keys.utf8_lossy() },
+  }
+
+  @append(@unwritten + json.encode(entry) + "\n")
+  @unwritten.clear()
+}
+
+pub fn Journal.flush(edit self) {
+  if @unwritten.is_empty() { return }
+  @append(@unwritten)
+  @unwritten.clear()
+}
+
+// Only the end of a session syncs the log, since a sync for each key would make typing lag.
+pub fn Journal.close(edit self) {
+  @flush()
+  io.sync(@path)
+}
+
+fn Journal.append(self, lines: Str) {
+  var log = io.open_appender(@path, wait: 0s)
+  is_torn = log.size > 0 and log.file.read_exact(log.size - 1, 1) != ['\n']
+  if is_torn { log.add("\n") }
+  log.add(lines)
+}
