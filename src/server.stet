@@ -48,6 +48,17 @@ type Server {
 
 // Runs a session until its program ends, somebody stops it or this task is canceled.
 pub fn run(place: Path, command: Setting, arguments: [Text], timing: Timing) {
+  // The program is sent nothing but the emulator's replies to its queries, and keys that were
+  // logged under the name and turn that the rotation has just admitted.
+  claim before Conns<Peer>.send(_, peer, bytes) {
+    if peer is :program {
+      (last tui.Pane.push returned replies and replies.bytes == bytes)
+        or (last Journal.record_input(_, name, turn, keys, _) returned _
+          and keys == bytes
+          and last Rotation.admits(_, name, turn) returned true)
+    }
+  }
+
   _lock = folder.reserve(place)
   var log = Journal.open(place)
   listener = folder.listen(place)
