@@ -1,16 +1,21 @@
 // The command line of ptk, which is short for Pass the Keyboard.
 import cli
+import error
 import io
+import json
 import sockets
 import system
 import ./folder
+import ./journal
 import ./protocol { ToServer }
 import ./rotation { Timing }
 import ./server
+import ./transcript { Transcript }
 
 // Shares one terminal session among teammates, who take turns at the keyboard.
 type Action =
   | serve(Serve)            // run a session in the foreground, without attaching to it
+  | log(folder: cli.File)   // show who typed what
   | stop(folder: cli.File)  // hang up on a session's program, and end the session
 
 data Serve {
@@ -39,6 +44,24 @@ fn serve(options: Serve) {
   })
 }
 
+// A crash can leave part of a line in the log, so this reads on past one, and fails at the end.
+fn show_log(place: Path) {
+  var transcript = Transcript.new(), damaged = 0
+  io.open(journal.path(place)).each_line(line => {
+    entry = json.decode<journal.Entry>(line) catch _ {
+      damaged += 1
+      return
+    }
+
+    Stdout.write(transcript.add(entry))
+  })
+
+  Stdout.write(transcript.finish())
+  if damaged > 0 {
+    fail error.other("skipped {damaged} of the log's lines as damaged")
+  }
+}
+
 fn stop(place: Path) {
   connection = folder.connect(place)
   connection.add(protocol.encode(ToServer.stop))
@@ -50,6 +73,7 @@ fn stop(place: Path) {
 fn run(action: Action) {
   match action {
     :serve(options) => serve(options)
+    :log(place) => show_log(place.path())
     :stop(place) => stop(place.path())
   }
 }

@@ -5,7 +5,7 @@ import net
 import tasks
 import extra/tui
 import server/scenarios {
-  CommandResult, HostProcess, read_file, run_command, set_disk_fault, start_command,
+  CommandResult, HostProcess, read_file, run_command, set_disk_fault, start_command, write_file,
 }
 import ./journal
 import ./protocol { Inbox, Refusal, ScreenSize, Status, ToViewer }
@@ -252,5 +252,21 @@ test "keys that can't be logged aren't typed, and the session carries on" {
     ann.type_in(1, "a")
     expect program_input() == "a" and ann.refusals == [:log_failed]
     expect logged().last_items(3) == ["attached bob", "requested bob", "typed ann a"]
+  })
+}
+
+test "a torn line in the log spoils nothing after it" {
+  with_session([:read_to_end], _ => {
+    write_file("s/log.jsonl", `{"at":"20`)
+    var ann = member("ann")
+    ann.type_in(1, "ls")
+    shown = run_command("log s")
+    expect shown.stdout.lines().map(line => Text(line.cut(' ').1 else "")) == [
+      " ann attached",
+      " ann asked for a turn",
+      " ann (turn 1) got the keyboard",
+      " ann (turn 1) typed: ls",
+    ]
+    expect shown.exit_code == 1 and shown.stderr == "ptk: skipped 1 of the log's lines as damaged\n"
   })
 }

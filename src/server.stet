@@ -69,6 +69,7 @@ pub fn run(place: Path, command: Setting, arguments: [Text], timing: Timing) {
 
   var reason: Text? = none
   while reason is none and not server.is_stopping and not tasks.is_canceled() {
+    server.journal.flush() catch _ {}  // The next round tries again, and no key gets by meanwhile.
     next_tick = if server.rotation.members.is_empty() { forever } else { tick }
     (_, end, _) = tasks.race(
       () => server.peers.wait_and_accept([listener.id()]),
@@ -81,7 +82,6 @@ pub fn run(place: Path, command: Setting, arguments: [Text], timing: Timing) {
     server.handle_events()
     server.keep_time()
     server.publish_status()
-    server.journal.flush() catch _ {}  // The next round tries again, and no key gets by meanwhile.
     reason = program.describe_end(end)
   }
 
