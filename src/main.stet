@@ -5,17 +5,19 @@ import io
 import json
 import sockets
 import system
+import ./client
 import ./folder
 import ./journal
-import ./protocol { ToServer }
+import ./protocol { Name, ToServer }
 import ./rotation { Timing }
 import ./server
 import ./transcript { Transcript }
 
 // Shares one terminal session among teammates, who take turns at the keyboard.
 type Action =
-  | serve(Serve)            // run a session in the foreground, without attaching to it
-  | log(folder: cli.File)   // show who typed what
+  | attach(folder: cli.File, name: Name)  // join a session, as a watcher at first
+  | serve(Serve)  // run a session in the foreground, without attaching to it
+  | log(folder: cli.File)  // show who typed what
   | stop(folder: cli.File)  // hang up on a session's program, and end the session
 
 data Serve {
@@ -34,6 +36,11 @@ Action is cli.Cli
 
 Serve is cli.Cli {
   folder as "FOLDER", program as "PROGRAM", arguments as "ARGUMENT"
+}
+
+fn attach(place: Path, name: Name) {
+  reason = client.run(folder.connect(place), name)
+  Log.line("ptk: {system.unquoted_line(reason)}")
 }
 
 fn serve(options: Serve) {
@@ -72,6 +79,7 @@ fn stop(place: Path) {
 
 fn run(action: Action) {
   match action {
+    :attach(place, name) => attach(place.path(), name)
     :serve(options) => serve(options)
     :log(place) => show_log(place.path())
     :stop(place) => stop(place.path())

@@ -270,3 +270,63 @@ test "a torn line in the log spoils nothing after it" {
     expect shown.exit_code == 1 and shown.stderr == "ptk: skipped 1 of the log's lines as damaged\n"
   })
 }
+
+// Attaches the real client, on a terminal of its own.
+fn attach_as(name: Str) -> HostProcess {
+  client = start_command("attach s {name}", has_terminal: true)
+  wait(200ms)
+  client
+}
+
+fn press(client: HostProcess, keys: Str) {
+  client.type_text(keys)
+  wait(200ms)
+}
+
+fn screen_of(client: HostProcess) -> Text {
+  var pane = tui.Pane.new(80, 24, 0)
+  _ = pane.push(client.terminal_output().bytes)
+  pane.frame(0).text()
+}
+
+const menu = "\u{1d}"
+
+test "viewers see the program and the rotation, and use the menu" {
+  with_session([:stdout("hello"), :read_to_end], _ => {
+    ann = attach_as("ann")
+    bob = attach_as("bob")
+    expect screen_of(bob).starts_with("hello")
+    expect screen_of(bob).contains("The keyboard is free  |  watching: ann, you")
+    press(ann, "{menu}r")
+    press(bob, "{menu}r")
+    expect screen_of(ann).contains("YOUR TURN 1:00  |  next: bob")
+    press(ann, "{menu}p")
+    expect screen_of(ann).contains("Keyboard: bob 1:00  |  next: you")
+    press(bob, "{menu}d")
+    expect bob.exit_code() == 0 and screen_of(ann).contains("YOUR TURN")
+    press(ann, "{menu}p")
+    expect screen_of(ann).contains("Nobody is waiting")
+  })
+}
+
+test "a viewer whose terminal hangs up is away, and one whose server dies says so" {
+  with_session([:read_to_end], session => {
+    ann = attach_as("ann")
+    bob = attach_as("bob")
+    press(ann, "{menu}r")
+    ann.signal(:hup)
+    wait(200ms)
+    expect screen_of(bob).contains("Keyboard: ann (away)")
+    session.signal(:kill)
+    expect bob.wait_for_exit(1s) == 1 and screen_of(bob).contains("lost the connection")
+  })
+}
+
+test "a terminal of any size can be drawn on" {
+  with_session([:stdout("hello"), :read_to_end], _ => {
+    ann = attach_as("ann")
+    ann.resize(each(1, 1200), each(1, 3))
+    wait(200ms)
+    expect ann.exit_code() is none
+  })
+}

@@ -1,4 +1,5 @@
 // What a session's server and its viewers say to each other. Each message is a line of JSON.
+import error
 import json { Json }
 import streams
 import system
@@ -68,8 +69,6 @@ pub fn encode<T: Json>(message: T) -> Text { json.encode(message) + "\n" }
 // Collects what a connection receives, and gives it back as whole messages.
 pub type Inbox { lines: streams.LineReader, unread: List<u8> = [] }
 
-pub data BadMessage {}
-
 pub fn Inbox.new() -> Inbox { Inbox { lines: streams.LineReader.new(system.no_limit) } }
 
 pub fn Inbox.push(edit self, bytes: [u8]) { @unread.extend(bytes) }
@@ -77,7 +76,7 @@ pub fn Inbox.push(edit self, bytes: [u8]) { @unread.extend(bytes) }
 pub fn Inbox.next<T: Json + Owned>(edit self) -> T? {
   has_line = @lines.next_from_buffer(edit @unread, false) catch _ { panic("lines have no limit") }
   if not has_line { return none }
-  json.decode<T>(@lines.line()) catch _ { fail BadMessage {} }
+  json.decode<T>(@lines.line()) catch _ { fail error.other("got a message that makes no sense") }
 }
 
 test "messages arrive whole, however the reads are split" (sent: List<ToServer>, read_size: u8) {

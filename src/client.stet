@@ -1,0 +1,117 @@
+// Connects this terminal to a session, and runs a Seat on it.
+import conns { Conns }
+import error
+import io
+import net
+import system
+import tasks
+import terminal
+import extra/tui
+import ./protocol { Inbox, Name, ToViewer }
+import ./seat { Seat }
+
+const frame_time = 16ms
+
+// How long a draw waits for a program that says it's in the middle of an update.
+const update_time = 150ms
+
+type Peer = server
+
+type Client {
+  link: Conns<Peer>,
+  inbox: Inbox,
+  seat: Seat,
+  keys: tui.InputParser,
+  display: tui.Display,
+  drawn_at: MonotonicTime = MonotonicTime.distant_past(),
+  changed_at: MonotonicTime? = none,  // When the first change came that hasn't been drawn.
+  flush_at: MonotonicTime? = none,    // When to stop waiting for the rest of a key.
+}
+
+// Shows the session until it says goodbye, and returns the reason that it gave.
+pub fn run(take connection: net.Conn, name: Name) -> Text {
+  var link = Conns<Peer>.new(conns.Limits {
+    max_unsent_bytes: system.no_limit,
+    max_connections: 1,
+    idle_timeout: forever,
+    write_timeout: forever,
+  })
+
+  if not link.add(:server, connection) { panic("it's the first connection") }
+  var client = Client {
+    link,
+    inbox: Inbox.new(),
+    seat: Seat.new(name),
+    keys: tui.InputParser.new(system.no_limit),
+    display: tui.Display.new(tui.Modes { palette: terminal.palette(:output) }),
+  }
+
+  (_, signal) = terminal.full_screen(2s, screen => {
+    client.seat.greet(screen.size())
+    while client.seat.goodbye is none and not tasks.is_canceled() { client.run_round(screen) }
+    Stdout.write(client.display.restore())
+  })
+
+  if signal is some(kind) { Signals.exit_with_signal(kind) }
+  client.seat.goodbye else fail error.other("interrupted")
+}
+
+fn Client.run_round(edit self, screen: terminal.Screen) {
+  for message in @seat.take_outbox() { _ = @link.send(:server, protocol.encode(message)) }
+
+  wake_at = [@flush_at, @draw_at()].filter_map(time => time).min()
+  wait = wake_at.map(time => time - Clock.monotonic()) else forever
+  (_, _, is_resized, input) = tasks.race(
+    () => @link.wait(),
+    () => tasks.sleep(wait),
+    () => screen.wait_for_resize(),
+    () => Stdin.read(1 << 16),
+  )
+
+  now = Clock.monotonic()
+  @changed_at = @changed_at else now
+  match input {
+    :ok(bytes) => @read_keys(bytes, now)
+    :timed_out | :canceled => if @flush_at is some(time) and now >= time { @read_keys([], now) }
+    :closed | :failed(_) | :malformed => fail error.other("the terminal has closed")
+  }
+
+  if is_resized {
+    @seat.resize(screen.size())
+    @display.invalidate()
+  }
+
+  @read_messages()
+  if @draw_at() is some(time) and now >= time { @draw(screen.size()) }
+}
+
+// No bytes means that the rest of a key hasn't come in time.
+fn Client.read_keys(edit self, bytes: [u8], now: MonotonicTime) {
+  if bytes.is_empty() { @keys.flush() } else { @keys.push(bytes) }
+  while @keys.next() is some(event) { @seat.press(event) }
+  @flush_at = @keys.next_timeout().map(wait => now + wait)
+}
+
+fn Client.read_messages(edit self) {
+  while @seat.goodbye is none and @link.next() is some(event) {
+    match event {
+      :data(_, bytes) => {
+        @inbox.push(bytes)
+        while @inbox.next<ToViewer>() is some(message) { @seat.receive(message) }
+      }
+      :read_closed(_) | :closed(..) => fail error.other("lost the connection to the session")
+      :accepted(..) | :writable(_) => {}
+    }
+  }
+}
+
+fn Client.draw_at(self) -> MonotonicTime? {
+  changed_at = try @changed_at
+  if @seat.is_mid_update() { changed_at + update_time } else { @drawn_at + frame_time }
+}
+
+fn Client.draw(edit self, size: (Int, Int)) {
+  io.write_stdout(@display.draw(@seat.frame(size)))
+  @changed_at = none
+  @drawn_at = Clock.monotonic()
+}

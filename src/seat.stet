@@ -1,0 +1,87 @@
+// One person's side of a session: their copy of the screen, and what their keys mean.
+// It uses no ports. What it has to tell the server collects in `outbox`.
+import extra/tui
+import ./protocol { Name, Refusal, ScreenSize, Status, ToServer, ToViewer }
+
+part seat_drawing
+
+// The rows below the shared screen.
+const bar_rows = 2
+
+// Commands always follow the menu key, so that keys which overrun a turn can't act as commands.
+type Mode = normal | menu
+
+pub type Seat {
+  name: Name,
+  pane: tui.Pane = tui.Pane.new(1, 1, 0),
+  status: Status = Status {},
+  mode: Mode = :normal,
+  notice: Text? = none,  // It's shown until the next key or the next turn.
+  outbox: List<ToServer> = [],
+  pub readonly goodbye: Text? = none,
+}
+
+fn room_in(terminal: (Int, Int)) -> ScreenSize {
+  ScreenSize.nearest(terminal.0, terminal.1 - bar_rows)
+}
+
+pub fn Seat.new(name: Name) -> Seat { Seat { name } }
+
+pub fn Seat.greet(edit self, terminal: (Int, Int)) {
+  @outbox.push(:hello(@name, room_in(terminal)))
+}
+
+pub fn Seat.take_outbox(edit self) -> List<ToServer> { replace(edit @outbox, []) }
+
+pub fn Seat.resize(edit self, terminal: (Int, Int)) { @outbox.push(:resize(room_in(terminal))) }
+
+// Returns the number of the current turn, if it's this person's.
+pub fn Seat.own_turn(self) -> Int? {
+  if @status.turn is some(turn) and turn.holder == @name { turn.number } else { none }
+}
+
+pub fn Seat.receive(edit self, take message: ToViewer) {
+  match take message {
+    :snapshot(snapshot) => {
+      @pane = tui.Pane.new(snapshot.size.columns, snapshot.size.rows, protocol.scrollback_lines)
+      _ = @pane.push(snapshot.bytes)
+    }
+    :output(bytes) => _ = @pane.push(bytes)  // The server's pane answers the program's queries.
+    :status(status) => {
+      if status.turn is some(turn) and turn.number != @status.turn?.number { @notice = none }
+      @status = status
+    }
+    :refused(refusal) => @notice = explain(refusal)
+    :goodbye(reason) => @goodbye = reason
+  }
+}
+
+table explain(refusal: Refusal) -> Str {
+  :late_keys      => "Your turn had ended, so what you typed was discarded."
+  :log_failed     => "The session log can't be written, so what you typed was discarded."
+  :not_holder     => "You can only pass during your turn."
+  :nobody_waiting => "Nobody is waiting, so you still have the keyboard."
+}
+
+fn is_menu_key(event: tui.Event) -> Bool { event is :key(:char(']'), :ctrl) }
+
+pub fn Seat.press(edit self, take event: tui.Event) {
+  if event is not :key(..) | :paste(_) { return }
+  @notice = none
+  match @mode {
+    :normal => if is_menu_key(event) { @mode = :menu }
+    :menu => @choose(event)
+  }
+}
+
+fn Seat.choose(edit self, event: tui.Event) {
+  @mode = :normal
+  :key(:char(letter), :plain) = event else return
+  match letter {
+    'r' => @outbox.push(:request)
+    'p' => @outbox.push(:pass)
+    'w' => @outbox.push(:withdraw)
+    'd' => @outbox.push(:leave)
+    else => {}
+  }
+}

@@ -1,0 +1,72 @@
+// Draws the shared screen, with two rows below it: whose turn it is, and a hint or a notice.
+part of seat
+
+const watching_style = tui.Style { color: :numbered(255), background: :numbered(238) }
+const holding_style = tui.Style { color: :numbered(16), background: :numbered(78) }
+const ending_style = tui.Style { color: :numbered(16), background: :numbered(214) }
+
+// The holder's bar changes color this long before their time is up.
+const warning_seconds = 15
+
+// Whether the program has asked for its half-drawn screen not to be shown yet.
+pub fn Seat.is_mid_update(self) -> Bool { @pane.is_updating() }
+
+pub fn Seat.frame(self, terminal: (Int, Int)) -> tui.Frame {
+  (columns, rows) = terminal
+  screen = @pane.frame(0)
+  var frame = tui.Frame.new(terminal)
+  frame.cursor = screen.cursor
+  frame.put_frame(0, 0, screen)
+
+  blank = " ".repeat(columns)
+  frame.put(0, rows - 2, blank, @bar_style())
+  frame.put(1, rows - 2, @bar_text(), @bar_style())
+  frame.put(0, rows - 1, blank, tui.Style {})
+  is_quiet = @mode is :normal and @notice is none
+  frame.put(1, rows - 1, @notice else @hint(), tui.Style { dim: is_quiet, bold: not is_quiet })
+  frame
+}
+
+fn Seat.bar_style(self) -> tui.Style {
+  if @own_turn() is none { return watching_style }
+  match @status.turn?.clock {
+    some(:overtime(_)) => ending_style
+    some(:running(seconds)) if seconds <= warning_seconds => ending_style
+    else => holding_style
+  }
+}
+
+fn Seat.bar_text(self) -> Text {
+  var parts: List<Text> = [@turn_text()]
+  if not @status.waiting.is_empty() { parts.push("next: {@labels(@status.waiting)}") }
+  if not @status.watching.is_empty() { parts.push("watching: {@labels(@status.watching)}") }
+  parts.join("  |  ")
+}
+
+fn Seat.turn_text(self) -> Text {
+  turn = @status.turn else {
+    return if @status.waiting.is_empty() { "The keyboard is free" } else { "Handing over" }
+  }
+
+  who = if turn.holder == @name { "YOUR TURN" } else { "Keyboard: {@label(turn.holder)}" }
+  match turn.clock {
+    :unlimited => who
+    :running(seconds) => "{who} {seconds / 60}:{(seconds % 60).zero_pad(2)}"
+    :overtime(seconds) => "{who}, ending at a pause or in {seconds}s"
+  }
+}
+
+fn Seat.label(self, name: Str) -> Text {
+  if name == @name { "you" } else if @status.away.has(name) { "{name} (away)" } else { name }
+}
+
+fn Seat.labels(self, names: [Text]) -> Text { names.map(name => @label(name)).join(", ") }
+
+fn Seat.hint(self) -> Text {
+  match @mode {
+    :menu => "r request  p pass  w just watch  d detach"
+    :normal if @own_turn() is not none => "Ctrl-] p passes the keyboard. Ctrl-] shows the menu."
+    :normal if @status.waiting.has(@name) => "You're in line. Ctrl-] shows the menu."
+    :normal => "Ctrl-] r requests a turn. Ctrl-] shows the menu."
+  }
+}
