@@ -7,9 +7,11 @@ import system
 import tasks
 import terminal
 import extra/tui
+import ./keyboard { Keyboard }
 import ./protocol { Inbox, Name, ToViewer }
 import ./seat { Seat }
 
+const bell = "\u{7}"
 const frame_time = 16ms
 
 // How long a draw waits for a program that says it's in the middle of an update.
@@ -21,11 +23,11 @@ type Client {
   link: Conns<Peer>,
   inbox: Inbox,
   seat: Seat,
-  keys: tui.InputParser,
+  keyboard: Keyboard,
   display: tui.Display,
+  drawn_turn: Int? = none,  // This person's turn, if the last frame showed one.
   drawn_at: MonotonicTime = MonotonicTime.distant_past(),
   changed_at: MonotonicTime? = none,  // When the first change came that hasn't been drawn.
-  flush_at: MonotonicTime? = none,    // When to stop waiting for the rest of a key.
 }
 
 // Shows the session until it says goodbye, and returns the reason that it gave.
@@ -42,7 +44,7 @@ pub fn run(take connection: net.Conn, name: Name) -> Text {
     link,
     inbox: Inbox.new(),
     seat: Seat.new(name),
-    keys: tui.InputParser.new(system.no_limit),
+    keyboard: Keyboard.new(),
     display: tui.Display.new(tui.Modes { palette: terminal.palette(:output) }),
   }
 
@@ -59,9 +61,9 @@ pub fn run(take connection: net.Conn, name: Name) -> Text {
 fn Client.run_round(edit self, screen: terminal.Screen) {
   for message in @seat.take_outbox() { _ = @link.send(:server, protocol.encode(message)) }
 
-  wake_at = [@flush_at, @draw_at()].filter_map(time => time).min()
+  wake_at = [@keyboard.flush_at, @draw_at()].filter_map(time => time).min()
   wait = wake_at.map(time => time - Clock.monotonic()) else forever
-  (_, _, is_resized, input) = tasks.race(
+  (_, _, is_resized, read) = tasks.race(
     () => @link.wait(),
     () => tasks.sleep(wait),
     () => screen.wait_for_resize(),
@@ -70,11 +72,14 @@ fn Client.run_round(edit self, screen: terminal.Screen) {
 
   now = Clock.monotonic()
   @changed_at = @changed_at else now
-  match input {
-    :ok(bytes) => @read_keys(bytes, now)
-    :timed_out | :canceled => if @flush_at is some(time) and now >= time { @read_keys([], now) }
+  inputs = match read {
+    :ok(bytes) => @keyboard.read(bytes, now)
+    :timed_out | :canceled => @keyboard.read_silence(now)
     :closed | :failed(_) | :malformed => fail error.other("the terminal has closed")
   }
+
+  for input in take inputs { @seat.press(input) }
+  @seat.report_unfinished(@keyboard.unfinished_turn())
 
   if is_resized {
     @seat.resize(screen.size())
@@ -83,13 +88,6 @@ fn Client.run_round(edit self, screen: terminal.Screen) {
 
   @read_messages()
   if @draw_at() is some(time) and now >= time { @draw(screen.size()) }
-}
-
-// No bytes means that the rest of a key hasn't come in time.
-fn Client.read_keys(edit self, bytes: [u8], now: MonotonicTime) {
-  if bytes.is_empty() { @keys.flush() } else { @keys.push(bytes) }
-  while @keys.next() is some(event) { @seat.press(event) }
-  @flush_at = @keys.next_timeout().map(wait => now + wait)
 }
 
 fn Client.read_messages(edit self) {
@@ -111,7 +109,15 @@ fn Client.draw_at(self) -> MonotonicTime? {
 }
 
 fn Client.draw(edit self, size: (Int, Int)) {
-  io.write_stdout(@display.draw(@seat.frame(size)))
+  var output = @display.draw(@seat.frame(size))
+  turn = @seat.own_turn()
+  if turn != @drawn_turn {
+    if turn is not none { output.add(bell) }
+    @keyboard.set_turn(turn)
+    @drawn_turn = turn
+  }
+
+  io.write_stdout(output)
   @changed_at = none
   @drawn_at = Clock.monotonic()
 }

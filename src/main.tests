@@ -330,3 +330,63 @@ test "a terminal of any size can be drawn on" {
     expect ann.exit_code() is none
   })
 }
+
+const paste_start = "\u{1b}[200~"
+const paste_end = "\u{1b}[201~"
+
+// Runs a scene in which ann's turn of 60s has just begun, and bob is waiting.
+fn with_ann_and_bob(scene: fn(HostProcess, HostProcess)) {
+  with_session([:stdout("\u{1b}[?2004h"), :read_to_end], _ => {
+    ann = attach_as("ann")
+    bob = attach_as("bob")
+    press(ann, "{menu}r")
+    press(bob, "{menu}r")
+    scene(ann, bob)
+  })
+}
+
+test "the holder types, and a watcher doesn't" {
+  with_ann_and_bob((ann, bob) => {
+    press(ann, "l{menu}{menu}\u{1b}[A")
+    press(bob, "X{menu}{menu}")
+    expect program_input() == "l{menu}\u{1b}[A" and screen_of(bob).contains("wasn't typed")
+    press(ann, "{menu}p")
+    wait(1s)
+    expect screen_of(bob).contains("ann may have left a line half typed")
+  })
+}
+
+test "a handover waits for a slow paste, in which the menu key means nothing" {
+  with_ann_and_bob((ann, bob) => {
+    wait(58s)
+    press(ann, "{paste_start}one {menu}d")
+    wait(10s)
+    press(bob, "X")
+    press(ann, " two{paste_end}")
+    wait(6s)
+    press(bob, "b")
+    expect program_input() == "{paste_start}one d two{paste_end}b"
+  })
+}
+
+test "a paste that outlasts overtime is discarded whole, even in the paster's next turn" {
+  with_ann_and_bob((ann, bob) => {
+    press(ann, "{paste_start}rm -rf ")
+    wait(81s)
+    press(bob, "b{menu}p")
+    wait(1s)
+    press(ann, "/{paste_end}")
+    expect screen_of(ann).contains("discarded")
+    press(ann, "a")
+    expect program_input() == "ba"
+  })
+}
+
+test "a paste that began before my turn isn't typed in it" {
+  with_ann_and_bob((ann, bob) => {
+    press(bob, "{paste_start}one")
+    press(ann, "{menu}p")
+    press(bob, "two{paste_end}b")
+    expect program_input() == "b"
+  })
+}

@@ -1,6 +1,7 @@
 // One person's side of a session: their copy of the screen, and what their keys mean.
 // It uses no ports. What it has to tell the server collects in `outbox`.
 import extra/tui
+import ./keyboard { Input }
 import ./protocol { Name, Refusal, ScreenSize, Status, ToServer, ToViewer }
 
 part seat_drawing
@@ -16,7 +17,8 @@ pub type Seat {
   pane: tui.Pane = tui.Pane.new(1, 1, 0),
   status: Status = Status {},
   mode: Mode = :normal,
-  notice: Text? = none,  // It's shown until the next key or the next turn.
+  notice: Text? = none,          // It's shown until the next key or the next turn.
+  unfinished_turn: Int? = none,  // The server knows that an input of this turn is under way.
   outbox: List<ToServer> = [],
   pub readonly goodbye: Text? = none,
 }
@@ -65,17 +67,47 @@ table explain(refusal: Refusal) -> Str {
 
 fn is_menu_key(event: tui.Event) -> Bool { event is :key(:char(']'), :ctrl) }
 
-pub fn Seat.press(edit self, take event: tui.Event) {
+pub fn Seat.press(edit self, take input: Input) {
+  // Nothing is typed by somebody who's watching, and keys keep the turn that they were typed in.
+  claim every message in @outbox {
+    if message is :keys(turn, _) and not (old @outbox).has(message) { turn == (old input).turn }
+  }
+
+  event = input.event
   if event is not :key(..) | :paste(_) { return }
   @notice = none
   match @mode {
-    :normal => if is_menu_key(event) { @mode = :menu }
-    :menu => @choose(event)
+    :normal => if is_menu_key(event) { @mode = :menu } else { @send_keys(input) }
+    :menu => {
+      @mode = :normal
+      if is_menu_key(event) { @send_keys(input) } else { @choose(event) }
+    }
   }
 }
 
+// Keys that came together go in one message, in case they're a paste that the terminal didn't mark.
+fn Seat.send_keys(edit self, take input: Input) {
+  turn = input.turn else {
+    @notice = "You didn't have the keyboard, so that wasn't typed."
+    return
+  }
+
+  if edit @outbox.last() is some(:keys(last_turn, events)) and last_turn == turn {
+    events.push(input.event)
+  } else {
+    @outbox.push(:keys(turn, [input.event]))
+  }
+}
+
+// Tells the server when a key or a paste is partway here, so that a handover waits for it.
+pub fn Seat.report_unfinished(edit self, turn: Int?) {
+  if turn == @unfinished_turn { return }
+  if @unfinished_turn is some(finished) { @outbox.push(:mid_input(finished, false)) }
+  if turn is some(begun) { @outbox.push(:mid_input(begun, true)) }
+  @unfinished_turn = turn
+}
+
 fn Seat.choose(edit self, event: tui.Event) {
-  @mode = :normal
   :key(:char(letter), :plain) = event else return
   match letter {
     'r' => @outbox.push(:request)

@@ -22,7 +22,7 @@ pub fn Seat.frame(self, terminal: (Int, Int)) -> tui.Frame {
   frame.put(0, rows - 2, blank, @bar_style())
   frame.put(1, rows - 2, @bar_text(), @bar_style())
   frame.put(0, rows - 1, blank, tui.Style {})
-  is_quiet = @mode is :normal and @notice is none
+  is_quiet = @mode is :normal and @notice is none and @open_line_by() is none
   frame.put(1, rows - 1, @notice else @hint(), tui.Style { dim: is_quiet, bold: not is_quiet })
   frame
 }
@@ -62,9 +62,16 @@ fn Seat.label(self, name: Str) -> Text {
 
 fn Seat.labels(self, names: [Text]) -> Text { names.map(name => @label(name)).join(", ") }
 
+// Returns whose unfinished line this person's keys would be added to.
+fn Seat.open_line_by(self) -> Text? {
+  if @own_turn() is none or @status.open_line_by == @name { none } else { @status.open_line_by }
+}
+
 fn Seat.hint(self) -> Text {
   match @mode {
-    :menu => "r request  p pass  w just watch  d detach"
+    :menu => "r request  p pass  w just watch  d detach  Ctrl-] types itself"
+    :normal if @open_line_by() is some(name) =>
+      "Check the screen: {name} may have left a line half typed."
     :normal if @own_turn() is not none => "Ctrl-] p passes the keyboard. Ctrl-] shows the menu."
     :normal if @status.waiting.has(@name) => "You're in line. Ctrl-] shows the menu."
     :normal => "Ctrl-] r requests a turn. Ctrl-] shows the menu."

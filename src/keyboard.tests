@@ -1,0 +1,50 @@
+table Sample | sent: Str {
+  letter     | "a"
+  emoji      | "🎹"
+  arrow      | "\u{1b}[1;5A"
+  alt        | "\u{1b}b"
+  function   | "\u{1b}OP"
+  paste      | "\u{1b}[200~ls\r\u{1d}d\u{1b}[201~"
+}
+
+fn Sample.event(self) -> tui.Event {
+  match self {
+    :letter => :key(:char('a'), :plain)
+    :emoji => :key(:char('🎹'), :plain)
+    :arrow => :key(:up, :ctrl)
+    :alt => :key(:char('b'), :alt)
+    :function => :key(:function(1), :plain)
+    :paste => :paste("ls\r\u{1d}d")
+  }
+}
+
+test "however reads and turns cut them, inputs are whole and have their first byte's turn" (
+  samples: List<Sample>,
+  reads: List<(u8, Int?)>,
+) {
+  bytes = samples.map(sample => sample.sent).join("").bytes
+  var keyboard = Keyboard.new(), inputs = List<Input>(), turn_of_byte = List<Int?>()
+  for (size, turn) in reads + [(255, none)] {
+    piece = bytes[turn_of_byte.size..].first_items(if size == 255 { bytes.size } else { size % 8 })
+    keyboard.set_turn(turn)
+    inputs.append(keyboard.read(piece, Clock.monotonic()))
+    turn_of_byte.grow_by(piece.size, turn)
+  }
+
+  expect inputs.size == samples.size
+  var start = 0
+  for index, sample in samples {
+    expect inputs[index] == Input { event: sample.event(), turn: turn_of_byte[start] }
+    start += sample.sent.size
+  }
+}
+
+test "Esc arrives after a silence, but no silence ends a paste" {
+  var keyboard = Keyboard.new()
+  now = Clock.monotonic()
+  keyboard.set_turn(1)
+  expect keyboard.read("\u{1b}", now) == [] and keyboard.unfinished_turn() == 1
+  expect keyboard.read_silence(now + 50ms) == [Input { event: :key(:escape, :plain), turn: 1 }]
+  expect keyboard.read("\u{1b}[200~ls", now) == [] and keyboard.read_silence(now + 1h) == []
+  expect keyboard.unfinished_turn() == 1
+}
