@@ -26,6 +26,7 @@ type Client {
   keyboard: Keyboard,
   display: tui.Display,
   drawn_turn: Int? = none,  // This person's turn, if the last frame showed one.
+  needs_receipt: Bool = true,
   drawn_at: MonotonicTime = MonotonicTime.distant_past(),
   changed_at: MonotonicTime? = none,  // When the first change came that hasn't been drawn.
 }
@@ -51,6 +52,7 @@ pub fn run(take connection: net.Conn, name: Name) -> Text {
   (_, signal) = terminal.full_screen(2s, screen => {
     client.seat.greet(screen.size())
     while client.seat.goodbye is none and not tasks.is_canceled() { client.run_round(screen) }
+    client.absorb_reply()
     Stdout.write(client.display.restore())
   })
 
@@ -80,6 +82,7 @@ fn Client.run_round(edit self, screen: terminal.Screen) {
 
   for input in take inputs { @seat.press(input) }
   @seat.report_unfinished(@keyboard.unfinished_turn())
+  if read is :ok(_) and @keyboard.has_lost_reply(now) { @needs_receipt = true }
 
   if is_resized {
     @seat.resize(screen.size())
@@ -111,13 +114,24 @@ fn Client.draw_at(self) -> MonotonicTime? {
 fn Client.draw(edit self, size: (Int, Int)) {
   var output = @display.draw(@seat.frame(size))
   turn = @seat.own_turn()
-  if turn != @drawn_turn {
-    if turn is not none { output.add(bell) }
-    @keyboard.set_turn(turn)
+  if turn != @drawn_turn and turn is not none { output.add(bell) }
+  if turn != @drawn_turn or @needs_receipt {
+    receipt = @display.request_receipt()
+    output.add(receipt?.request else "")
+    @keyboard.set_turn(turn, receipt, Clock.monotonic())
     @drawn_turn = turn
+    @needs_receipt = false
   }
 
   io.write_stdout(output)
   @changed_at = none
   @drawn_at = Clock.monotonic()
+}
+
+// A reply that came after this program had exited would be typed at the shell.
+fn Client.absorb_reply(edit self) {
+  while @keyboard.reply_due_at() is some(due) {
+    :ok(bytes) = tasks.limit_waits(due - Clock.monotonic(), () => Stdin.read(1 << 16)) else return
+    _ = @keyboard.read(bytes, Clock.monotonic())
+  }
 }

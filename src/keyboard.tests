@@ -26,7 +26,7 @@ test "however reads and turns cut them, inputs are whole and have their first by
   var keyboard = Keyboard.new(), inputs = List<Input>(), turn_of_byte = List<Int?>()
   for (size, turn) in reads + [(255, none)] {
     piece = bytes[turn_of_byte.size..].first_items(if size == 255 { bytes.size } else { size % 8 })
-    keyboard.set_turn(turn)
+    keyboard.set_turn(turn, none, Clock.monotonic())
     inputs.append(keyboard.read(piece, Clock.monotonic()))
     turn_of_byte.grow_by(piece.size, turn)
   }
@@ -42,7 +42,7 @@ test "however reads and turns cut them, inputs are whole and have their first by
 test "Esc arrives after a silence, but no silence ends a paste" {
   var keyboard = Keyboard.new()
   now = Clock.monotonic()
-  keyboard.set_turn(1)
+  keyboard.set_turn(1, none, now)
   expect keyboard.read("\u{1b}", now) == [] and keyboard.unfinished_turn() == 1
   expect keyboard.read_silence(now + 50ms) == [Input { event: :key(:escape, :plain), turn: 1 }]
   expect keyboard.read("\u{1b}[200~ls", now) == [] and keyboard.read_silence(now + 1h) == []

@@ -303,7 +303,7 @@ test "viewers see the program and the rotation, and use the menu" {
     press(ann, "{menu}p")
     expect screen_of(ann).contains("Keyboard: bob 1:00  |  next: you")
     press(bob, "{menu}d")
-    expect bob.exit_code() == 0 and screen_of(ann).contains("YOUR TURN")
+    expect bob.wait_for_exit(1s) == 0 and screen_of(ann).contains("YOUR TURN")
     press(ann, "{menu}p")
     expect screen_of(ann).contains("Nobody is waiting")
   })
@@ -387,6 +387,41 @@ test "a paste that began before my turn isn't typed in it" {
     press(bob, "{paste_start}one")
     press(ann, "{menu}p")
     press(bob, "two{paste_end}b")
+    expect program_input() == "b"
+  })
+}
+
+// Plays a terminal that replies to what it's shown, at the far end of a link that may stall.
+type Link { client: HostProcess, pane: tui.Pane = tui.Pane.new(80, 24, 0), shown: Size = 0 }
+
+// Shows the terminal all that the client has drawn, and returns its replies.
+fn Link.catch_up(edit self) -> Text {
+  output = @client.terminal_output()
+  @pane.push(output.bytes[replace(edit @shown, output.size)..])
+}
+
+test "keys that a stalled link delivers in my next turn are discarded" {
+  with_ann_and_bob((ann, bob) => {
+    var link = Link { client: ann }
+    press(ann, link.catch_up() + "a")
+    wait(61s)
+    press(bob, "b{menu}p")
+    wait(1s)
+    press(ann, "X{menu}p" + link.catch_up() + "c")
+    expect program_input() == "abc" and logged().has("discarded ann")
+    expect screen_of(ann).contains("YOUR TURN")
+  })
+}
+
+test "a terminal whose reply was lost is asked again" {
+  with_ann_and_bob((ann, bob) => {
+    var link = Link { client: bob }
+    press(bob, link.catch_up())
+    press(ann, "{menu}p")
+    _ = link.catch_up()
+    wait(1s)
+    press(bob, "X")
+    press(bob, link.catch_up() + "b")
     expect program_input() == "b"
   })
 }

@@ -80,7 +80,7 @@ pub fn Seat.press(edit self, take input: Input) {
     :normal => if is_menu_key(event) { @mode = :menu } else { @send_keys(input) }
     :menu => {
       @mode = :normal
-      if is_menu_key(event) { @send_keys(input) } else { @choose(event) }
+      if is_menu_key(event) { @send_keys(input) } else { @choose(input) }
     }
   }
 }
@@ -107,11 +107,12 @@ pub fn Seat.report_unfinished(edit self, turn: Int?) {
   @unfinished_turn = turn
 }
 
-fn Seat.choose(edit self, event: tui.Event) {
-  :key(:char(letter), :plain) = event else return
+fn Seat.choose(edit self, input: Input) {
+  :key(:char(letter), :plain) = input.event else return
   match letter {
     'r' => @outbox.push(:request)
-    'p' => @outbox.push(:pass)
+    'p' if input.turn == @own_turn() => @outbox.push(:pass)
+    'p' => @notice = explain(:not_holder)
     'w' => @outbox.push(:withdraw)
     'd' => @outbox.push(:leave)
     else => {}
