@@ -425,3 +425,49 @@ test "a terminal whose reply was lost is asked again" {
     expect program_input() == "b"
   })
 }
+
+fn numbered_lines(from: Int, to: Int) -> ScriptStep {
+  var lines = ""
+  for number in from..to { lines.add("line {number}\r\n") }
+  :stdout(lines)
+}
+
+test "a pointer marks the same text for everyone, follows it, and types nothing" {
+  steps: List<ScriptStep> = [
+    numbered_lines(0, 2100),
+    :sleep(5s),
+    numbered_lines(2100, 2105),
+    :sleep(5s),
+    numbered_lines(2105, 2150),
+    :read_to_end,
+  ]
+
+  with_session(steps, _ => {
+    ann = attach_as("ann")
+    press(ann, "{menu}r")
+    press(ann, "{menu}l\u{1b}[Akx\r")
+    bob = attach_as("bob")
+    expect screen_of(ann).contains("line 2098  < you")
+      and screen_of(bob).contains("line 2098  < ann")
+    wait(5s)
+    expect screen_of(bob).contains("line 2098  < ann") and screen_of(bob).contains("line 2104")
+    wait(5s)
+    expect screen_of(bob).contains("ann is pointing above the screen")
+    press(bob, "{menu}l\t")
+    expect screen_of(bob).starts_with("line 2098  < ann, you")
+    press(bob, "\u{1b}")
+    wait(1m)
+    expect screen_of(bob).contains("line 2149") and not screen_of(bob).contains("pointing")
+    expect program_input() == ""
+  })
+}
+
+test "a pointer stops at the first line and the last" {
+  with_session([numbered_lines(0, 30), :read_to_end], _ => {
+    ann = attach_as("ann")
+    press(ann, "{menu}l" + "\u{1b}[5~".repeat(5))
+    expect screen_of(ann).starts_with("line 0  < you")
+    press(ann, "\u{1b}[6~".repeat(5) + "k")
+    expect screen_of(ann).contains("line 29  < you")
+  })
+}

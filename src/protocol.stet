@@ -34,6 +34,7 @@ pub type ToServer =
   | leave  // A connection that closes without this has dropped, and gets the grace period.
   | keys(turn: Int, events: List<tui.Event>)  // An event is a whole key or a whole paste.
   | mid_input(turn: Int, is_mid_input: Bool)
+  | point(line: Size?)
   | stop
 
 pub type ToViewer =
@@ -52,7 +53,11 @@ pub data Status {
   watching: List<Text> = [],
   away: List<Text> = [],
   open_line_by: Text? = none,
+  pointers: List<Pointer> = [],
 }
+
+// Lines are numbered as a Snapshot's `top_line` is.
+pub data Pointer { name: Text, line: Size }
 
 pub data TurnStatus { number: Int, holder: Text, clock: TurnClock }
 

@@ -2,19 +2,20 @@
 // It uses no ports. What it has to tell the server collects in `outbox`.
 import extra/tui
 import ./keyboard { Input }
-import ./protocol { Name, Refusal, ScreenSize, Status, ToServer, ToViewer }
+import ./protocol { Name, Pointer, Refusal, ScreenSize, Status, ToServer, ToViewer }
 
-part seat_drawing
+part seat_drawing, seat_pointing
 
 // The rows below the shared screen.
 const bar_rows = 2
 
 // Commands always follow the menu key, so that keys which overrun a turn can't act as commands.
-type Mode = normal | menu
+type Mode = normal | menu | pointing(Pointing)
 
 pub type Seat {
   name: Name,
   pane: tui.Pane = tui.Pane.new(1, 1, 0),
+  first_line: Int = 0,  // The server's number for the line that this pane numbers 0.
   status: Status = Status {},
   mode: Mode = :normal,
   notice: Text? = none,          // It's shown until the next key or the next turn.
@@ -47,6 +48,7 @@ pub fn Seat.receive(edit self, take message: ToViewer) {
     :snapshot(snapshot) => {
       @pane = tui.Pane.new(snapshot.size.columns, snapshot.size.rows, protocol.scrollback_lines)
       _ = @pane.push(snapshot.bytes)
+      @first_line = snapshot.top_line - @pane.lines_scrolled
     }
     :output(bytes) => _ = @pane.push(bytes)  // The server's pane answers the program's queries.
     :status(status) => {
@@ -73,11 +75,17 @@ pub fn Seat.press(edit self, take input: Input) {
     if message is :keys(turn, _) and not (old @outbox).has(message) { turn == (old input).turn }
   }
 
+  // Nothing is typed by somebody who's pointing, even in their own turn.
+  claim if old @mode is :pointing(_) {
+    every message in @outbox { message is :point(_) or (old @outbox).has(message) }
+  }
+
   event = input.event
   if event is not :key(..) | :paste(_) { return }
   @notice = none
   match @mode {
     :normal => if is_menu_key(event) { @mode = :menu } else { @send_keys(input) }
+    :pointing(pointing) => @move_pointer(pointing.line, event)
     :menu => {
       @mode = :normal
       if is_menu_key(event) { @send_keys(input) } else { @choose(input) }
@@ -113,6 +121,7 @@ fn Seat.choose(edit self, input: Input) {
     'r' => @outbox.push(:request)
     'p' if input.turn == @own_turn() => @outbox.push(:pass)
     'p' => @notice = explain(:not_holder)
+    'l' => @start_pointing()
     'w' => @outbox.push(:withdraw)
     'd' => @outbox.push(:leave)
     else => {}

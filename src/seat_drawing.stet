@@ -13,9 +13,10 @@ pub fn Seat.is_mid_update(self) -> Bool { @pane.is_updating() }
 
 pub fn Seat.frame(self, terminal: (Int, Int)) -> tui.Frame {
   (columns, rows) = terminal
-  screen = @pane.frame(0)
+  var screen = @pane.frame(@live_top() - @view_top())
+  @draw_pointers(edit screen)
   var frame = tui.Frame.new(terminal)
-  frame.cursor = screen.cursor
+  frame.cursor = if @mode is :pointing(_) { none } else { screen.cursor }
   frame.put_frame(0, 0, screen)
 
   blank = " ".repeat(columns)
@@ -69,9 +70,12 @@ fn Seat.open_line_by(self) -> Text? {
 
 fn Seat.hint(self) -> Text {
   match @mode {
-    :menu => "r request  p pass  w just watch  d detach  Ctrl-] types itself"
+    :menu => "r request  p pass  l point  w just watch  d detach  Ctrl-] types itself"
+    :pointing(_) => "Arrows move, Tab finds others' lines, Enter leaves it lit, Esc clears."
     :normal if @open_line_by() is some(name) =>
       "Check the screen: {name} may have left a line half typed."
+    :normal if @pointer_above() is some(name) =>
+      "{name} is pointing above the screen. Ctrl-] l, then Tab, goes there."
     :normal if @own_turn() is not none => "Ctrl-] p passes the keyboard. Ctrl-] shows the menu."
     :normal if @status.waiting.has(@name) => "You're in line. Ctrl-] shows the menu."
     :normal => "Ctrl-] r requests a turn. Ctrl-] shows the menu."

@@ -20,7 +20,7 @@ const first_size = ScreenSize { columns: 80, rows: 24 }
 const max_backlog_bytes = 256 << 10
 const max_connections = 1000
 
-// How often the rotation's clocks are looked at, while anybody is in it.
+// How often the clocks are looked at, while anybody is in the rotation or is pointing.
 const tick = 100ms
 
 type Peer = program | viewer(id: Int)
@@ -33,6 +33,11 @@ type Viewer {
 
 data Person { name: Name, room: ScreenSize }
 
+// A pointer goes out after this long, since the text under it may have been drawn over.
+const pointer_time = 1m
+
+data Mark { line: Size, until: MonotonicTime }
+
 type Server {
   peers: Conns<Peer>,
   terminal: net.ConnId,
@@ -41,6 +46,7 @@ type Server {
   journal: Journal,
   status: Status = Status {},  // This is what the viewers were last told.
   viewers: Map<Int, Viewer> = Map(),
+  marks: Map<Text, Mark> = Map(),  // Where each person is pointing.
   next_id: Int = 0,
   has_output_ended: Bool = false,
   is_stopping: Bool = false,
@@ -70,7 +76,12 @@ pub fn run(place: Path, command: Setting, arguments: [Text], timing: Timing) {
   var reason: Text? = none
   while reason is none and not server.is_stopping and not tasks.is_canceled() {
     server.journal.flush() catch _ {}  // The next round tries again, and no key gets by meanwhile.
-    next_tick = if server.rotation.members.is_empty() { forever } else { tick }
+    next_tick = if server.rotation.members.is_empty() and server.marks.is_empty() {
+      forever
+    } else {
+      tick
+    }
+
     (_, end, _) = tasks.race(
       () => server.peers.wait_and_accept([listener.id()]),
       () => exec.wait_for_end(child),
@@ -184,6 +195,11 @@ fn Server.handle_message(edit self, id: Int, message: ToServer) {
     (some(name), :keys(turn, events)) => @type_keys(id, name, turn, events)
     (some(name), :mid_input(turn, is_mid_input)) =>
       @rotation.note_mid_input(name, turn, is_mid_input)
+    (some(name), :point(some(line))) => @marks[name] = Mark {
+      line,
+      until: Clock.monotonic() + pointer_time,
+    }
+    (some(name), :point(none)) => _ = @marks.swap_remove(name)
     (none, _) | (some(_), :hello(..)) => @dismiss(id, "the server got a message out of order")
   }
 }
@@ -217,6 +233,7 @@ fn Server.remove_viewer(edit self, id: Int, how: journal.Event) {
   @peers.close(:viewer(id))
   viewer = @viewers.swap_remove(id) else return
   person = viewer.person else return
+  _ = @marks.swap_remove(person.name)
   @journal.note(how, person.name)
   @rotation.disconnect(person.name, Clock.monotonic())
   @fit_screen()
@@ -229,6 +246,7 @@ fn Server.fit_screen(edit self) {
   rows = rooms.map(room => room.rows).min() else return
   if columns == @pane.columns and rows == @pane.rows { return }
 
+  if columns != @pane.columns { @marks.clear() }  // Lines are wrapped again, and so renumbered.
   @pane.resize(columns, rows)
   _ = Exec.resize(@terminal, rows, columns)  // It only fails once the terminal has closed.
   @broadcast(@snapshot())

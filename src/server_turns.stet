@@ -3,6 +3,7 @@ part of server
 
 fn Server.keep_time(edit self) {
   now = Clock.monotonic()
+  @marks.retain((_, mark) => now < mark.until)
   while @rotation.first_overdue(now) is some(name) {
     @rotation.withdraw(name)
     @journal.note(:grace_expired, name)
@@ -79,6 +80,7 @@ fn Server.publish_status(edit self) {
       .filter(member => member.away_until is not none)
       .map(member => member.name),
     open_line_by: @rotation.open_line_by,
+    pointers: @marks.map((name, mark) => protocol.Pointer { name, line: mark.line }),
   }
 
   if status == @status { return }
