@@ -7,4 +7,4 @@ limits src/main.stet
   may connect to $1
   // The host chooses the program to share.
   may run anything
-  only src/program may use exec.any_program
+  only src/program, src/background may use exec.any_program

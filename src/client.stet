@@ -32,7 +32,7 @@ type Client {
 }
 
 // Shows the session until it says goodbye, and returns the reason that it gave.
-pub fn run(take connection: net.Conn, name: Name) -> Text {
+pub fn run(take connection: net.Conn, name: Name, wants_turn: Bool) -> Text {
   var link = Conns<Peer>.new(conns.Limits {
     max_unsent_bytes: system.no_limit,
     max_connections: 1,
@@ -50,7 +50,7 @@ pub fn run(take connection: net.Conn, name: Name) -> Text {
   }
 
   (_, signal) = terminal.full_screen(2s, screen => {
-    client.seat.greet(screen.size())
+    client.seat.greet(screen.size(), wants_turn)
     while client.seat.goodbye is none and not tasks.is_canceled() { client.run_round(screen) }
     client.absorb_reply()
     Stdout.write(client.display.restore())

@@ -5,6 +5,8 @@ import io
 import json
 import sockets
 import system
+import unix
+import ./background
 import ./client
 import ./folder
 import ./journal
@@ -15,15 +17,14 @@ import ./transcript { Transcript }
 
 // Shares one terminal session among teammates, who take turns at the keyboard.
 type Action =
+  | host(folder: cli.File, name: Name, Launch)  // start a session, and take the first turn
   | attach(folder: cli.File, name: Name)  // join a session, as a watcher at first
-  | serve(Serve)  // run a session in the foreground, without attaching to it
+  | serve(folder: cli.File, Launch)  // run a session in the foreground, without attaching
   | log(folder: cli.File)  // show who typed what
   | stop(folder: cli.File)  // hang up on a session's program, and end the session
 
-data Serve {
-  folder: cli.File,
-  program: cli.Setting?,  // $SHELL, unless you name one
-  arguments: cli.Rest,
+data Launch {
+  command: List<Text>,        // the program to share and its arguments, or else $SHELL
   turn: TurnLength = 5m,      // how long a turn lasts if somebody is waiting
   overtime: Allowance = 20s,  // how much longer it may last while its holder is typing
   grace: Allowance = 30s,     // how long a dropped connection keeps its turn or its place
@@ -33,21 +34,38 @@ type TurnLength = Duration where it >= 1s, "has to be at least 1s"
 type Allowance = Duration where it >= 0s, "can't be negative"
 
 Action is cli.Cli
+Launch is cli.Cli { command as "PROGRAM" }
 
-Serve is cli.Cli {
-  folder as "FOLDER", program as "PROGRAM", arguments as "ARGUMENT"
+fn Launch.timing(self) -> Timing { Timing { turn: @turn, overtime: @overtime, grace: @grace } }
+
+fn check_terminal() {
+  if not Terminal.is_terminal(:input) or not Terminal.is_terminal(:output) {
+    fail error.other("this needs a terminal")
+  }
+
+  // A session that showed itself would redraw without end, and shrink everyone's screen.
+  if Env.get("PTK_SESSION") is not none {
+    fail error.other("this terminal is already in a session")
+  }
 }
 
-fn attach(place: Path, name: Name) {
-  reason = client.run(folder.connect(place), name)
+fn host(place: Path, name: Name, launch: Launch) {
+  check_terminal()
+  background.start_server(place, launch.command, launch.timing())
+  attach(place, name, wants_turn: true)
+}
+
+fn attach(place: Path, name: Name, wants_turn: Bool) {
+  check_terminal()
+  reason = client.run(folder.connect(place), name, wants_turn)
   Log.line("ptk: {system.unquoted_line(reason)}")
 }
 
-fn serve(options: Serve) {
-  command = options.program?.setting() else Env.get("SHELL") else "sh"
-  timing = Timing { turn: options.turn, overtime: options.overtime, grace: options.grace }
+fn serve(place: Path, launch: Launch) {
+  shell: Text = "{Env.get("SHELL") else "sh"}"
+  command: List<Text> = if launch.command.is_empty() { [shell] } else { launch.command }
   _ = sockets.until_signal([:term, :int, :hup], 10s, () => {
-    server.run(options.folder.path(), command, options.arguments.texts(), timing)
+    server.run(place, command, launch.timing(), () => io.write_stdout(background.ready_line + "\n"))
   })
 }
 
@@ -79,8 +97,9 @@ fn stop(place: Path) {
 
 fn run(action: Action) {
   match action {
-    :attach(place, name) => attach(place.path(), name)
-    :serve(options) => serve(options)
+    :host(place, name, launch) => host(place.path(), name, launch)
+    :attach(place, name) => attach(place.path(), name, wants_turn: false)
+    :serve(place, launch) => serve(place.path(), launch)
     :log(place) => show_log(place.path())
     :stop(place) => stop(place.path())
   }

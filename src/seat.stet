@@ -30,8 +30,9 @@ fn room_in(terminal: (Int, Int)) -> ScreenSize {
 
 pub fn Seat.new(name: Name) -> Seat { Seat { name } }
 
-pub fn Seat.greet(edit self, terminal: (Int, Int)) {
+pub fn Seat.greet(edit self, terminal: (Int, Int), wants_turn: Bool) {
   @outbox.push(:hello(@name, room_in(terminal)))
+  if wants_turn { @outbox.push(:request) }
 }
 
 pub fn Seat.take_outbox(edit self) -> List<ToServer> { replace(edit @outbox, []) }

@@ -70,7 +70,7 @@ fn Seat.draw_pointers(self, edit screen: tui.Frame) {
   for row, runs in screen.runs() {
     names = pointers.filter(pointer => pointer.line == top + row).map(pointer => pointer.name)
     if names.is_empty() { continue }
-    text = runs.map(run => run.text).join("")
+    text = runs.map(run => run.text).join("").trim_end()
     tag = " < {@labels(names)} "
     screen.put(0, row, " ".repeat(screen.columns), pointed_style)
     screen.put(0, row, text, pointed_style)

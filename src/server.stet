@@ -2,6 +2,7 @@
 // It never waits for one peer, so neither a stuck viewer nor a busy program holds up the rest.
 import conns { Conns }
 import exec
+import io
 import net
 import system
 import tasks
@@ -53,7 +54,9 @@ type Server {
 }
 
 // Runs a session until its program ends, somebody stops it or this task is canceled.
-pub fn run(place: Path, command: Setting, arguments: [Text], timing: Timing) {
+pub fn run(place: Path, command: [Text], timing: Timing, announce: fn() fails io.Error) {
+  require not command.is_empty()
+
   // The program is sent nothing but the emulator's replies to its queries, and keys that were
   // logged under the name and turn that the rotation has just admitted.
   claim before Conns<Peer>.send(_, peer, bytes) {
@@ -68,10 +71,11 @@ pub fn run(place: Path, command: Setting, arguments: [Text], timing: Timing) {
   _lock = folder.reserve(place)
   var log = Journal.open(place)
   listener = folder.listen(place)
-  child = program.start(command, arguments, first_size)
+  child = program.start(command, first_size)
   terminal = Exec.stream(child, :input) else panic("the program has a terminal")
-  log.note(:started, text: (["{command}"] + arguments).join(" "))
+  log.note(:started, text: command.join(" "))
   var server = Server.new(terminal, timing, log)
+  announce()
 
   var reason: Text? = none
   while reason is none and not server.is_stopping and not tasks.is_canceled() {
@@ -190,7 +194,7 @@ fn Server.handle_message(edit self, id: Int, message: ToServer) {
     (some(name), :withdraw) => @withdraw(name)
     (some(name), :leave) => {
       @withdraw(name)
-      @dismiss(id, "you left the session")
+      @dismiss(id, "you left the session, which is still running")
     }
     (some(name), :keys(turn, events)) => @type_keys(id, name, turn, events)
     (some(name), :mid_input(turn, is_mid_input)) =>

@@ -21,11 +21,20 @@ expect_text() {
 expect_exit 0 "$PROGRAM" --help
 expect_text out usage
 
-expect_exit 0 "$PROGRAM" serve session sh -c 'tty > name'
+expect_exit 0 "$PROGRAM" serve session -- sh -c 'tty > name'
 expect_text name /dev/pts/
 
 expect_exit 1 "$PROGRAM" serve session no-such-program
 expect_text err "can't run no-such-program"
+
+expect_exit 1 "$PROGRAM" host session ann
+expect_text err 'needs a terminal'
+
+expect_exit 2 "$PROGRAM" attach session 'two words'
+expect_text err 'one word'
+
+expect_exit 2 "$PROGRAM" serve session --turn 0s
+expect_text err 'at least 1s'
 
 mkdir -m 755 open
 expect_exit 1 "$PROGRAM" serve open true

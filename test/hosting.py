@@ -1,0 +1,40 @@
+#!/usr/bin/env python3
+"""Hosts real programs: starting up, losing the host, passwords and shutting down."""
+import signal
+import sys
+
+sys.dont_write_bytecode = True
+from terminals import PROGRAM, RECORDER, Terminal, cleaning_up, log_of, recorded, wait_for
+
+with cleaning_up("s"):
+    failed = Terminal("host", "s", "ann", "no-such-program")
+    failed.wait_to_show("ptk: can't run no-such-program")
+    assert failed.process.wait(30) == 1
+
+    ann = Terminal("host", "s", "ann", "--turn", "1h", "--grace", "1h", "--", *RECORDER)
+    ann.wait_to_show("recording")
+    ann.wait_to_show("\a")  # The bell rings when a turn begins.
+    ann.type(b"a")
+    wait_for("the first key", lambda: log_of("s")[-1]["event"] == "typed")
+
+    second = Terminal("host", "s", "bob")
+    second.wait_to_show("already running")
+
+    # The session outlives the host's connection, and the host comes back to the same turn.
+    ann.process.send_signal(signal.SIGHUP)
+    wait_for("the drop", lambda: log_of("s")[-1]["event"] == "dropped")
+    ann = Terminal("attach", "s", "ann")
+    ann.wait_to_show("\a")
+    ann.type(b"b")
+    wait_for("both keys", lambda: recorded() == b"ab")
+    assert {entry["turn"] for entry in log_of("s") if entry["event"] == "typed"} == {1}
+
+with cleaning_up("secret"):
+    script = f"stty -echo; '{PROGRAM}' attach secret bob; read word; test $word = hunter2 && exit 7"
+    ann = Terminal("host", "secret", "ann", "--", "sh", "-c", script)
+    ann.wait_to_show("already")  # A session can't be attached from inside itself.
+    ann.wait_to_show("\a")
+    ann.type(b"hunter2\r")
+    ann.wait_to_show("ptk: the program exited with code 7")
+    assert ann.process.wait(30) == 0
+    assert {entry["event"] for entry in log_of("secret")} & {"typed", "typed_hidden"} == {"typed_hidden"}

@@ -1,0 +1,77 @@
+"""Helpers that run the built program on real pseudo-terminals."""
+import contextlib
+import fcntl
+import json
+import os
+import struct
+import subprocess
+import termios
+import threading
+import time
+
+PROGRAM = os.environ["PROGRAM"]
+MENU = b"\x1d"
+PASTE_START, PASTE_END = b"\x1b[200~", b"\x1b[201~"
+
+# A program that asks for pastes to be marked, and saves all its input in the file "got".
+RECORDER = ["sh", "-c", r"stty raw -echo; printf '\033[?2004hrecording'; exec cat > got"]
+
+
+def wait_for(what, is_true, seconds=60):
+    deadline = time.monotonic() + seconds
+    while not is_true():
+        assert time.monotonic() < deadline, f"timed out waiting for {what}"
+        time.sleep(0.02)
+
+
+class Terminal:
+    """One person's terminal, with the program running on it."""
+
+    opened = []
+
+    def __init__(self, *arguments, columns=80, rows=24):
+        self.master, slave = os.openpty()
+        fcntl.ioctl(slave, termios.TIOCSWINSZ, struct.pack("HHHH", rows, columns, 0, 0))
+        self.process = subprocess.Popen(
+            [PROGRAM, *arguments], stdin=slave, stdout=slave, stderr=slave, start_new_session=True,
+            env={**os.environ, "TERM": "xterm-256color"},
+        )
+        os.close(slave)
+        self.output = bytearray()
+        Terminal.opened.append(self)
+        threading.Thread(target=self._read, daemon=True).start()
+
+    def _read(self):
+        with contextlib.suppress(OSError):  # The read fails once the program has exited.
+            while piece := os.read(self.master, 1 << 16):
+                self.output += piece
+
+    def type(self, keys):
+        rest = memoryview(keys)
+        while rest:
+            rest = rest[os.write(self.master, rest[: 1 << 16]) :]
+
+    def wait_to_show(self, text):
+        wait_for(f"{text!r} on the screen", lambda: text.encode() in self.output)
+
+
+@contextlib.contextmanager
+def cleaning_up(folder):
+    """Leaves no process behind, however the block ends."""
+    try:
+        yield
+    finally:
+        for terminal in Terminal.opened:
+            terminal.process.kill()
+            terminal.process.wait()
+        subprocess.run([PROGRAM, "stop", folder], capture_output=True, timeout=30)
+
+
+def log_of(folder):
+    with open(f"{folder}/log.jsonl") as log:
+        return [json.loads(line) for line in log if line.endswith("\n")]
+
+
+def recorded():
+    with open("got", "rb") as got:
+        return got.read()
