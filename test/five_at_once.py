@@ -1,0 +1,80 @@
+#!/usr/bin/env python3
+"""Five people type and paste at once without a pause, so that every handover is a forced one."""
+import random
+import re
+import sys
+import threading
+import time
+
+sys.dont_write_bytecode = True
+from terminals import (
+    MENU, PASTE_END, PASTE_START, RECORDER, Terminal, cleaning_up, log_of, recorded, wait_for,
+)
+
+NAMES = ["ann", "bob", "cy", "di", "ed"]
+
+
+def inputs_of(name):
+    """Returns a letter, a special key and a paste that nobody else sends."""
+    letter = name[0].encode()
+    control_arrow = b"\x1b[1;%dA" % (2 + NAMES.index(name))
+    return [letter, control_arrow, PASTE_START + letter * 500 + PASTE_END]
+
+
+def hammer(terminal, name, done):
+    choices = random.Random(name)
+    terminal.type(MENU + b"r")
+    while not done.is_set():
+        keys = choices.choice(inputs_of(name))
+        # A cut just after Esc or Esc [ could rightly be read as a key of its own.
+        cut = choices.randrange(3, len(keys)) if len(keys) > 3 else 0
+        terminal.type(keys[:cut])
+        time.sleep(0.01)
+        terminal.type(keys[cut:])
+
+
+def entries(event):
+    return [entry for entry in log_of("s") if entry["event"] == event]
+
+
+with cleaning_up("s"):
+    terminals = [Terminal("host", "s", "ann", "--turn", "1s", "--overtime", "100ms", "--", *RECORDER)]
+    terminals[0].wait_to_show("recording")
+    terminals += [Terminal("attach", "s", name) for name in NAMES[1:]]
+    for terminal in terminals:
+        terminal.wait_to_show("recording")
+
+    done = threading.Event()
+    typists = [
+        threading.Thread(target=hammer, args=(terminal, name, done), daemon=True)
+        for terminal, name in zip(terminals, NAMES)
+    ]
+    for typist in typists:
+        typist.start()
+    wait_for("two rounds", lambda: len(entries("turn_began")) > 10, seconds=120)
+    done.set()
+    for typist in typists:
+        typist.join()
+
+    wait_for(
+        "the program to have just what was logged",
+        lambda: recorded() == "".join(entry["text"] for entry in entries("typed")).encode(),
+    )
+
+holders = [entry["name"] for entry in entries("turn_began")]
+for start in range(len(holders) - 4):
+    assert sorted(holders[start : start + 5]) == NAMES, holders
+
+current = None
+for entry in log_of("s"):
+    if entry["event"] == "turn_began":
+        current = (entry["name"], entry["turn"])
+    elif entry["event"] == "turn_expired":
+        current = None
+    elif entry["event"] == "typed":
+        assert (entry["name"], entry["turn"]) == current, entry
+        whole_inputs = b"(%s)+" % b"|".join(map(re.escape, inputs_of(entry["name"])))
+        assert re.fullmatch(whole_inputs, entry["text"].encode()), entry
+
+assert {entry["name"] for entry in entries("typed")} == set(NAMES)
+assert entries("discarded"), "no input straddled a handover, so this showed little"
