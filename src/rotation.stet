@@ -44,6 +44,12 @@ pub type Rotation {
   claim every pub method except [start_turn] {
     @holders == old @holders and (@turn is none or old @turn is not none)
   }
+  // Nothing that the holder does, such as typing or reconnecting, buys them more time.
+  claim every pub method except [start_turn, end_due_turn] {
+    if @turn is some(turn) and old @turn is some(before) {
+      turn.due_at == before.due_at and turn.cutoff == before.cutoff
+    }
+  }
 
 pub fn Rotation.new(timing: Timing) -> Rotation { Rotation { timing } }
 
@@ -187,6 +193,9 @@ pub fn Rotation.is_anyone_waiting(self) -> Bool {
 pub fn Rotation.end_due_turn(edit self, now: MonotonicTime) -> Turn? {
   claim @members == old @members
   claim (result is not none) == (old @turn is not none and @turn is none)
+  claim if @turn is some(turn) {
+    old @turn is some(before) and turn == Turn { ..before, cutoff: turn.cutoff }
+  }
 
   // Nobody loses the keyboard early, or to nobody.
   claim if old @turn is some(turn) and @turn is none {
