@@ -26,7 +26,7 @@ pub data Entry {
   text: Text? = none,  // The keys as the program got them, the command, or why the session ended.
 }
 
-pub Entry is Json
+pub Entry is Json { is_saved = true }
 
 pub fn path(folder: Path) -> Path { "{folder}/log.jsonl" }
 
