@@ -462,12 +462,15 @@ test "a pointer marks the same text for everyone, follows it, and types nothing"
   })
 }
 
-test "a pointer stops at the first line and the last" {
+test "a pointer stops at the first line and the last, and Enter lights it however late" {
   with_session([numbered_lines(0, 30), :read_to_end], _ => {
     ann = attach_as("ann")
     press(ann, "{menu}l" + "\u{1b}[5~".repeat(5))
     expect screen_of(ann).starts_with("line 0  < you")
     press(ann, "\u{1b}[6~".repeat(5) + "k")
+    expect screen_of(ann).contains("line 29  < you")
+    wait(61s)
+    press(ann, "\r")
     expect screen_of(ann).contains("line 29  < you")
   })
 }

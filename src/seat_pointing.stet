@@ -41,7 +41,10 @@ fn Seat.move_pointer(edit self, line: Int, event: tui.Event) {
       nearest_above = others.filter(other => other < line).max()
       if (nearest_above else others.max()) is some(other) { @point_at(other) }
     }
-    :enter => @mode = :normal
+    :enter => {
+      @point_at(line)  // The server may have put the pointer out while it stood still.
+      @mode = :normal
+    }
     :escape | :char('q') => {
       @mode = :normal
       @outbox.push(:point(none))
