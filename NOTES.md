@@ -20,3 +20,32 @@
    If I'm not, the others carry on without me.
 6. Every input that reaches the program is in the log, under the name of the person who typed it.
 7. Watching and pointing never type anything, and a stuck watcher never holds up the others.
+
+## Other rules
+
+- The shared screen is as large as the smallest viewer has room for, from 20 by 5 to 1,000 by 1,000,
+  with 2,000 lines of scrollback. A change of width clears the pointers.
+- The program sees an xterm-256color. It gets no mouse events, and a paste loses its control
+  characters, apart from tabs and line breaks.
+- A paste is only known to be one if the terminal marks it, as nearly all do. An unmarked one counts
+  as fast typing, so the end of overtime can cut it.
+- A new turn starts at least half a second after the last key of the one before, so that one
+  person's Esc and another's letter aren't read as an Alt key.
+- Keys that a turn has admitted stay queued until the program reads them, even after that turn. If
+  it stops reading and its terminal fills up, Ctrl-C waits too, as on any terminal.
+- Keys count for a turn only once the typist's terminal has confirmed showing it. A terminal that
+  has never answered such a query isn't waited for.
+- Passing keeps you in the rotation, and is refused if no connected person is waiting.
+- Somebody who's away ends nobody's turn, but still gets their own if it comes up. Its clock runs
+  while they're away. Detaching on purpose has no grace period.
+- A connection counts as dropped when its `ptk` ends, so a silently dead SSH link keeps getting turns
+  until sshd notices, or until somebody attaches under that name.
+- A name is one word of up to 20 characters, and is compared exactly. Attaching under a name that's
+  in use takes over from the older connection.
+- While the log can't be written, keys are refused and the typist is told. Other entries wait.
+- The log is synced when the session ends, so a power cut can lose its last entries. A later session
+  in the same folder adds to it, and numbers its turns from 1 again.
+- A watcher's stray keys are neither sent nor logged. Late keys are logged without their text.
+- A session can't be hosted or attached from inside another, which PTK_SESSION marks.
+- Exit codes are 0, 1 for a failure and 2 for a wrong command line. The shared program's own code is
+  shown and logged, but isn't passed on.
