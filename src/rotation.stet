@@ -55,7 +55,11 @@ pub fn Rotation.new(timing: Timing) -> Rotation { Rotation { timing } }
 
 pub fn Rotation.has(self, name: Str) -> Bool { @members.any(member => member.name == name) }
 
-pub fn Rotation.is_held_by(self, name: Str) -> Bool { @turn is some(turn) and turn.holder == name }
+pub fn Rotation.is_held_by(self, name: Str) -> Bool {
+  claim result == (@turn is not none and @holders.last() == name)
+
+  @turn is some(turn) and turn.holder == name
+}
 
 // Whether keys that `name` typed during turn `number` may reach the program.
 pub fn Rotation.admits(self, name: Str, number: Int) -> Bool {
