@@ -1,4 +1,4 @@
-// Cuts a terminal's bytes into whole keys and pastes, and stamps each with the turn in which its
+// Reads a terminal's bytes as whole keys and pastes, each stamped with the turn in which its
 // first byte came. The server goes by the stamp, so a paste that straddles a handover is never
 // typed in part, nor in a later turn.
 //
@@ -7,6 +7,7 @@
 // reply was typed by somebody who hadn't seen it.
 import system
 import extra/tui
+import ./cutter { Cutter, Piece }
 
 // `turn` is none if this person didn't hold the keyboard.
 pub data Input { event: tui.Event, turn: Int? }
@@ -17,16 +18,14 @@ const reply_time = 1s
 data Unconfirmed { turn: Int?, receipt: tui.Receipt, asked_at: MonotonicTime }
 
 pub type Keyboard {
-  parser: tui.InputParser,
+  cutter: Cutter,
   turn: Int? = none,
   unconfirmed: Unconfirmed? = none,
   has_replied: Bool = false,  // A terminal that has never replied isn't waited for.
-  began_in: Int? = none,  // The stamp for the input that's under way.
   pub readonly flush_at: MonotonicTime? = none,  // When to stop waiting for the rest of a key.
 }
 
-// With a limit, the parser would give a long paste in pieces.
-pub fn Keyboard.new() -> Keyboard { Keyboard { parser: tui.InputParser.new(system.no_limit) } }
+pub fn Keyboard.new() -> Keyboard { Keyboard { cutter: Cutter.new() } }
 
 // Call this on drawing a frame that changes whether, or in which turn, this person may type.
 pub fn Keyboard.set_turn(edit self, turn: Int?, take receipt: tui.Receipt?, now: MonotonicTime) {
@@ -39,7 +38,7 @@ pub fn Keyboard.reply_due_at(self) -> MonotonicTime? { (try @unconfirmed).asked_
 
 // Whether the terminal, which does reply, should be asked again.
 pub fn Keyboard.has_lost_reply(self, now: MonotonicTime) -> Bool {
-  @has_replied and not @is_mid_input() and @reply_due_at() is some(due) and now >= due
+  @has_replied and not @cutter.is_mid_input() and @reply_due_at() is some(due) and now >= due
 }
 
 fn Keyboard.check_for_reply(edit self, event: tui.Event) {
@@ -51,39 +50,55 @@ fn Keyboard.check_for_reply(edit self, event: tui.Event) {
   @unconfirmed = none
 }
 
-fn Keyboard.is_mid_input(self) -> Bool {
-  @parser.next_timeout() is not none or @parser.bytes_to_end_paste() is not none
-}
-
 // Returns the turn that an unfinished key or paste belongs to, if there is one.
 pub fn Keyboard.unfinished_turn(self) -> Int? {
-  if @is_mid_input() { @began_in } else { none }
+  if @cutter.is_mid_input() { @cutter.began_in } else { none }
 }
 
 pub fn Keyboard.read(edit self, bytes: [u8], now: MonotonicTime) -> List<Input> {
-  if not @is_mid_input() { @began_in = @turn }
-  @parser.push(bytes)
-  @take_inputs(now)
+  var inputs = List<Input>(), pieces = List<Piece>()
+  for byte in bytes {
+    @cutter.push(byte, @turn, edit pieces)
+    if pieces.is_empty() { continue }
+    for piece in pieces { @add_inputs(piece, edit inputs) }
+    pieces.clear()
+  }
+
+  wait = if @cutter.front.size <= 2 { 50ms } else { 1s }
+  @flush_at = if @cutter.is_mid_input() and not @cutter.is_pasting() { now + wait } else { none }
+  inputs
 }
 
 // Returns a key such as Esc, once it's clear that it isn't the start of a longer one.
 pub fn Keyboard.read_silence(edit self, now: MonotonicTime) -> List<Input> {
+  var inputs = List<Input>()
   if @flush_at is some(time) and now >= time {
-    @parser.flush()
-    return @take_inputs(now)
+    @flush_at = none
+    if @cutter.give_up() is some(piece) { @add_inputs(piece, edit inputs) }
   }
 
-  []
+  inputs
 }
 
-fn Keyboard.take_inputs(edit self, now: MonotonicTime) -> List<Input> {
-  var inputs = List<Input>()
-  while @parser.next() is some(event) {
+fn Keyboard.add_inputs(edit self, piece: Piece, edit inputs: List<Input>) {
+  for event in take events_of(piece) {
     @check_for_reply(event)
-    inputs.push(Input { event, turn: @began_in })
-    @began_in = @turn
+    inputs.push(Input { event, turn: piece.turn })
   }
+}
 
-  @flush_at = @parser.next_timeout().map(wait => now + wait)
-  inputs
+fn events_of(piece: Piece) -> List<tui.Event> {
+  pasted = piece.pasted() else return parse(piece.bytes[piece.given..])
+  var events = List<tui.Event>()
+  if piece.bytes[1] == cutter.escape { events.push(:key(:escape, :plain)) }
+  events.push(:paste(pasted.utf8_lossy()))
+  events
+}
+
+fn parse(bytes: [u8]) -> List<tui.Event> {
+  var parser = tui.InputParser.new(system.no_limit), events = List<tui.Event>()
+  parser.push(bytes)
+  parser.flush()
+  while parser.next() is some(event) { events.push(event) }
+  events
 }

@@ -4,6 +4,10 @@ table Sample | sent: Str {
   arrow      | "\u{1b}[1;5A"
   alt        | "\u{1b}b"
   function   | "\u{1b}OP"
+  alt_emoji  | "\u{1b}🎹"
+  alt_arrow  | "\u{1b}\u{1b}[A"
+  console_f2 | "\u{1b}[[B"
+  rxvt_ins   | "\u{1b}[2$"
   paste      | "\u{1b}[200~ls\r\u{1d}d\u{1b}[201~"
 }
 
@@ -14,6 +18,10 @@ fn Sample.event(self) -> tui.Event {
     :arrow => :key(:up, :ctrl)
     :alt => :key(:char('b'), :alt)
     :function => :key(:function(1), :plain)
+    :alt_emoji => :key(:char('🎹'), :alt)
+    :alt_arrow => :key(:up, :alt)
+    :console_f2 => :key(:function(2), :plain)
+    :rxvt_ins => :key(:insert, :shift)
     :paste => :paste("ls\r\u{1d}d")
   }
 }
@@ -47,4 +55,23 @@ test "Esc arrives after a silence, but no silence ends a paste" {
   expect keyboard.read_silence(now + 50ms) == [Input { event: :key(:escape, :plain), turn: 1 }]
   expect keyboard.read("\u{1b}[200~ls", now) == [] and keyboard.read_silence(now + 1h) == []
   expect keyboard.unfinished_turn() == 1
+}
+
+test "a paste is one paste, of its first byte's turn, even if a silence ends its opening mark" {
+  var keyboard = Keyboard.new()
+  now = Clock.monotonic()
+  cut = each(1..6)
+  keyboard.set_turn(1, none, now)
+  _ = keyboard.read(Sample.paste.sent[..cut], now)
+  _ = keyboard.read_silence(now + 1h)
+  keyboard.set_turn(3, none, now + 1h)
+  inputs = keyboard.read(Sample.paste.sent[cut..], now + 1h)
+  expect inputs == [Input { event: Sample.paste.event(), turn: 1 }]
+}
+
+test "Esc is still a key if a paste or the terminal's reply comes right behind it" {
+  (sent, event) = each((Sample.paste.sent, Sample.paste.event()), ("\u{1b}[5;7R", :answer(6, 4)))
+  var keyboard = Keyboard.new()
+  events = keyboard.read("\u{1b}{sent}", Clock.monotonic()).map(input => input.event)
+  expect events == [:key(:escape, :plain), event]
 }

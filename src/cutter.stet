@@ -1,0 +1,91 @@
+// Cuts a terminal's bytes into pieces, each of which is one key, paste or reply, and stamps each
+// with the turn in which its first byte came. It doesn't say which key a piece is.
+
+pub const escape: u8 = 0x1b
+const paste_start: [u8] = "\u{1b}[200~"
+const paste_end: [u8] = "\u{1b}[201~"
+
+// The first `given` bytes were in an earlier piece too, which a silence ended.
+pub data Piece { bytes: List<u8>, given: Size, turn: Int? } where given < bytes.size
+
+// `front` is the start of a key or a paste, which began in the turn `began_in`. Its first `given`
+// bytes have been given out already, and are only kept in case the rest is still coming.
+pub type Cutter {
+  pub readonly front: List<u8> = [],
+  pub readonly given: Size = 0,
+  pub readonly began_in: Int? = none,
+} where given <= front.size
+
+pub fn Cutter.new() -> Cutter { Cutter {} }
+
+pub fn Cutter.is_mid_input(self) -> Bool { @given < @front.size }
+
+pub fn Cutter.is_pasting(self) -> Bool { is_paste(@front) }
+
+// Takes a byte that came in this turn, and adds the pieces that it ends to `pieces`.
+pub fn Cutter.push(edit self, byte: u8, turn: Int?, edit pieces: List<Piece>) {
+  if not @is_continued_by(byte) {
+    @end_piece(edit pieces)
+    @began_in = turn
+  }
+
+  @front.push(byte)
+  if is_whole(@front) { @end_piece(edit pieces) }
+}
+
+// Stops waiting for the rest of a key, and returns what there is of it. A paste goes on waiting.
+pub fn Cutter.give_up(edit self) -> Piece? {
+  if not @is_mid_input() or @is_pasting() { return none }
+  piece = Piece { bytes: @front, given: @given, turn: @began_in }
+  @front = copy without_alt(@front)
+  @given = @front.size
+  piece
+}
+
+fn Cutter.end_piece(edit self, edit pieces: List<Piece>) {
+  given = replace(edit @given, 0)
+  bytes = replace(edit @front, [])
+  if given < bytes.size { pieces.push(Piece { bytes, given, turn: @began_in }) }
+}
+
+fn Cutter.is_continued_by(self, byte: u8) -> Bool {
+  if @is_pasting() { return true }
+  match without_alt(@front) {
+    [] => false
+    [0x1b] if @given > 0 => byte == '['  // Any other key after Esc mustn't be held up.
+    [0x1b] => byte != escape or @front.size == 1
+    [0x1b, '[' | 'O', ..] => ' ' <= byte <= '~'
+    else => 0x80 <= byte < 0xc0  // It's the next byte of a character.
+  }
+}
+
+fn is_whole(bytes: [u8]) -> Bool {
+  if is_paste(bytes) { return bytes.ends_with(paste_end) }
+  key = without_alt(bytes)
+  match key {
+    [] | [0x1b] | [0x1b, '[' | 'O'] => false
+    [0x1b, '[', '['] => false  // The Linux console's F1 to F5 begin like this.
+    [0x1b, '[' | 'O', ..] => not ('0' <= key[key.size - 1] <= '?')
+    [0x1b, first, ..] => key.size > char_size(first)
+    [first, ..] => key.size >= char_size(first)
+  }
+}
+
+fn is_paste(bytes: [u8]) -> Bool { without_alt(bytes).starts_with(paste_start) }
+
+// Returns what's between the marks, if this is a paste.
+pub fn Piece.pasted(self) -> [u8]? {
+  (try without_alt(@bytes).strip_prefix(paste_start)).strip_suffix(paste_end)
+}
+
+// Some terminals send Alt with a special key as an extra Esc in front of it.
+pub fn without_alt(bytes: [u8]) -> [u8] {
+  if bytes is [0x1b, 0x1b, ..] { bytes[1..] } else { bytes }
+}
+
+table char_size(first_byte: u8) -> Int {
+  0xc2..=0xdf => 2
+  0xe0..=0xef => 3
+  0xf0..=0xf4 => 4
+  else        => 1
+}
