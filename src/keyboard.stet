@@ -9,7 +9,8 @@ import system
 import extra/tui
 import ./cutter { Cutter, Piece }
 
-// `turn` is none if this person didn't hold the keyboard.
+// `turn` is none if this person didn't hold the keyboard. An `unknown` event is typed as its bytes,
+// which may be a special key that has no name here, or ordinary keys that came right behind Esc.
 pub data Input { event: tui.Event, turn: Int? }
 
 // A reply that hasn't come in this long may have been lost, as it is inside a paste.
@@ -88,14 +89,27 @@ fn Keyboard.add_inputs(edit self, piece: Piece, edit inputs: List<Input>) {
 }
 
 fn events_of(piece: Piece) -> List<tui.Event> {
-  pasted = piece.pasted() else return parse(piece.bytes[piece.given..])
+  pasted = piece.pasted() else return keys_of(piece.bytes[piece.given..])
   var events = List<tui.Event>()
   if piece.bytes[1] == cutter.escape { events.push(:key(:escape, :plain)) }
   events.push(:paste(pasted.utf8_lossy()))
   events
 }
 
-fn parse(bytes: [u8]) -> List<tui.Event> {
+// Whether these bytes are likelier to be Esc and some typing, as in vim, than the special key or
+// the report that some terminal sends in this way. Naming them would change or lose them.
+fn is_likely_typing(bytes: [u8]) -> Bool {
+  match cutter.without_alt(bytes) {
+    [0x1b, '[', last] => not "ABCDFHZ".bytes.has(last)
+    [0x1b, 'O', last] => not "ABCDFHPQRS".bytes.has(last)
+    [0x1b, '[', '0'..='9' | '[' | '<', ..] | [0x1b, 'O', '1', ';', '1'..='9', ..] => false
+    [0x1b, '[' | 'O', _, ..] => true
+    else => false
+  }
+}
+
+fn keys_of(bytes: [u8]) -> List<tui.Event> {
+  if is_likely_typing(bytes) { return [:unknown(bytes)] }
   var parser = tui.InputParser.new(system.no_limit), events = List<tui.Event>()
   parser.push(bytes)
   parser.flush()

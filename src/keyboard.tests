@@ -75,3 +75,33 @@ test "Esc is still a key if a paste or the terminal's reply comes right behind i
   events = keyboard.read("\u{1b}{sent}", Clock.monotonic()).map(input => input.event)
   expect events == [:key(:escape, :plain), event]
 }
+
+// Returns what a program gets for these bytes, if it uses the arrows' other form, as vim does.
+fn typed_by(bytes: [u8], pane: tui.Pane) -> List<u8> {
+  var keyboard = Keyboard.new()
+  keyboard.read(concat([bytes, "\r"]), Clock.monotonic()).flat_map(input => match input.event {
+    :unknown(raw) => raw
+    else => pane.encode_event(input.event, 0, 0)
+  })
+}
+
+test "Esc and any keys behind it are typed as they came, unless they spell a special key" {
+  set_time_limit(120s)
+  var pane = tui.Pane.new(80, 24, 0)
+  _ = pane.push("\u{1b}[?1h")
+  front = each("\u{1b}", "\u{1b}\u{1b}", "\u{1b}O", "\u{1b}[", "\u{1b}P", "\u{1b}]", "\u{1b}_")
+  for first in 0..128 {
+    for second in "\r\u{1b} 1;?ADMPadhu~".bytes {
+      sent = concat([front.bytes, [u8(first), second]])
+      if not spells_special_key(sent) { expect typed_by(sent, pane) == concat([sent, "\r"]) }
+    }
+  }
+}
+
+// These are sent in the form that the program has asked for.
+fn spells_special_key(sent: [u8]) -> Bool {
+  sent is [0x1b, '[', 'A'..='D' | 'F' | 'H', ..]
+    | [0x1b, '[', '[', 'A'..='E']
+    | [0x1b, '[', '0'..='9', _]
+    | [0x1b, 0x1b, '[' | 'O', 'A'..='D' | 'P']
+}

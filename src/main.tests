@@ -356,6 +356,31 @@ test "the holder types, and a watcher doesn't" {
   })
 }
 
+test "ordinary keys that arrive together all reach the program, and the log" {
+  keys = "\u{1b}" + each("Ohello", "Oand", "O12 x", "[Mabc", "[[zz", "[I", "P1jj", "_Gx", "[E")
+  with_ann_and_bob((ann, bob) => {
+    press(bob, keys)
+    press(ann, keys)
+    expect program_input() == keys and logged().last() == "typed ann {keys}"
+  })
+}
+
+test "no part of a key that has no name is typed from the menu, or while pointing" {
+  with_ann_and_bob((ann, _) => {
+    press(ann, "{menu}\u{1b}[E{menu}l\u{1b}[E\ra")
+    expect program_input() == "a"
+  })
+}
+
+test "mouse reports and bytes that aren't text are never typed" {
+  with_ann_and_bob((ann, _) => {
+    press(ann, "\u{1b}[<0;1;1Ma")
+    var again = Probe("ann")
+    again.say(:keys(1, [:unknown([0xff]), :key(:char('b'), :plain)]))
+    expect program_input() == "ab"
+  })
+}
+
 test "a handover waits for a slow paste, in which the menu key means nothing" {
   with_ann_and_bob((ann, bob) => {
     wait(58s)

@@ -82,7 +82,7 @@ pub fn Seat.press(edit self, take input: Input) {
   }
 
   event = input.event
-  if event is not :key(..) | :paste(_) { return }
+  if event is not :key(..) | :paste(_) | :unknown(_) { return }
   @notice = none
   match @mode {
     :normal => if is_menu_key(event) { @mode = :menu } else { @send_keys(input) }

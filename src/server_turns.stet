@@ -44,7 +44,7 @@ fn Server.type_keys(edit self, id: Int, name: Str, turn: Int, events: [tui.Event
   }
 
   last = events.last() else return
-  keys = events.flat_map(event => @pane.encode_event(event, 0, 0))
+  keys = events.flat_map(event => @encode(event))
   if keys.is_empty() { return }
 
   is_password = Exec.modes(@terminal) is :ok(modes) and modes.hides_lines()
@@ -54,6 +54,12 @@ fn Server.type_keys(edit self, id: Int, name: Str, turn: Int, events: [tui.Event
 
   @write_keys(keys)
   @rotation.note_input(ends_line(last), Clock.monotonic())
+}
+
+// Returns what the program is sent for an event. Bytes that aren't text couldn't be logged.
+fn Server.encode(self, event: tui.Event) -> List<u8> {
+  if event is :unknown(bytes) and bytes.is_ascii() { return bytes }
+  @pane.encode_event(event, 0, 0)
 }
 
 // The queue has no limit for keys, so they're only lost if the program has closed its terminal.
