@@ -63,7 +63,7 @@ pub fn run(take connection: net.Conn, name: Name, wants_turn: Bool) -> Text {
 fn Client.run_round(edit self, screen: terminal.Screen) {
   for message in @seat.take_outbox() { _ = @link.send(:server, protocol.encode(message)) }
 
-  wake_at = [@keyboard.flush_at, @draw_at()].filter_map(time => time).min()
+  wake_at = [@keyboard.flush_at(@seat.own_clock()), @draw_at()].filter_map(time => time).min()
   wait = wake_at.map(time => time - Clock.monotonic()) else forever
   (_, _, is_resized, read) = tasks.race(
     () => @link.wait(),
@@ -76,7 +76,7 @@ fn Client.run_round(edit self, screen: terminal.Screen) {
   @changed_at = @changed_at else now
   inputs = match read {
     :ok(bytes) => @keyboard.read(bytes, now)
-    :timed_out | :canceled => @keyboard.read_silence(now)
+    :timed_out | :canceled => @keyboard.read_silence(@seat.own_clock(), now)
     :closed | :failed(_) | :malformed => fail error.other("the terminal has closed")
   }
 

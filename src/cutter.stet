@@ -2,6 +2,7 @@
 // with the turn in which its first byte came. It doesn't say which key a piece is.
 
 pub const escape: u8 = 0x1b
+const menu_key: u8 = 0x1d
 const paste_start: [u8] = "\u{1b}[200~"
 const paste_end: [u8] = "\u{1b}[201~"
 
@@ -53,6 +54,7 @@ fn Cutter.is_continued_by(self, byte: u8) -> Bool {
   match without_alt(@front) {
     [] => false
     [0x1b] if @given > 0 => byte == '['  // Any other key after Esc mustn't be held up.
+    [0x1b] if byte == menu_key => false  // It opens the menu even while Esc is being held.
     [0x1b] => byte != escape or @front.size == 1
     [0x1b, '[' | 'O', ..] => ' ' <= byte <= '~'
     else => 0x80 <= byte < 0xc0  // It's the next byte of a character.

@@ -8,6 +8,7 @@
 import system
 import extra/tui
 import ./cutter { Cutter, Piece }
+import ./protocol { TurnClock }
 
 // `turn` is none if this person didn't hold the keyboard. An `unknown` event is typed as its bytes,
 // which may be a special key that has no name here, or ordinary keys that came right behind Esc.
@@ -23,7 +24,7 @@ pub type Keyboard {
   turn: Int? = none,
   unconfirmed: Unconfirmed? = none,
   has_replied: Bool = false,  // A terminal that has never replied isn't waited for.
-  pub readonly flush_at: MonotonicTime? = none,  // When to stop waiting for the rest of a key.
+  read_at: MonotonicTime = MonotonicTime.distant_past(),
 }
 
 pub fn Keyboard.new() -> Keyboard { Keyboard { cutter: Cutter.new() } }
@@ -65,17 +66,50 @@ pub fn Keyboard.read(edit self, bytes: [u8], now: MonotonicTime) -> List<Input> 
     pieces.clear()
   }
 
-  wait = if @cutter.front.size <= 2 { 50ms } else { 1s }
-  @flush_at = if @cutter.is_mid_input() and not @cutter.is_pasting() { now + wait } else { none }
+  @read_at = now
   inputs
 }
 
-// Returns a key such as Esc, once it's clear that it isn't the start of a longer one.
-pub fn Keyboard.read_silence(edit self, now: MonotonicTime) -> List<Input> {
+// What the bytes that are being held would be, if no more came.
+type Front =
+  | escape
+  | typing     // It's Alt-[, Alt-O, or Esc and some keys.
+  | late_keys  // They came after a silence that ended Esc, Alt-[ or Alt-O.
+  | fragment   // It's nothing that anybody types.
+
+fn Keyboard.front(self) -> Front? {
+  if not @cutter.is_mid_input() or @cutter.is_pasting() { return none }
+  if @cutter.given > 0 { return :late_keys }
+  match cutter.without_alt(@cutter.front) {
+    [0x1b] => :escape
+    [0x1b, '[', '0'..='9', ..] => :fragment
+    [0x1b, '[' | 'O', ..] => :typing
+    else => :fragment
+  }
+}
+
+// How long a silence it takes to end a key, or none if only the next byte does. Once the front of
+// a special key has gone to the program, a handover would cut off the rest, so the wait is longer
+// when one is near. Esc is pressed too often to wait for long.
+table patience(front: Front, clock: TurnClock) -> Duration? {
+  :escape    | :running(0..=2) or :overtime(0..=2) => 1s
+  :escape    | _                                   => 50ms
+  :typing    | :running(0..=15) or :overtime(_)    => none
+  :typing    | _                                   => 1s
+  :late_keys | _                                   => 50ms
+  :fragment  | _                                   => none
+}
+
+// Returns when to stop waiting for the rest of a key. `clock` is that of this person's turn.
+pub fn Keyboard.flush_at(self, clock: TurnClock) -> MonotonicTime? {
+  @read_at + try patience(try @front(), clock)
+}
+
+// Returns a key such as Esc, once it's unlikely to be the start of a longer one.
+pub fn Keyboard.read_silence(edit self, clock: TurnClock, now: MonotonicTime) -> List<Input> {
   var inputs = List<Input>()
-  if @flush_at is some(time) and now >= time {
-    @flush_at = none
-    if @cutter.give_up() is some(piece) { @add_inputs(piece, edit inputs) }
+  if @flush_at(clock) is some(time) and now >= time and @cutter.give_up() is some(piece) {
+    @add_inputs(piece, edit inputs)
   }
 
   inputs

@@ -52,8 +52,10 @@ test "Esc arrives after a silence, but no silence ends a paste" {
   now = Clock.monotonic()
   keyboard.set_turn(1, none, now)
   expect keyboard.read("\u{1b}", now) == [] and keyboard.unfinished_turn() == 1
-  expect keyboard.read_silence(now + 50ms) == [Input { event: :key(:escape, :plain), turn: 1 }]
-  expect keyboard.read("\u{1b}[200~ls", now) == [] and keyboard.read_silence(now + 1h) == []
+  expect keyboard.read_silence(:unlimited, now + 50ms)
+    == [Input { event: :key(:escape, :plain), turn: 1 }]
+  expect keyboard.read("\u{1b}[200~ls", now) == []
+    and keyboard.read_silence(:unlimited, now + 1h) == []
   expect keyboard.unfinished_turn() == 1
 }
 
@@ -63,7 +65,8 @@ test "a paste is one paste, of its first byte's turn, even if a silence ends its
   cut = each(1..6)
   keyboard.set_turn(1, none, now)
   _ = keyboard.read(Sample.paste.sent[..cut], now)
-  _ = keyboard.read_silence(now + 1h)
+  early = keyboard.read_silence(:unlimited, now + 1h)
+  expect early.size == if cut <= 2 { 1 } else { 0 }  // Esc and Alt-[ are keys too.
   keyboard.set_turn(3, none, now + 1h)
   inputs = keyboard.read(Sample.paste.sent[cut..], now + 1h)
   expect inputs == [Input { event: Sample.paste.event(), turn: 1 }]
@@ -104,4 +107,26 @@ fn spells_special_key(sent: [u8]) -> Bool {
     | [0x1b, '[', '[', 'A'..='E']
     | [0x1b, '[', '0'..='9', _]
     | [0x1b, 0x1b, '[' | 'O', 'A'..='D' | 'P']
+}
+
+test "a key that may be the front of a longer one waits longer near a handover" {
+  (sent, clock, wait): (Str, TurnClock, Duration?) = each(
+    ("\u{1b}", :running(3), 50ms),
+    ("\u{1b}", :overtime(3), 50ms),
+    ("\u{1b}", :running(2), 1s),
+    ("\u{1b}", :overtime(2), 1s),
+    ("\u{1b}[", :unlimited, 1s),
+    ("\u{1b}O", :running(16), 1s),
+    ("\u{1b}O1", :running(16), 1s),
+    ("\u{1b}[", :running(15), none),
+    ("\u{1b}O", :overtime(20), none),
+    ("\u{1b}[1;", :unlimited, none),
+  )
+
+  var keyboard = Keyboard.new()
+  now = Clock.monotonic()
+  expect keyboard.read(sent, now) == []
+  expect keyboard.read_silence(clock, now + (wait else 1h) - 1ms) == []
+  expect keyboard.read_silence(clock, now + (wait else 24h)).size
+    == if wait is none { 0 } else { 1 }
 }

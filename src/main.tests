@@ -14,9 +14,13 @@ with scenarios
 
 // Runs a scene beside a session in the folder s, whose program takes these steps.
 fn with_session(steps: [ScriptStep], scene: fn(HostProcess)) {
+  with_options("--turn 60s", steps, scene)
+}
+
+fn with_options(options: Str, steps: [ScriptStep], scene: fn(HostProcess)) {
   scenarios.run(main, autostart: false, () => {
     Exec.register("shell", Script { steps })
-    session = start_command("serve --turn 60s s shell")
+    session = start_command("serve {options} s shell")
     _ = tasks.sleep(100ms)
     scene(session)
   })
@@ -416,6 +420,90 @@ test "a paste that began before my turn isn't typed in it" {
   })
 }
 
+// Returns something that takes several bytes, and a place to cut it. A paste is cut in either mark.
+fn each_cut_input() -> (List<u8>, Int) {
+  input = each("\u{1b}[A", "\u{1b}[1;5A", "\u{1b}OP", "\u{1b}b", "é", "{paste_start}x{paste_end}")
+  (copy input.bytes, each(1..input.size))
+}
+
+// Runs a scene that begins 100ms before ann's turn is cut off, with bob waiting.
+fn just_before_cutoff(scene: fn(HostProcess, HostProcess)) {
+  with_options("--turn 1s --overtime 0s", [:stdout("\u{1b}[?2004h"), :read_to_end], _ => {
+    ann = attach_as("ann")
+    bob = attach_as("bob")
+    press(ann, "{menu}r")
+    press(bob, "{menu}r")
+    wait(500ms)
+    scene(ann, bob)
+  })
+}
+
+test "no part of a key or a paste is typed if my turn ends in a silence inside it" {
+  (input, cut) = each_cut_input()
+  just_before_cutoff((ann, bob) => {
+    ann.type_bytes(input[..cut])
+    wait(300ms)
+    ann.type_bytes(input[cut..])
+    wait(400ms)
+    press(bob, "b")
+    expect program_input() == "b" and logged().has("discarded ann")
+  })
+}
+
+test "no part of a key or a paste is typed if my turn begins in a silence inside it" {
+  (input, cut) = each_cut_input()
+
+  // This is Esc and then typing, for all that a terminal which never replies can show.
+  if input[..cut] == "\u{1b}".bytes and input[cut] != '[' { return }
+  just_before_cutoff((_, bob) => {
+    bob.type_bytes(input[..cut])
+    wait(300ms)
+    bob.type_bytes(input[cut..])
+    press(bob, "b")
+    expect program_input() == "b"
+  })
+}
+
+test "a handover waits out a silence inside a key or a paste" {
+  (input, cut) = each_cut_input()
+  with_ann_and_bob((ann, bob) => {
+    wait(59s)
+    ann.type_bytes(input[..cut])
+    wait(if cut == 1 { 500ms } else { 15s })
+    press(bob, "X")
+    ann.type_bytes(input[cut..])
+    wait(6s)
+    press(bob, "b")
+
+    // Esc goes ahead, since overtime has begun and has long to run. A paste is still a paste.
+    extra = if cut == 1 and input.starts_with(paste_start) { "\u{1b}" } else { "" }
+    expect program_input().bytes == concat([extra.bytes, input, "b"])
+  })
+}
+
+test "Esc, Alt-[ and Alt-O reach the program by themselves, and [ isn't held up after Esc" {
+  with_ann_and_bob((ann, _) => {
+    press(ann, "\u{1b}")
+    press(ann, "[")
+    expect program_input() == "\u{1b}["
+    key = each("\u{1b}[", "\u{1b}O")
+    press(ann, key)
+    wait(1s)
+    expect program_input() == "\u{1b}[{key}"
+  })
+}
+
+test "I can press Esc and then pass in my turn's last seconds" {
+  with_ann_and_bob((ann, bob) => {
+    wait(58s)
+    press(ann, "\u{1b}")
+    press(ann, "{menu}p")
+    wait(500ms)
+    press(bob, "b")
+    expect program_input() == "\u{1b}b" and logged().has("passed ann")
+  })
+}
+
 // Plays a terminal that replies to what it's shown, at the far end of a link that may stall.
 type Link { client: HostProcess, pane: tui.Pane = tui.Pane.new(80, 24, 0), shown: Size = 0 }
 
@@ -435,6 +523,21 @@ test "keys that a stalled link delivers in my next turn are discarded" {
     press(ann, "X{menu}p" + link.catch_up() + "c")
     expect program_input() == "abc" and logged().has("discarded ann")
     expect screen_of(ann).contains("YOUR TURN")
+  })
+}
+
+test "no part of a key or a paste is typed if a link stalls inside it until my turn" {
+  (input, cut) = each_cut_input()
+  with_ann_and_bob((_, bob) => {
+    var link = Link { client: bob }
+    press(bob, link.catch_up())
+    bob.type_bytes(input[..cut])
+    wait(70s)
+    bob.type_bytes(input[cut..])
+    press(bob, link.catch_up())
+    wait(1s)
+    press(bob, "[")
+    expect program_input() == "["
   })
 }
 

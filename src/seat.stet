@@ -2,7 +2,7 @@
 // It uses no ports. What it has to tell the server collects in `outbox`.
 import extra/tui
 import ./keyboard { Input }
-import ./protocol { Name, Pointer, Refusal, ScreenSize, Status, ToServer, ToViewer }
+import ./protocol { Name, Pointer, Refusal, ScreenSize, Status, ToServer, ToViewer, TurnClock }
 
 part seat_drawing, seat_pointing
 
@@ -42,6 +42,11 @@ pub fn Seat.resize(edit self, terminal: (Int, Int)) { @outbox.push(:resize(room_
 // Returns the number of the current turn, if it's this person's.
 pub fn Seat.own_turn(self) -> Int? {
   if @status.turn is some(turn) and turn.holder == @name { turn.number } else { none }
+}
+
+// Returns how long this person's turn has left. Somebody who has none has no handover to fear.
+pub fn Seat.own_clock(self) -> TurnClock {
+  if @status.turn is some(turn) and turn.holder == @name { turn.clock } else { :unlimited }
 }
 
 pub fn Seat.receive(edit self, take message: ToViewer) {
