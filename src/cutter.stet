@@ -1,6 +1,8 @@
 // Cuts a terminal's bytes into pieces, each of which is one key, paste or reply, and stamps each
 // with the turn in which its first byte came. It doesn't say which key a piece is.
 
+part cutter_rules
+
 pub const escape: u8 = 0x1b
 const menu_key: u8 = 0x1d
 const paste_start: [u8] = "\u{1b}[200~"
@@ -16,6 +18,8 @@ pub type Cutter {
   pub readonly given: Size = 0,
   pub readonly began_in: Int? = none,
 } where given <= front.size
+  claim @front is not [0x1b, 0x1b, 0x1b, ..]
+  claim if is_paste(@front) { @given < @front.size }
 
 pub fn Cutter.new() -> Cutter { Cutter {} }
 
@@ -23,19 +27,42 @@ pub fn Cutter.is_mid_input(self) -> Bool { @given < @front.size }
 
 pub fn Cutter.is_pasting(self) -> Bool { is_paste(@front) }
 
-// Takes a byte that came in this turn, and adds the pieces that it ends to `pieces`.
-pub fn Cutter.push(edit self, byte: u8, turn: Int?, edit pieces: List<Piece>) {
+// Takes a byte that came in this turn, and returns the pieces that it ends.
+pub fn Cutter.push(edit self, byte: u8, turn: Int?) -> List<Piece> {
+  // No byte is lost, repeated or moved.
+  claim result.flat_map(piece => piece.bytes[piece.given..]) + @front[@given..]
+    == (old @front)[old @given..] + [byte]
+
+  // Whatever began with this byte has this turn, and whatever began earlier keeps its own.
+  claim every piece in result {
+    is_stamped_right(piece.bytes, piece.turn, old self, byte, turn)
+  }
+
+  claim if not @front.is_empty() { is_stamped_right(@front, @began_in, old self, byte, turn) }
+
+  var pieces = List<Piece>()
   if not @is_continued_by(byte) {
-    @end_piece(edit pieces)
+    if @take_front() is some(piece) { pieces.push(piece) }
     @began_in = turn
   }
 
   @front.push(byte)
-  if is_whole(@front) { @end_piece(edit pieces) }
+  if is_whole(@front) and @take_front() is some(piece) { pieces.push(piece) }
+  pieces
 }
 
 // Stops waiting for the rest of a key, and returns what there is of it. A paste goes on waiting.
 pub fn Cutter.give_up(edit self) -> Piece? {
+  claim (result is not none) == ((old self).is_mid_input() and not (old self).is_pasting())
+  claim if result is some(piece) {
+    piece.bytes == old @front
+      and piece.given == old @given
+      and piece.turn == old @began_in
+      and not @is_mid_input()
+  } else {
+    self == old self
+  }
+
   if not @is_mid_input() or @is_pasting() { return none }
   piece = Piece { bytes: @front, given: @given, turn: @began_in }
   @front = copy without_alt(@front)
@@ -43,10 +70,10 @@ pub fn Cutter.give_up(edit self) -> Piece? {
   piece
 }
 
-fn Cutter.end_piece(edit self, edit pieces: List<Piece>) {
+fn Cutter.take_front(edit self) -> Piece? {
   given = replace(edit @given, 0)
   bytes = replace(edit @front, [])
-  if given < bytes.size { pieces.push(Piece { bytes, given, turn: @began_in }) }
+  if given < bytes.size { Piece { bytes, given, turn: @began_in } } else { none }
 }
 
 fn Cutter.is_continued_by(self, byte: u8) -> Bool {

@@ -58,12 +58,9 @@ pub fn Keyboard.unfinished_turn(self) -> Int? {
 }
 
 pub fn Keyboard.read(edit self, bytes: [u8], now: MonotonicTime) -> List<Input> {
-  var inputs = List<Input>(), pieces = List<Piece>()
+  var inputs = List<Input>()
   for byte in bytes {
-    @cutter.push(byte, @turn, edit pieces)
-    if pieces.is_empty() { continue }
-    for piece in pieces { @add_inputs(piece, edit inputs) }
-    pieces.clear()
+    for piece in @cutter.push(byte, @turn) { @add_inputs(piece, edit inputs) }
   }
 
   @read_at = now
