@@ -26,11 +26,19 @@ pub type Keyboard {
   has_replied: Bool = false,  // A terminal that has never replied isn't waited for.
   read_at: MonotonicTime = MonotonicTime.distant_past(),
 }
+  claim if @unconfirmed is some(waiting) { not waiting.receipt.is_confirmed() }
 
 pub fn Keyboard.new() -> Keyboard { Keyboard { cutter: Cutter.new() } }
 
 // Call this on drawing a frame that changes whether, or in which turn, this person may type.
 pub fn Keyboard.set_turn(edit self, turn: Int?, take receipt: tui.Receipt?, now: MonotonicTime) {
+  proved require if receipt is some(asked) { not asked.is_confirmed() }
+
+  // What has begun to arrive keeps its turn, and a terminal that replies has to confirm a new one.
+  claim @cutter == old @cutter
+  claim @turn == if old @has_replied and old receipt is not none { old @turn } else { turn }
+  claim if @unconfirmed is some(waiting) { waiting.turn == turn }
+
   if receipt is none or not @has_replied { @turn = turn }
   @unconfirmed = receipt.map(asked => Unconfirmed { turn, receipt: asked, asked_at: now })
 }
@@ -44,6 +52,12 @@ pub fn Keyboard.has_lost_reply(self, now: MonotonicTime) -> Bool {
 }
 
 fn Keyboard.check_for_reply(edit self, event: tui.Event) {
+  // Only the terminal's reply changes the turn that new keys get.
+  claim @cutter == old @cutter
+  claim if @turn != old @turn {
+    event is :answer(..) and old @unconfirmed is some(waiting) and @turn == waiting.turn
+  }
+
   edit waiting = @unconfirmed else return
   waiting.receipt.handle_event(event)
   if not waiting.receipt.is_confirmed() { return }
@@ -58,13 +72,28 @@ pub fn Keyboard.unfinished_turn(self) -> Int? {
 }
 
 pub fn Keyboard.read(edit self, bytes: [u8], now: MonotonicTime) -> List<Input> {
-  var inputs = List<Input>()
-  for byte in bytes {
-    for piece in @cutter.push(byte, @turn) { @add_inputs(piece, edit inputs) }
-  }
+  // Each byte is read once, in order.
+  claim before Keyboard.read_byte(_, byte, _) { bytes.get(Keyboard.read_byte.calls.size) == byte }
+  claim Keyboard.read_byte.calls.size == bytes.size and @read_at == now
 
+  var inputs = List<Input>()
+  for byte in bytes { @read_byte(byte, edit inputs) }
   @read_at = now
   inputs
+}
+
+fn Keyboard.read_byte(edit self, byte: u8, edit inputs: List<Input>) {
+  // The byte is stamped with the confirmed turn, and each input with the turn of its piece.
+  claim Cutter.push.calls.size == 1
+  claim last Cutter.push(_, pushed, turn) returned pieces
+    and pushed == byte
+    and turn == old @turn
+    and inputs == old inputs + pieces.flat_map(piece => inputs_of(piece))
+
+  for input in take @cutter.push(byte, @turn).flat_map(piece => inputs_of(piece)) {
+    @check_for_reply(input.event)
+    inputs.push(input)
+  }
 }
 
 // What the bytes that are being held would be, if no more came.
@@ -104,19 +133,36 @@ pub fn Keyboard.flush_at(self, clock: TurnClock) -> MonotonicTime? {
 
 // Returns a key such as Esc, once it's unlikely to be the start of a longer one.
 pub fn Keyboard.read_silence(edit self, clock: TurnClock, now: MonotonicTime) -> List<Input> {
-  var inputs = List<Input>()
-  if @flush_at(clock) is some(time) and now >= time and @cutter.give_up() is some(piece) {
-    @add_inputs(piece, edit inputs)
+  spec held = old @cutter
+  spec front = cutter.without_alt(held.front)
+
+  claim every input in result { input.turn == held.began_in }
+  claim if @cutter == held { result.is_empty() } else { Cutter.give_up returned some(_) }
+
+  // No silence ends a paste, or a special key once its numbers have begun.
+  claim if held.is_pasting() or (held.given == 0 and front is [0x1b, '[', '0'..='9', ..]) {
+    @cutter == held
   }
 
-  inputs
+  // Near a handover it only ends Esc, and in the last two seconds that takes a whole second.
+  claim if @cutter != held and held.given == 0 and clock is :running(0..=15) | :overtime(_) {
+    front == [0x1b] and if clock is :running(0..=2) | :overtime(0..=2) { now >= @read_at + 1s }
+  }
+
+  // Esc is never held for longer than that.
+  claim if front == [0x1b] and now >= old @read_at + 1s { not @cutter.is_mid_input() }
+
+  if @flush_at(clock) is some(time) and now >= time and @cutter.give_up() is some(piece) {
+    return inputs_of(piece)
+  }
+
+  []
 }
 
-fn Keyboard.add_inputs(edit self, piece: Piece, edit inputs: List<Input>) {
-  for event in take events_of(piece) {
-    @check_for_reply(event)
-    inputs.push(Input { event, turn: piece.turn })
-  }
+fn inputs_of(piece: Piece) -> List<Input> {
+  claim every input in result { input.turn == piece.turn }
+
+  events_of(piece).map(event => Input { event, turn: piece.turn })
 }
 
 fn events_of(piece: Piece) -> List<tui.Event> {

@@ -75,11 +75,31 @@ table explain(refusal: Refusal) -> Str {
 
 fn is_menu_key(event: tui.Event) -> Bool { event is :key(:char(']'), :ctrl) }
 
+// Returns the keys and pastes in these messages, each with the turn that it's sent under.
+spec fn keys_in(messages: [ToServer]) -> [Input] {
+  messages.flat_map(message => {
+    if message is :keys(turn, events) { events.map(event => Input { event, turn }) } else { [] }
+  })
+}
+
+spec fn is_typed(mode: Mode, input: Input) -> Bool {
+  input.turn is not none
+    and if input.event is :key(:char(']'), :ctrl) {
+      mode is :menu
+    } else {
+      mode is :normal and input.event is :key(..) | :paste(_) | :unknown(_)
+    }
+}
+
 pub fn Seat.press(edit self, take input: Input) {
   // Nothing is typed by somebody who's watching, and keys keep the turn that they were typed in.
   claim every message in @outbox {
     if message is :keys(turn, _) and not (old @outbox).has(message) { turn == (old input).turn }
   }
+
+  // What the holder types is sent as it is, after what came before, and nothing else is.
+  claim keys_in(@outbox)
+    == keys_in(old @outbox) + if is_typed(old @mode, old input) { [old input] } else { [] }
 
   // Nothing is typed by somebody who's pointing, even in their own turn.
   claim if old @mode is :pointing(_) {
