@@ -51,6 +51,20 @@ pub fn Cutter.push(edit self, byte: u8, turn: Int?) -> List<Piece> {
   pieces
 }
 
+// A faster way to push bytes that can only be the middle of a paste. Returns whether they were.
+pub fn Cutter.push_pasted(edit self, bytes: [u8]) -> Bool {
+  claim @given == old @given and @began_in == old @began_in
+  claim @front == if result { old @front + bytes } else { old @front }
+  claim if result {
+    (old self).is_pasting()
+      and every size in 1..=bytes.size { not (old @front + bytes[..size]).ends_with(paste_end) }
+  }
+
+  if not @is_pasting() or bytes.has('~') { return false }
+  @front.extend(bytes)
+  true
+}
+
 // Stops waiting for the rest of a key, and returns what there is of it. A paste goes on waiting.
 pub fn Cutter.give_up(edit self) -> Piece? {
   claim (result is not none) == ((old self).is_mid_input() and not (old self).is_pasting())

@@ -74,10 +74,16 @@ pub fn Keyboard.unfinished_turn(self) -> Int? {
 pub fn Keyboard.read(edit self, bytes: [u8], now: MonotonicTime) -> List<Input> {
   // Each byte is read once, in order.
   claim before Keyboard.read_byte(_, byte, _) { bytes.get(Keyboard.read_byte.calls.size) == byte }
-  claim Keyboard.read_byte.calls.size == bytes.size and @read_at == now
+  claim Cutter.push_pasted.calls.size == 1 and @read_at == now
+  claim last Cutter.push_pasted(_, pasted) returned is_taken
+    and pasted == bytes
+    and Keyboard.read_byte.calls.size == if is_taken { 0 } else { bytes.size }
 
   var inputs = List<Input>()
-  for byte in bytes { @read_byte(byte, edit inputs) }
+  if not @cutter.push_pasted(bytes) {
+    for byte in bytes { @read_byte(byte, edit inputs) }
+  }
+
   @read_at = now
   inputs
 }
