@@ -23,13 +23,11 @@ def inputs_of(name):
 
 def hammer(terminal, name, done):
     choices = random.Random(name)
-    terminal.type(MENU + b"r")
     while not done.is_set():
         keys = choices.choice(inputs_of(name))
-        # A cut just after Esc or Esc [ could rightly be read as a key of its own.
-        cut = choices.randrange(3, len(keys)) if len(keys) > 3 else 0
+        cut = choices.choice([1, 2, choices.randrange(len(keys))]) % len(keys)
         terminal.type(keys[:cut])
-        time.sleep(0.01)
+        time.sleep(choices.choice([0.01, 0.01, 0.1]))  # The longer silence usually ends an Esc.
         terminal.type(keys[cut:])
 
 
@@ -43,6 +41,11 @@ with cleaning_up("s"):
     terminals += [Terminal("attach", "s", name) for name in NAMES[1:]]
     for terminal in terminals:
         terminal.wait_to_show("recording")
+        terminal.type(MENU + b"r")
+
+    # Until somebody is waiting, a silence may send a key's front ahead of the rest.
+    wait_for("five requests", lambda: len(entries("requested")) == 5)
+    wait_for("the first handover", lambda: len(entries("turn_began")) > 1)
 
     done = threading.Event()
     typists = [
@@ -51,7 +54,7 @@ with cleaning_up("s"):
     ]
     for typist in typists:
         typist.start()
-    wait_for("two rounds", lambda: len(entries("turn_began")) > 10, seconds=120)
+    wait_for("two rounds", lambda: len(entries("turn_began")) > 11, seconds=120)
     done.set()
     for typist in typists:
         typist.join()
