@@ -313,6 +313,22 @@ test "viewers see the program and the rotation, and use the menu" {
   })
 }
 
+test "turns are given in the order that the bar shows" {
+  with_session([:read_to_end], _ => {
+    ann = attach_as("ann")
+    di = attach_as("di")
+    bob = attach_as("bob")
+    cy = attach_as("cy")
+    for client in [ann, di] { press(client, "{menu}r") }
+    press(ann, "{menu}p")
+    for client in [cy, bob] { press(client, "{menu}r") }
+    expect screen_of(di).contains("next: cy, bob, ann")
+    wait(3m)
+    expect logged().filter(entry => entry.starts_with("turn_began")).last_items(3)
+      == ["turn_began cy", "turn_began bob", "turn_began ann"]
+  })
+}
+
 test "a viewer whose terminal hangs up is away, and one whose server dies says so" {
   with_session([:read_to_end], session => {
     ann = attach_as("ann")

@@ -40,6 +40,20 @@ pub type Rotation {
       and @holders.last() == turn.holder
       and @members.any(member => member.name == turn.holder)
   }
+  // Nobody has two places.
+  claim every i in 0..@members.size {
+    every j in 0..i { @members[j].name != @members[i].name }
+  }
+  // Whatever happens, I stay ahead of somebody until I get a turn or one of us leaves.
+  claim every pub method {
+    every first: Text {
+      every second: Text {
+        if (old self).is_ahead(first, second) and @has(first) and @has(second) {
+          @is_ahead(first, second) or (old @turn is none and @is_held_by(first))
+        }
+      }
+    }
+  }
   // Only `start_turn` hands out the keyboard, and a turn that has ended never comes back.
   claim every pub method except [start_turn] {
     @holders == old @holders and (@turn is none or old @turn is not none)
@@ -77,8 +91,25 @@ fn last_turn(holders: [Text], name: Str) -> Size {
   if holders.find_last_where(holder => holder == name) is some(index) { index + 1 } else { 0 }
 }
 
+// Whether `first` has gone longer without a turn than `second`, or as long and asked earlier.
+spec fn Rotation.is_ahead(self, first: Str, second: Str) -> Bool {
+  any i in 0..@members.size {
+    any j in 0..@members.size {
+      @members[i].name == first
+        and @members[j].name == second
+        and (last_turn(@holders, first) < last_turn(@holders, second)
+          or (last_turn(@holders, first) == last_turn(@holders, second) and i < j))
+    }
+  }
+}
+
 // Returns the people who are waiting, in the order that they'll get the keyboard.
 pub fn Rotation.waiting(self) -> List<Text> {
+  claim every name: Text { result.has(name) == (@has(name) and not @is_held_by(name)) }
+  claim every j in 0..result.size {
+    every i in 0..j { @is_ahead(result[i], result[j]) }
+  }
+
   @members
     .filter(member => not @is_held_by(member.name))
     .sorted_by(member => last_turn(@holders, member.name))
@@ -245,6 +276,12 @@ pub fn Rotation.start_turn(edit self, now: MonotonicTime) -> Turn? {
     @turn == turn and @holders == old @holders + [turn.holder] and turn.due_at == now + @timing.turn
   } else {
     @turn == old @turn and @holders == old @holders
+  }
+
+  // The turn goes to whoever was shown first among the waiting, and nobody was ahead of them.
+  claim if result is some(turn) {
+    (old self).waiting().first() == turn.holder
+      and every name: Text { not (old self).is_ahead(name, turn.holder) }
   }
 
   // Nobody gets another turn until everyone who's waiting has had one since.

@@ -50,6 +50,9 @@ pub fn Seat.own_clock(self) -> TurnClock {
 }
 
 pub fn Seat.receive(edit self, take message: ToViewer) {
+  claim @status == if old message is :status(status) { status } else { old @status }
+  claim @outbox == old @outbox
+
   match take message {
     :snapshot(snapshot) => {
       @pane = tui.Pane.new(snapshot.size.columns, snapshot.size.rows, protocol.scrollback_lines)

@@ -71,6 +71,14 @@ fn ends_line(event: tui.Event) -> Bool {
 }
 
 fn Server.publish_status(edit self) {
+  // Viewers are told the rotation's own order and turn, whenever those have changed.
+  claim @status.waiting == (old @rotation).waiting()
+  claim @status.turn?.number == (old @rotation).turn?.number
+    and @status.turn?.holder == (old @rotation).turn?.holder
+  claim if @status != old @status {
+    last Server.broadcast(_, message) returned _ and message == :status(@status)
+  }
+
   status = Status {
     turn: @rotation.turn.map(turn => protocol.TurnStatus {
       number: turn.number,
