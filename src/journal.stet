@@ -28,6 +28,9 @@ pub data Entry {
 
 pub Entry is Json { is_saved = true }
 
+// An entry is read back as it was written.
+claim every entry: Entry { json.try_decode<Entry>(json.encode(entry)) == entry }
+
 pub fn path(folder: Path) -> Path { "{folder}/log.jsonl" }
 
 // `unwritten` waits for the next flush that succeeds, so a full disk only delays those entries.
@@ -47,12 +50,30 @@ pub fn Journal.note(
   turn: Int? = none,
   text: Str? = none,
 ) {
+  claim last json.encode<Entry>(entry) returned line
+    and entry == Entry { at: entry.at, event, name, turn, text }
+    and @unwritten == old @unwritten + line + "\n"
+
   @unwritten.add(json.encode(Entry { at: Clock.now(), event, name, turn, text }) + "\n")
 }
 
 // Writes an input to the log now, or fails and forgets it. A password's keys are left out.
 pub fn Journal.record_input(edit self, name: Str, turn: Int, keys: [u8], is_hidden: Bool) {
   claim if succeeds { io.Appender.add returned _ }
+
+  // The log's new last line has this name, this turn and these keys.
+  claim if succeeds {
+    last json.encode<Entry>(entry) returned line
+      and entry.name == name
+      and entry.turn == turn
+      and entry.event == (if is_hidden { :typed_hidden } else { :typed })
+      and entry.text == (if is_hidden { none } else { keys.utf8_lossy() })
+      and last io.Appender.add(_, added) returned _
+      and added == (old @unwritten + line + "\n").bytes
+  }
+
+  // Keys that weren't typed are never logged later, and no other entry is lost or repeated.
+  claim @unwritten == if succeeds { "" } else { old @unwritten }
 
   entry = Entry {
     at: Clock.now(),
@@ -67,6 +88,11 @@ pub fn Journal.record_input(edit self, name: Str, turn: Int, keys: [u8], is_hidd
 }
 
 pub fn Journal.flush(edit self) {
+  claim @unwritten == if succeeds { "" } else { old @unwritten }
+  claim if succeeds and not (old @unwritten).is_empty() {
+    last io.Appender.add(_, added) returned _ and added == (old @unwritten).bytes
+  }
+
   if @unwritten.is_empty() { return }
   @append(@unwritten)
   @unwritten.clear()
