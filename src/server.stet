@@ -52,6 +52,38 @@ type Server {
   has_output_ended: Bool = false,
   is_stopping: Bool = false,
 }
+  // A new connection never takes the number of an earlier one.
+  claim every id, _ in @viewers { id < @next_id }
+  // A name has one connection.
+  claim every id, viewer in @viewers {
+    every other_id, other in @viewers {
+      if viewer.person is some(person) and other.person?.name == person.name { other_id == id }
+    }
+  }
+  // Only a hello changes a connection's name. These are the methods that lead to one.
+  claim every method except [
+    welcome,
+    handle_message,
+    receive,
+    handle_event,
+    handle_events,
+    serve_until,
+    finish,
+  ] {
+    every id, _ in @viewers { @name_of(id) == (old self).name_of(id) }
+  }
+
+// Returns the name that a connection has said hello with.
+spec fn Server.name_of(self, id: Int) -> Name? { @viewers.get(id)?.person?.name }
+
+// Whether every connection that's left is the same person's, with the same bytes to be read.
+spec fn only_loses_viewers(before: Server, after: Server) -> Bool {
+  every id, viewer in after.viewers {
+    before.viewers.get(id) is some(earlier)
+      and viewer.person == earlier.person
+      and identical(viewer.inbox, earlier.inbox)
+  }
+}
 
 // Runs a session until its program ends, somebody stops it or this task is canceled.
 pub fn run(place: Path, command: [Text], timing: Timing, announce: fn() fails io.Error) {
@@ -67,6 +99,11 @@ pub fn run(place: Path, command: [Text], timing: Timing, announce: fn() fails io
           and last Rotation.admits(_, name, turn) returned true)
     }
   }
+
+  // Keys and names have no other way in than the one that `handle_event` has claims about.
+  claim never uses Journal.record_input except [Server.type_keys]
+  claim never uses Server.type_keys except [Server.handle_event]
+  claim never uses Server.welcome except [Server.handle_event]
 
   _lock = folder.reserve(place)
   var log = Journal.open(place)
@@ -120,16 +157,37 @@ fn Server.new(terminal: net.ConnId, timing: Timing, take journal: Journal) -> Se
 }
 
 fn Server.handle_events(edit self) {
-  while @peers.next() is some(event) {
-    match take event {
-      :accepted(connection, _) => @accept(connection)
-      :data(:program, bytes) => @show_output(bytes)
-      :data(:viewer(id), bytes) => @receive(id, bytes)
-      :read_closed(:program) | :closed(:program, _) => @has_output_ended = true
-      :read_closed(:viewer(id)) | :closed(:viewer(id), _) => @remove_viewer(id, :dropped)
-      :writable(:viewer(id)) => @catch_up(id)
-      :writable(:program) => {}
-    }
+  while @peers.next() is some(event) { @handle_event(event) }
+}
+
+fn Server.handle_event(edit self, take event: conns.Event<Peer>) {
+  // Keys are offered under the name of the connection that sent them, just as its message has them.
+  claim before Server.type_keys(server, id, name, turn, events) {
+    old event is :data(:viewer(sender), _)
+      and sender == id
+      and server.name_of(id) == name
+      and last Server.next_message(_, id) returned some(:keys(sent_turn, sent_events))
+      and sent_turn == turn
+      and sent_events == events
+  }
+
+  // A connection only gets a name once, and from its own hello.
+  claim before Server.welcome(server, id, person) {
+    old event is :data(:viewer(sender), _)
+      and sender == id
+      and server.name_of(id) is none
+      and last Server.next_message(_, id) returned some(:hello(name, _))
+      and name == person.name
+  }
+
+  match take event {
+    :accepted(connection, _) => @accept(connection)
+    :data(:program, bytes) => @show_output(bytes)
+    :data(:viewer(id), bytes) => @receive(id, bytes)
+    :read_closed(:program) | :closed(:program, _) => @has_output_ended = true
+    :read_closed(:viewer(id)) | :closed(:viewer(id), _) => @remove_viewer(id, :dropped)
+    :writable(:viewer(id)) => @catch_up(id)
+    :writable(:program) => {}
   }
 }
 
@@ -169,18 +227,44 @@ fn Server.accept(edit self, take connection: net.Conn) {
 }
 
 fn Server.receive(edit self, id: Int, bytes: [u8]) {
+  // A connection's bytes go into no inbox but its own.
+  claim every other, viewer in @viewers {
+    other == id
+      or ((old @viewers).get(other) is some(before) and identical(viewer.inbox, before.inbox))
+  }
+
   if edit @viewers.get(id) is some(viewer) { viewer.inbox.push(bytes) }
   loop {
-    edit viewer = @viewers.get(id) else return
-    next = viewer.inbox.next<ToServer>() catch _ {
-      return @dismiss(id, "the server got a bad message")
-    }
-
+    next = @next_message(id) catch _ { return @dismiss(id, "the server got a bad message") }
     @handle_message(id, next else return)
   }
 }
 
+fn Server.next_message(edit self, id: Int) -> ToServer? {
+  claim before Inbox.next<ToServer>(inbox) {
+    (old @viewers).get(id) is some(viewer) and identical(inbox, viewer.inbox)
+  }
+
+  claim if succeeds and result is not none {
+    last Inbox.next<ToServer> returned next and next == result
+  }
+
+  edit viewer = @viewers.get(id) else return none
+  viewer.inbox.next<ToServer>()
+}
+
 fn Server.handle_message(edit self, id: Int, message: ToServer) {
+  // No message renames a connection, or puts anything in its inbox.
+  claim every other, viewer in @viewers {
+    (old @viewers).get(other) is some(before)
+      and identical(viewer.inbox, before.inbox)
+      and (viewer.person?.name == before.person?.name
+        or (other == id
+          and before.person is none
+          and message is :hello(name, _)
+          and viewer.person?.name == name))
+  }
+
   edit viewer = @viewers.get(id) else panic("only a viewer's messages are read")
   match (viewer.person?.name, message) {
     (_, :stop) => @is_stopping = true
@@ -211,7 +295,18 @@ fn Server.handle_message(edit self, id: Int, message: ToServer) {
 // A name has one connection. The newer one wins, since the older may be a link that has silently
 // died.
 fn Server.welcome(edit self, id: Int, person: Person) {
-  for other in @viewers.keys() {
+  claim @name_of(id) == person.name
+  claim every other, viewer in @viewers {
+    (old @viewers).get(other) is some(before)
+      and identical(viewer.inbox, before.inbox)
+      and (other == id or viewer.person == before.person)
+  }
+
+  ids = @viewers.keys()
+  for at, other in ids {
+    invariant only_loses_viewers(old self, self)
+    invariant every done in ids[..at] { @name_of(done) != person.name }
+
     if @viewers.get(other)?.person?.name == person.name {
       @dismiss(other, "you attached from somewhere else")
     }
@@ -227,6 +322,8 @@ fn Server.welcome(edit self, id: Int, person: Person) {
 
 // Closes a viewer's connection, after telling them why.
 fn Server.dismiss(edit self, id: Int, reason: Str) {
+  claim not @viewers.has(id) and only_loses_viewers(old self, self)
+
   @peers.set_max_unsent(:viewer(id), system.no_limit)
   @catch_up(id)
   @tell(id, :goodbye(reason))
@@ -234,6 +331,8 @@ fn Server.dismiss(edit self, id: Int, reason: Str) {
 }
 
 fn Server.remove_viewer(edit self, id: Int, how: journal.Event) {
+  claim not @viewers.has(id) and only_loses_viewers(old self, self)
+
   @peers.close(:viewer(id))
   viewer = @viewers.swap_remove(id) else return
   person = viewer.person else return
@@ -282,12 +381,16 @@ fn Server.tell(edit self, id: Int, message: ToViewer) {
 }
 
 fn Server.broadcast(edit self, message: ToViewer) {
+  claim only_loses_viewers(old self, self)
+
   line = protocol.encode(message)
   ids = @viewers.filter_map((id, viewer) => if viewer.person is none { none } else { id })
   for id in ids { @send(id, line) }
 }
 
 fn Server.send(edit self, id: Int, lines: Str) {
+  claim only_loses_viewers(old self, self)
+
   edit viewer = @viewers.get(id) else panic("only a viewer is sent anything")
   if not viewer.is_behind { viewer.is_behind = @peers.send(:viewer(id), lines) is :full }
 }

@@ -38,6 +38,14 @@ fn Server.pass(edit self, id: Int, name: Str) {
 
 // The events are queued for the program in one piece or not at all, so no handover can split one.
 fn Server.type_keys(edit self, id: Int, name: Str, turn: Int, events: [tui.Event]) {
+  claim before Journal.record_input(_, logged_name, logged_turn, keys, _) {
+    logged_name == name
+      and logged_turn == turn
+      and keys == events.flat_map(event => (old self).encode(event))
+  }
+
+  claim Conns<Peer>.send.calls.size <= 1
+
   if not @rotation.admits(name, turn) {
     @journal.note(:discarded, name, turn)
     return @tell(id, :refused(:late_keys))
