@@ -2,6 +2,7 @@
 import exec { Script, ScriptStep }
 import json
 import net
+import sockets { Credentials }
 import tasks
 import extra/tui
 import server/scenarios {
@@ -116,6 +117,19 @@ test "a bad message ends only its own connection" {
   })
 }
 
+test "another user's connection is shown nothing, and can't type" {
+  with_session([:stdout("hello"), :read_to_end], _ => {
+    Sockets.peer_credentials.answer_next(each(:unknown, :known(Credentials {
+      process: 1,
+      user: 4242,
+      group: 0,
+    })))
+
+    var stranger = Probe("eve")
+    expect stranger.snapshots == 0 and logged() == ["started  shell"]
+  })
+}
+
 test "a folder has one session, until it's stopped" {
   with_session([:read_to_end], session => {
     expect run_command("serve s shell") == CommandResult {
@@ -193,6 +207,87 @@ test "a dropped holder can come back, and is passed over if they don't" {
   })
 }
 
+test "somebody who drops while waiting keeps their place for as long as --grace says" {
+  with_options("--grace 10s", [:read_to_end], _ => {
+    var ann = member("ann"), bob = member("bob"), cy = member("cy")
+    (absence, next) = each((9.9s, "bob"), (10.2s, "cy"))
+    _ = take bob
+    wait(absence)
+    _back = member("bob")
+    ann.say(:pass)
+    expect cy.holder() == next
+  })
+}
+
+test "nobody else can pass my turn, or hold up its end" {
+  with_session([:read_to_end], _ => {
+    var ann = member("ann"), bob = member("bob")
+    bob.say(:pass)
+    bob.say(:mid_input(1, true))
+    expect ann.holder() == "ann" and bob.refusals == [:not_holder]
+    wait(60.1s)
+    expect ann.holder() == "bob"
+  })
+}
+
+test "a key is too late once my turn is due to end, even before the clock's next tick" {
+  with_session([:read_to_end], _ => {
+    var ann = Probe("ann")
+    asked_at = Clock.monotonic()
+    ann.say(:request)
+    _bob = member("bob")
+    wait(asked_at + 59.97s - Clock.monotonic())
+    ann.say(:point(none))  // The next tick is 100ms after this.
+    wait(asked_at + 60.02s - Clock.monotonic())
+    ann.type_in(1, "X")
+    ann.listen()  // The refusal goes out once the log has been written.
+    expect program_input() == "" and ann.refusals == [:late_keys]
+  })
+}
+
+test "the keyboard moves on a second after Enter or Ctrl-C, and five after any other input" {
+  (event, pause): (tui.Event, Duration) = each(
+    (:key(:enter, :plain), 1s),
+    (:key(:char('c'), :ctrl), 1s),
+    (:key(:char('c'), :plain), 5s),
+    (:paste("ls\n"), 5s),
+  )
+
+  with_session([:read_to_end], _ => {
+    var ann = member("ann"), bob = member("bob")
+    wait(59.5s)
+    ann.say(:keys(1, [event]))
+    wait(pause - 100ms)
+    expect bob.holder() == "ann"
+    wait(200ms)
+    expect bob.holder() == "bob"
+  })
+}
+
+test "keys wait in order for a program that isn't reading, however many there are" {
+  with_session([:sleep(10s), :read_to_end], _ => {
+    var ann = member("ann"), bob = member("bob")
+    long = "a".repeat(400_000)
+    ann.say(:keys(1, [:paste(long)]))
+    ann.say(:keys(1, [:paste(long)]))
+    ann.say(:pass)
+    wait(1s)
+    bob.type_in(2, "b")
+    wait(10s)
+    expect program_input() == long + long + "b"
+  })
+}
+
+test "the program's query gets one reply, however many people are watching" {
+  with_session([:sleep(1s), :stdout("ab\u{1b}[6n"), :read_to_end], _ => {
+    ann = attach_as("ann")
+    _bob = attach_as("bob")
+    press(ann, "{menu}r")
+    wait(1s)
+    expect program_input() == "\u{1b}[1;3R"
+  })
+}
+
 test "somebody who leaves on purpose gets no grace period" {
   with_session([:read_to_end], _ => {
     var ann = member("ann"), bob = member("bob")
@@ -233,6 +328,22 @@ test "the log says who typed what, and keeps nothing of discarded keys" {
       == "started  shell, attached ann, requested ann, turn_began ann, "
         + "attached bob, requested bob, typed ann a, passed ann, discarded ann, withdrew ann, "
         + "left ann, turn_began bob, typed bob b, left bob, ended  the program exited with code 0"
+  })
+}
+
+test "the log numbers each turn and its keys" {
+  with_session([:read_to_end], _ => {
+    var ann = member("ann"), bob = member("bob")
+    ann.type_in(1, "a")
+    wait(61s)
+    ann.type_in(1, "X")
+    bob.type_in(2, "b")
+    bob.say(:pass)
+    entries =
+      (read_file("s/log.jsonl") else "").lines().map(line => json.decode<journal.Entry>(line))
+    expect entries.filter_map(entry => "{entry.event} {try entry.name} {try entry.turn}").join(", ")
+      == "turn_began ann 1, typed ann 1, turn_expired ann 1, turn_began bob 2, discarded ann 1, "
+        + "typed bob 2, passed bob 2"
   })
 }
 

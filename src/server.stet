@@ -254,6 +254,15 @@ fn Server.next_message(edit self, id: Int) -> ToServer? {
 }
 
 fn Server.handle_message(edit self, id: Int, message: ToServer) {
+  // Nobody can ask for, pass, give up or prolong a turn in somebody else's name.
+  spec sender = (old self).name_of(id)
+  claim before Rotation.request(_, name) { sender is some(own) and own == name }
+  claim before Rotation.pass(_, name) { sender is some(own) and own == name }
+  claim before Rotation.withdraw(_, name) { sender is some(own) and own == name }
+  claim before Rotation.note_mid_input(_, name, _, is_mid_input) {
+    if is_mid_input { sender is some(own) and own == name }
+  }
+
   // No message renames a connection, or puts anything in its inbox.
   claim every other, viewer in @viewers {
     (old @viewers).get(other) is some(before)

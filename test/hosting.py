@@ -29,6 +29,13 @@ with cleaning_up("s"):
     wait_for("both keys", lambda: recorded() == b"ab")
     assert {entry["turn"] for entry in log_of("s") if entry["event"] == "typed"} == {1}
 
+with cleaning_up("brief"):
+    # The background server gets the host's --grace, and not the usual 30 seconds.
+    ann = Terminal("host", "brief", "ann", "--grace", "1s", "--overtime", "1h", "--", *RECORDER)
+    ann.wait_to_show("\a")
+    ann.process.kill()
+    wait_for("the grace period to end", lambda: log_of("brief")[-1]["event"] == "grace_expired", 25)
+
 with cleaning_up("secret"):
     script = f"stty -echo; '{PROGRAM}' attach secret bob; read word; test $word = hunter2 && exit 7"
     ann = Terminal("host", "secret", "ann", "--", "sh", "-c", script)
