@@ -12,6 +12,7 @@ import ./protocol { TurnClock }
 
 // `turn` is none if this person didn't hold the keyboard. An `unknown` event is typed as its bytes,
 // which may be a special key that has no name here, or ordinary keys that came right behind Esc.
+// If it doesn't begin with Esc, it's the rest of the input before it, which a silence ended.
 pub data Input { event: tui.Event, turn: Int? }
 
 // A reply that hasn't come in this long may have been lost, as it is inside a paste.
@@ -172,7 +173,11 @@ fn inputs_of(piece: Piece) -> List<Input> {
 }
 
 fn events_of(piece: Piece) -> List<tui.Event> {
-  pasted = piece.pasted() else return keys_of(piece.bytes[piece.given..])
+  pasted = piece.pasted() else {
+    rest = piece.bytes[piece.given..]
+    return if piece.given > 0 and piece.bytes.size > 2 { [:unknown(rest)] } else { keys_of(rest) }
+  }
+
   var events = List<tui.Event>()
   if piece.bytes[1] == cutter.escape { events.push(:key(:escape, :plain)) }
   events.push(:paste(pasted.utf8_lossy()))

@@ -503,6 +503,17 @@ test "no part of a key that has no name is typed from the menu, or while pointin
   })
 }
 
+test "the rest of an arrow isn't typed if a silence sends its front to the menu or the pointer" {
+  with_ann_and_bob((ann, _) => {
+    press(ann, each(menu, "{menu}l"))
+    press(ann, "\u{1b}")
+    press(ann, each("[A", "[5~", ""))
+    press(ann, "[")
+    press(ann, "a")
+    expect program_input() == "[a"
+  })
+}
+
 test "mouse reports and bytes that aren't text are never typed" {
   with_ann_and_bob((ann, _) => {
     press(ann, "\u{1b}[<0;1;1Ma")

@@ -20,6 +20,7 @@ pub type Seat {
   mode: Mode = :normal,
   notice: Text? = none,          // It's shown until the next key or the next turn.
   unfinished_turn: Int? = none,  // The server knows that an input of this turn is under way.
+  was_command: Bool = false,     // The last key went to the menu or the pointer.
   outbox: List<ToServer> = [],
   pub readonly goodbye: Text? = none,
 }
@@ -85,12 +86,16 @@ spec fn keys_in(messages: [ToServer]) -> [Input] {
   })
 }
 
-spec fn is_typed(mode: Mode, input: Input) -> Bool {
+spec fn is_typed(seat: Seat, input: Input) -> Bool {
   input.turn is not none
     and if input.event is :key(:char(']'), :ctrl) {
-      mode is :menu
+      seat.mode is :menu
     } else {
-      mode is :normal and input.event is :key(..) | :paste(_) | :unknown(_)
+      seat.mode is :normal and match input.event {
+        :key(..) | :paste(_) => true
+        :unknown(bytes) => bytes is [0x1b, ..] or not seat.was_command
+        else => false
+      }
     }
 }
 
@@ -102,7 +107,7 @@ pub fn Seat.press(edit self, take input: Input) {
 
   // What the holder types is sent as it is, after what came before, and nothing else is.
   claim keys_in(@outbox)
-    == keys_in(old @outbox) + if is_typed(old @mode, old input) { [old input] } else { [] }
+    == keys_in(old @outbox) + if is_typed(old self, old input) { [old input] } else { [] }
 
   // Nothing is typed by somebody who's pointing, even in their own turn.
   claim if old @mode is :pointing(_) {
@@ -111,6 +116,10 @@ pub fn Seat.press(edit self, take input: Input) {
 
   event = input.event
   if event is not :key(..) | :paste(_) | :unknown(_) { return }
+
+  // A silence can cut an arrow so that its Esc ends the pointing. The rest of it isn't typing.
+  if @was_command and event is :unknown(bytes) and bytes is not [0x1b, ..] { return }
+  @was_command = @mode is not :normal
   @notice = none
   match @mode {
     :normal => if is_menu_key(event) { @mode = :menu } else { @send_keys(input) }
