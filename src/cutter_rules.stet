@@ -71,7 +71,6 @@ pub fn cut_one_input(take cutter: Cutter, sent: [u8], arrivals: [Arrival]) -> Li
 
     proof ends_at_last_byte(sent, at + 1)
     proof if at > 0 { goes_on(cutter, sent, at) }
-    prove sent[..at] + [byte] == sent[..at + 1]
     pieces.append(cutter.push(byte, arrivals[at].turn))
     if arrivals[at].is_given_up and cutter.give_up() is some(piece) { pieces.push(piece) }
   }

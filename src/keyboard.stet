@@ -144,7 +144,11 @@ pub fn Keyboard.read_silence(edit self, clock: TurnClock, now: MonotonicTime) ->
   spec front = cutter.without_alt(held.front)
 
   claim every input in result { input.turn == held.began_in }
-  claim if @cutter == held { result.is_empty() } else { Cutter.give_up returned some(_) }
+  claim if @cutter == held {
+    result.is_empty()
+  } else {
+    last Cutter.give_up returned some(piece) and result == inputs_of(piece)
+  }
 
   // No silence ends a paste, or a special key once its numbers have begun.
   claim if held.is_pasting() or (held.given == 0 and front is [0x1b, '[', '0'..='9', ..]) {

@@ -178,6 +178,7 @@ pub type PassResult = passed | not_holder | nobody_waiting
 // Ends the turn of `name` early. They stay in the rotation.
 pub fn Rotation.pass(edit self, name: Str) -> PassResult {
   claim @members == old @members
+  claim (result is :passed) == ((old self).is_held_by(name) and (old self).is_anyone_waiting())
   claim if result is :passed {
     (old self).is_held_by(name) and @turn is none
   } else {
