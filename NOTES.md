@@ -6,6 +6,12 @@
   "line" ends, and waiting for Enter forever would let one person keep the keyboard. So a handover
   waits longer in the middle of a line, but not without end. The line is then left as it is, since
   a Ctrl-U or Ctrl-C of ours could do harm, and the next holder is warned.
+- **How long a silence may a special key have inside it?** Its front can be a key too: Esc, Alt-[ or
+  Alt-O. Holding those until the next key would make Esc useless, so a silence ends them, as the
+  first of the other rules says. If the rest then comes after the turn has ended, it's discarded,
+  and the program has had just that Esc or Alt key. That takes a silence of over a second, or
+  `--overtime` near 0 and a request that ends an overdue turn at once. A paste that's cut there is
+  still whole or discarded, but the Esc or Alt key has gone ahead of it.
 - **Does a newcomer go ahead of people who were already waiting?** Yes, if they've had a turn.
   "Everyone waiting gets a turn before anyone gets a second" is read strictly, so the next turn goes
   to whoever has gone longest without one.
@@ -20,9 +26,18 @@
    If I'm not, the others carry on without me.
 6. Every input that reaches the program is in the log, under the name of the person who typed it.
 7. Watching and pointing never type anything, and a stuck watcher never holds up the others.
+8. Turns are given in the order that's shown after "next:". Somebody who joins may go in between.
+9. Ordinary keys that I type in my turn all reach the program, however many arrive together.
 
 ## Other rules
 
+- Esc is sent after 50 ms of silence, or after 1 s in the last 2 s of a turn or of its overtime.
+  Alt-[ and Alt-O are sent after 1 s, but in a turn's last 15 s and in overtime they wait for the
+  next key, and hold up the handover as a paste does. Any other part of a key always waits for the
+  rest.
+- Esc and the keys right behind it are typed as they came, unless they spell one of xterm's special
+  keys. So a special key with no name, or rxvt's Shift or Ctrl with an arrow, is passed on
+  unchanged. Ctrl-] opens the menu even right behind Esc.
 - The shared screen is as large as the smallest viewer has room for, from 20 by 5 to 1,000 by 1,000,
   with 2,000 lines of scrollback. A change of width clears the pointers.
 - The program sees an xterm-256color. It gets no mouse events, and a paste loses its control
@@ -34,12 +49,13 @@
 - Keys that a turn has admitted stay queued until the program reads them, even after that turn. If
   it stops reading and its terminal fills up, Ctrl-C waits too, as on any terminal.
 - Keys count for a turn only once the typist's terminal has confirmed showing it. A terminal that
-  has never answered such a query isn't waited for.
+  has never answered such a query isn't waited for. On one of those, a [ that's the next key after
+  Esc counts for that Esc's turn, and the rest of an F1 to F4 that's cut after its Esc is typing.
 - Passing keeps you in the rotation, and is refused if no connected person is waiting.
 - Somebody who's away ends nobody's turn, but still gets their own if it comes up. Its clock runs
   while they're away. Detaching on purpose has no grace period.
-- A connection counts as dropped when its `ptk` ends, so a silently dead SSH link keeps getting turns
-  until sshd notices, or until somebody attaches under that name.
+- A connection counts as dropped when its `ptk` ends, so a silently dead SSH link keeps getting
+  turns until sshd notices, or until somebody attaches under that name.
 - A name is one word of up to 20 characters, and is compared exactly. Attaching under a name that's
   in use takes over from the older connection.
 - While the log can't be written, keys are refused and the typist is told. Other entries wait.
