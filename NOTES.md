@@ -33,8 +33,8 @@
 
 - Esc is sent after 50 ms of silence, or after 1 s in the last 2 s of a turn or of its overtime.
   Alt-[ and Alt-O are sent after 1 s, but in a turn's last 15 s and in overtime they wait for the
-  next key, and hold up the handover as a paste does. Any other part of a key always waits for the
-  rest.
+  next key, and hold up the handover as a paste does. So do `Esc [ [` and `Esc O` with digits. Any
+  other part of a key always waits for the rest.
 - Esc and the keys right behind it are typed as they came, unless they spell one of xterm's special
   keys. So a special key with no name, or rxvt's Shift or Ctrl with an arrow, is passed on
   unchanged. Ctrl-] opens the menu even right behind Esc.
