@@ -692,6 +692,19 @@ test "a terminal whose reply was lost is asked again" {
   })
 }
 
+test "a terminal's reply still counts if it has been asked again meanwhile" {
+  with_ann_and_bob((ann, bob) => {
+    var link = Link { client: bob }
+    press(bob, link.catch_up())
+    press(ann, "{menu}p")
+    reply = link.catch_up()
+    wait(1s)
+    press(bob, "X")
+    press(bob, reply + "b")
+    expect program_input() == "b"
+  })
+}
+
 fn numbered_lines(from: Int, to: Int) -> ScriptStep {
   var lines = ""
   for number in from..to { lines.add("line {number}\r\n") }
