@@ -705,6 +705,32 @@ test "a terminal's reply still counts if it has been asked again meanwhile" {
   })
 }
 
+test "however slow my link is, my keys count from my terminal's first reply on, and no sooner" {
+  // These are in ticks of 200ms.
+  round_trip = each(0, 4, 6, 13, 24)
+  key_interval = each(1, 3, 8)
+  loses_reply = each(false, true)
+
+  with_ann_and_bob((ann, bob) => {
+    var link = Link { client: bob }
+    press(bob, link.catch_up())
+    press(ann, "{menu}p")
+    if loses_reply { _ = link.catch_up() }
+
+    var replies = List<Text>(), has_replied = false, expected = ""
+    for tick in 0..45 {
+      replies.push(link.catch_up())
+      reply = if tick < round_trip { "" } else { replies[tick - round_trip] }
+      has_replied = has_replied or not reply.is_empty()
+      key = if tick % key_interval == 0 { "b" } else { "" }
+      press(bob, reply + key)
+      if has_replied { expected.add(key) }
+    }
+
+    expect program_input() == expected and not expected.is_empty()
+  })
+}
+
 fn numbered_lines(from: Int, to: Int) -> ScriptStep {
   var lines = ""
   for number in from..to { lines.add("line {number}\r\n") }
