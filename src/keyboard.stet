@@ -18,7 +18,8 @@ pub data Input { event: tui.Event, turn: Int? }
 // A reply that hasn't come in this long may have been lost, as it is inside a paste.
 const reply_time = 1s
 
-data Unconfirmed { turn: Int?, receipt: tui.Receipt, asked_at: MonotonicTime }
+// A reply that seemed lost may only be late, so each request about this turn keeps its receipt.
+data Unconfirmed { turn: Int?, receipts: List<tui.Receipt>, asked_at: MonotonicTime }
 
 pub type Keyboard {
   cutter: Cutter,
@@ -27,7 +28,9 @@ pub type Keyboard {
   has_replied: Bool = false,  // A terminal that has never replied isn't waited for.
   read_at: MonotonicTime = MonotonicTime.distant_past(),
 }
-  claim if @unconfirmed is some(waiting) { not waiting.receipt.is_confirmed() }
+  claim if @unconfirmed is some(waiting) {
+    every receipt in waiting.receipts { not receipt.is_confirmed() }
+  }
 
 pub fn Keyboard.new() -> Keyboard { Keyboard { cutter: Cutter.new() } }
 
@@ -40,8 +43,20 @@ pub fn Keyboard.set_turn(edit self, turn: Int?, take receipt: tui.Receipt?, now:
   claim @turn == if old @has_replied and old receipt is not none { old @turn } else { turn }
   claim if @unconfirmed is some(waiting) { waiting.turn == turn }
 
+  // A reply about another turn can't confirm this one.
+  claim if @unconfirmed is some(waiting) and (old @unconfirmed)?.turn != turn {
+    old receipt is some(asked) and waiting.receipts == [asked]
+  }
+
   if receipt is none or not @has_replied { @turn = turn }
-  @unconfirmed = receipt.map(asked => Unconfirmed { turn, receipt: asked, asked_at: now })
+  earlier: List<tui.Receipt> = if @unconfirmed is some(waiting) and waiting.turn == turn {
+    waiting.receipts
+  } else {
+    []
+  }
+
+  @unconfirmed =
+    receipt.map(asked => Unconfirmed { turn, receipts: earlier + [asked], asked_at: now })
 }
 
 // Returns when the terminal's reply will be overdue, if one is awaited.
@@ -60,8 +75,8 @@ fn Keyboard.check_for_reply(edit self, event: tui.Event) {
   }
 
   edit waiting = @unconfirmed else return
-  waiting.receipt.handle_event(event)
-  if not waiting.receipt.is_confirmed() { return }
+  for edit receipt in waiting.receipts { receipt.handle_event(event) }
+  if not waiting.receipts.any(receipt => receipt.is_confirmed()) { return }
   @turn = waiting.turn
   @has_replied = true
   @unconfirmed = none
