@@ -9,7 +9,9 @@ import server/scenarios {
   CommandResult, HostProcess, read_file, run_command, set_disk_fault, start_command, write_file,
 }
 import ./journal
+import ./keyboard { Input }
 import ./protocol { Inbox, Refusal, ScreenSize, Status, ToViewer }
+import ./seat { Seat }
 
 with scenarios
 
@@ -227,6 +229,20 @@ test "nobody else can pass my turn, or hold up its end" {
     expect ann.holder() == "ann" and bob.refusals == [:not_holder]
     wait(60.1s)
     expect ann.holder() == "bob"
+  })
+}
+
+// A client that's stuck writing to a stalled terminal reads its keys before the server's news.
+test "a pass that was meant for my last turn doesn't end this one" {
+  with_session([:read_to_end], _ => {
+    var ann = member("ann"), bob = member("bob"), seat = Seat.new("ann")
+    seat.receive(:status(ann.status))
+    wait(61s)
+    bob.say(:pass)
+    seat.press(Input { event: :key(:char(']'), :ctrl), turn: 1 })
+    seat.press(Input { event: :key(:char('p'), :plain), turn: 1 })
+    for message in seat.take_outbox() { ann.say(message) }
+    expect bob.holder() == "ann" and ann.refusals == [:not_holder]
   })
 }
 
