@@ -72,6 +72,18 @@ type Server {
   ] {
     every id, _ in @viewers { @name_of(id) == (old self).name_of(id) }
   }
+  // Only the clocks, a pass or leaving the rotation ends a turn. These methods lead to those.
+  claim every method except [
+    keep_time,
+    pass,
+    withdraw,
+    handle_message,
+    receive,
+    handle_event,
+    handle_events,
+    serve_until,
+    finish,
+  ] { @keeps_turn_of(old self) }
 
 // Returns the name that a connection has said hello with.
 spec fn Server.name_of(self, id: Int) -> Name? { @viewers.get(id)?.person?.name }
@@ -83,6 +95,14 @@ spec fn only_loses_viewers(before: Server, after: Server) -> Bool {
       and viewer.person == earlier.person
       and identical(viewer.inbox, earlier.inbox)
   }
+}
+
+spec fn Server.keeps_turn_of(self, before: Server) -> Bool {
+  @rotation.turn?.number == before.rotation.turn?.number
+}
+
+spec fn turn_named_by(message: ToServer) -> Int? {
+  if message is :keys(turn, _) | :mid_input(turn, _) { turn } else { none }
 }
 
 // Runs a session until its program ends, somebody stops it or this task is canceled.
@@ -261,6 +281,12 @@ fn Server.handle_message(edit self, id: Int, message: ToServer) {
   claim before Rotation.withdraw(_, name) { sender is some(own) and own == name }
   claim before Rotation.note_mid_input(_, name, _, is_mid_input) {
     if is_mid_input { sender is some(own) and own == name }
+  }
+
+  // Short of leaving the rotation, no message ends a turn that it doesn't name.
+  claim if message is not :withdraw | :leave
+      and turn_named_by(message) != (old @rotation).turn?.number {
+    @keeps_turn_of(old self)
   }
 
   // No message renames a connection, or puts anything in its inbox.
