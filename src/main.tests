@@ -179,7 +179,7 @@ test "only the holder's keys of this turn reach the program" {
     wait(61s)
     ann.type_in(1, "X")
     bob.type_in(2, "b")
-    bob.say(:pass)
+    bob.say(:pass(2))
     wait(1s)
     ann.type_in(1, "X")
     ann.type_in(3, "c")
@@ -216,7 +216,7 @@ test "somebody who drops while waiting keeps their place for as long as --grace 
     _ = take bob
     wait(absence)
     _back = member("bob")
-    ann.say(:pass)
+    ann.say(:pass(1))
     expect cy.holder() == next
   })
 }
@@ -224,7 +224,7 @@ test "somebody who drops while waiting keeps their place for as long as --grace 
 test "nobody else can pass my turn, or hold up its end" {
   with_session([:read_to_end], _ => {
     var ann = member("ann"), bob = member("bob")
-    bob.say(:pass)
+    bob.say(:pass(1))
     bob.say(:mid_input(1, true))
     expect ann.holder() == "ann" and bob.refusals == [:not_holder]
     wait(60.1s)
@@ -238,10 +238,11 @@ test "a pass that was meant for my last turn doesn't end this one" {
     var ann = member("ann"), bob = member("bob"), seat = Seat.new("ann")
     seat.receive(:status(ann.status))
     wait(61s)
-    bob.say(:pass)
+    bob.say(:pass(2))
     seat.press(Input { event: :key(:char(']'), :ctrl), turn: 1 })
     seat.press(Input { event: :key(:char('p'), :plain), turn: 1 })
     for message in seat.take_outbox() { ann.say(message) }
+    ann.listen()  // The refusal goes out once the log has been written.
     expect bob.holder() == "ann" and ann.refusals == [:not_holder]
   })
 }
@@ -286,7 +287,7 @@ test "keys wait in order for a program that isn't reading, however many there ar
     long = "a".repeat(400_000)
     ann.say(:keys(1, [:paste(long)]))
     ann.say(:keys(1, [:paste(long)]))
-    ann.say(:pass)
+    ann.say(:pass(1))
     wait(1s)
     bob.type_in(2, "b")
     wait(10s)
@@ -334,7 +335,7 @@ test "the log says who typed what, and keeps nothing of discarded keys" {
   with_session([:read_until("b")], session => {
     var ann = member("ann"), bob = member("bob")
     ann.type_in(1, "a")
-    ann.say(:pass)
+    ann.say(:pass(1))
     ann.type_in(1, "X")
     ann.say(:leave)
     wait(1s)
@@ -354,7 +355,7 @@ test "the log numbers each turn and its keys" {
     wait(61s)
     ann.type_in(1, "X")
     bob.type_in(2, "b")
-    bob.say(:pass)
+    bob.say(:pass(2))
     entries =
       (read_file("s/log.jsonl") else "").lines().map(line => json.decode<journal.Entry>(line))
     expect entries.filter_map(entry => "{entry.event} {try entry.name} {try entry.turn}").join(", ")

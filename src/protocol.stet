@@ -29,7 +29,7 @@ pub type ToServer =
   | hello(name: Name, room: ScreenSize)
   | resize(room: ScreenSize)
   | request
-  | pass
+  | pass(turn: Int)
   | withdraw
   | leave  // A connection that closes without this has dropped, and gets the grace period.
   | keys(turn: Int, events: List<tui.Event>)  // An event is a whole key or a whole paste.

@@ -175,17 +175,17 @@ pub fn Rotation.first_overdue(self, now: MonotonicTime) -> Text? {
 
 pub type PassResult = passed | not_holder | nobody_waiting
 
-// Ends the turn of `name` early. They stay in the rotation.
-pub fn Rotation.pass(edit self, name: Str) -> PassResult {
+// Ends turn `number` early, if `name` still has it. They stay in the rotation.
+pub fn Rotation.pass(edit self, name: Str, number: Int) -> PassResult {
   claim @members == old @members
-  claim (result is :passed) == ((old self).is_held_by(name) and (old self).is_anyone_waiting())
+  claim (result is :passed) == ((old self).admits(name, number) and (old self).is_anyone_waiting())
   claim if result is :passed {
     (old self).is_held_by(name) and @turn is none
   } else {
     @turn == old @turn
   }
 
-  if not @is_held_by(name) { return :not_holder }
+  if not @admits(name, number) { return :not_holder }
   if not @is_anyone_waiting() { return :nobody_waiting }
   @turn = none
   :passed

@@ -11,7 +11,7 @@ fn rotation_of(names: [Str]) -> Rotation {
 
 // Has the holder pass, if there is one, and returns who's next.
 fn Rotation.next_holder(edit self) -> Text? {
-  if @turn is some(turn) { _ = @pass(turn.holder) }
+  if @turn is some(turn) { _ = @pass(turn.holder, turn.number) }
   @start_turn(at(0s))?.holder
 }
 
@@ -39,10 +39,10 @@ test "leaving and asking again doesn't jump the line" {
 test "only the holder can pass, and only to somebody" {
   var rotation = rotation_of(["ann"])
   _ = rotation.start_turn(at(0s))
-  expect rotation.pass("ann") == :nobody_waiting
+  expect rotation.pass("ann", 1) == :nobody_waiting
   rotation.request("bob")
-  expect rotation.pass("bob") == :not_holder
-  expect rotation.pass("ann") == :passed
+  expect rotation.pass("bob", 1) == :not_holder
+  expect rotation.pass("ann", 1) == :passed
 }
 
 test "keys from my last turn are refused in my next one" {
@@ -109,7 +109,7 @@ test "somebody who never pauses still hands over" {
 test "the next person's key can't run into my Esc" {
   var rotation = ann_then_bob()
   rotation.note_input(false, at(10s))
-  _ = rotation.pass("ann")
+  _ = rotation.pass("ann", 1)
   expect rotation.start_turn(at(10.499s)) is none
   expect rotation.start_turn(at(10.5s))?.holder == "bob"
 }
@@ -132,7 +132,7 @@ test "a paste that was cut off doesn't hold up the handover" {
 test "somebody who has dropped keeps their place, but ends nobody's turn" {
   var rotation = ann_then_bob()
   rotation.disconnect("bob", at(59s))
-  expect rotation.end_due_turn(at(60s)) is none and rotation.pass("ann") == :nobody_waiting
+  expect rotation.end_due_turn(at(60s)) is none and rotation.pass("ann", 1) == :nobody_waiting
   rotation.request("cy")
   expect rotation.next_holder() == "bob"
 }
@@ -155,7 +155,7 @@ test "however people come and go, nobody overtakes a waiting person twice" (step
     match step {
       :request(person) => rotation.request(person.name)
       :withdraw(person) => rotation.withdraw(person.name)
-      :pass(person) => _ = rotation.pass(person.name)
+      :pass(person) => _ = rotation.pass(person.name, rotation.holders.size)
       :drop(person) => rotation.disconnect(person.name, now)
       :come_back(person) => rotation.reconnect(person.name)
       :type_key => if rotation.turn is not none { rotation.note_input(false, now) }

@@ -100,9 +100,11 @@ spec fn is_typed(seat: Seat, input: Input) -> Bool {
 }
 
 pub fn Seat.press(edit self, take input: Input) {
-  // Nothing is typed by somebody who's watching, and keys keep the turn that they were typed in.
+  // Nothing is typed by somebody who's watching, and keys and passes keep the turn of their input.
   claim every message in @outbox {
-    if message is :keys(turn, _) and not (old @outbox).has(message) { turn == (old input).turn }
+    if message is :keys(turn, _) | :pass(turn) and not (old @outbox).has(message) {
+      turn == (old input).turn
+    }
   }
 
   // What the holder types is sent as it is, after what came before, and nothing else is.
@@ -157,7 +159,7 @@ fn Seat.choose(edit self, input: Input) {
   :key(:char(letter), :plain) = input.event else return
   match letter {
     'r' => @outbox.push(:request)
-    'p' if input.turn == @own_turn() => @outbox.push(:pass)
+    'p' if input.turn is some(turn) => @outbox.push(:pass(turn))
     'p' => @notice = explain(:not_holder)
     'l' => @start_pointing()
     'w' => @outbox.push(:withdraw)

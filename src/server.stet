@@ -102,7 +102,7 @@ spec fn Server.keeps_turn_of(self, before: Server) -> Bool {
 }
 
 spec fn turn_named_by(message: ToServer) -> Int? {
-  if message is :keys(turn, _) | :mid_input(turn, _) { turn } else { none }
+  if message is :keys(turn, _) | :mid_input(turn, _) | :pass(turn) { turn } else { none }
 }
 
 // Runs a session until its program ends, somebody stops it or this task is canceled.
@@ -277,7 +277,7 @@ fn Server.handle_message(edit self, id: Int, message: ToServer) {
   // Nobody can ask for, pass, give up or prolong a turn in somebody else's name.
   spec sender = (old self).name_of(id)
   claim before Rotation.request(_, name) { sender is some(own) and own == name }
-  claim before Rotation.pass(_, name) { sender is some(own) and own == name }
+  claim before Rotation.pass(_, name, _) { sender is some(own) and own == name }
   claim before Rotation.withdraw(_, name) { sender is some(own) and own == name }
   claim before Rotation.note_mid_input(_, name, _, is_mid_input) {
     if is_mid_input { sender is some(own) and own == name }
@@ -309,7 +309,7 @@ fn Server.handle_message(edit self, id: Int, message: ToServer) {
       @fit_screen()
     }
     (some(name), :request) => @request(name)
-    (some(name), :pass) => @pass(id, name)
+    (some(name), :pass(turn)) => @pass(id, name, turn)
     (some(name), :withdraw) => @withdraw(name)
     (some(name), :leave) => {
       @withdraw(name)

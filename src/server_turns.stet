@@ -28,9 +28,9 @@ fn Server.withdraw(edit self, name: Str) {
   @rotation.withdraw(name)
 }
 
-fn Server.pass(edit self, id: Int, name: Str) {
-  match @rotation.pass(name) {
-    :passed => @journal.note(:passed, name, @rotation.holders.size)
+fn Server.pass(edit self, id: Int, name: Str, turn: Int) {
+  match @rotation.pass(name, turn) {
+    :passed => @journal.note(:passed, name, turn)
     :not_holder => @tell(id, :refused(:not_holder))
     :nobody_waiting => @tell(id, :refused(:nobody_waiting))
   }
