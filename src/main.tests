@@ -513,6 +513,14 @@ test "ordinary keys that arrive together all reach the program, and the log" {
   })
 }
 
+test "Esc with an arrow right behind it, and Meta with an arrow, reach the program" {
+  keys = each("\u{1b}\u{1b}[A", "\u{1b}[1;9A")
+  with_ann_and_bob((ann, _) => {
+    press(ann, keys)
+    expect program_input() == keys
+  })
+}
+
 test "no part of a key that has no name is typed from the menu, or while pointing" {
   with_ann_and_bob((ann, _) => {
     press(ann, "{menu}\u{1b}[E{menu}l\u{1b}[E\ra")
