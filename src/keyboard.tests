@@ -109,6 +109,27 @@ fn spells_special_key(sent: [u8]) -> Bool {
     | [0x1b, 0x1b, '[' | 'O', 'A'..='D' | 'P']
 }
 
+test "each of xterm's special keys is typed as it came, with any modifiers, and so is Esc before it" {
+  pane = tui.Pane.new(80, 24, 0)
+  front = each("", "\u{1b}", "\u{1b}\u{1b}", "a\u{1b}")
+  var keys: List<Text> = []
+  for letter in "ABCDEFHZ".chars { keys.push("\u{1b}[{letter}") }
+  for letter in "PQRS".chars { keys.push("\u{1b}O{letter}") }
+  for modifiers in 1..=16 {
+    suffix = if modifiers == 1 { "" } else { ";{modifiers}" }
+    for number in [2, 3, 5, 6] + List.filled_by(20, at => 15 + at) {
+      keys.push("\u{1b}[{number}{suffix}~")
+    }
+
+    if modifiers == 1 { continue }
+    for letter in "ABCDEFHPQRS".chars { keys.push("\u{1b}[1{suffix}{letter}") }
+  }
+
+  for key in keys {
+    expect typed_by(front + key, pane).utf8_lossy() == front + key + "\r"
+  }
+}
+
 test "a key that may be the front of a longer one waits longer near a handover" {
   (sent, clock, wait): (Str, TurnClock, Duration?) = each(
     ("\u{1b}", :running(3), 50ms),
