@@ -36,8 +36,9 @@
   next key, and hold up the handover as a paste does. So do `Esc [ [` and `Esc O` with digits. Any
   other part of a key always waits for the rest.
 - Esc and the keys right behind it are typed as they came, unless they spell one of xterm's special
-  keys. So a special key with no name, or rxvt's Shift or Ctrl with an arrow, is passed on
-  unchanged. Ctrl-] opens the menu even right behind Esc.
+  keys. So a special key with Meta or with no name, or rxvt's Shift or Ctrl with an arrow, is passed
+  on unchanged, and rxvt's Alt with an arrow is Esc and that arrow. Ctrl-] opens the menu even right
+  behind Esc.
 - The shared screen is as large as the smallest viewer has room for, from 20 by 5 to 1,000 by 1,000,
   with 2,000 lines of scrollback. A change of width clears the pointers.
 - The program sees an xterm-256color. It gets no mouse events, and a paste loses its control

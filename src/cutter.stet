@@ -3,7 +3,7 @@
 
 part cutter_rules
 
-pub const escape: u8 = 0x1b
+const escape: u8 = 0x1b
 const menu_key: u8 = 0x1d
 const paste_start: [u8] = "\u{1b}[200~"
 const paste_end: [u8] = "\u{1b}[201~"

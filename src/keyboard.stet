@@ -192,21 +192,25 @@ fn inputs_of(piece: Piece) -> List<Input> {
 }
 
 fn events_of(piece: Piece) -> List<tui.Event> {
-  pasted = piece.pasted() else {
-    rest = piece.bytes[piece.given..]
-    return if piece.given > 0 and piece.bytes.size > 2 { [:unknown(rest)] } else { keys_of(rest) }
+  // An extra Esc may be rxvt's Alt, but it may be the Esc key too, so it's left to the program.
+  var events = List<tui.Event>()
+  if piece.bytes is [0x1b, 0x1b, ..] { events.push(:key(:escape, :plain)) }
+
+  if piece.pasted() is some(pasted) {
+    events.push(:paste(pasted.utf8_lossy()))
+  } else if piece.given > 0 and piece.bytes.size > 2 {
+    events.push(:unknown(piece.bytes[piece.given..]))
+  } else {
+    events.append(keys_of(cutter.without_alt(piece.bytes[piece.given..])))
   }
 
-  var events = List<tui.Event>()
-  if piece.bytes[1] == cutter.escape { events.push(:key(:escape, :plain)) }
-  events.push(:paste(pasted.utf8_lossy()))
   events
 }
 
 // Whether these bytes are likelier to be Esc and some typing, as in vim, than the special key or
 // the report that some terminal sends in this way. Naming them would change or lose them.
 fn is_likely_typing(bytes: [u8]) -> Bool {
-  match cutter.without_alt(bytes) {
+  match bytes {
     [0x1b, '[', last] => not "ABCDFHZ".bytes.has(last)
     [0x1b, 'O', last] => not "ABCDFHPQRS".bytes.has(last)
     [0x1b, '[', '0'..='9' | '[' | '<', ..] | [0x1b, 'O', '1', ';', '1'..='9', ..] => false
@@ -221,5 +225,7 @@ fn keys_of(bytes: [u8]) -> List<tui.Event> {
   parser.push(bytes)
   parser.flush()
   while parser.next() is some(event) { events.push(event) }
-  events
+
+  // xterm's Meta is parsed as Super, for which a pane would send the program nothing.
+  if events is [:key(_, mods)] and mods.has_super { [:unknown(bytes)] } else { events }
 }

@@ -5,24 +5,24 @@ table Sample | sent: Str {
   alt        | "\u{1b}b"
   function   | "\u{1b}OP"
   alt_emoji  | "\u{1b}🎹"
-  alt_arrow  | "\u{1b}\u{1b}[A"
+  esc_arrow  | "\u{1b}\u{1b}[A"
   console_f2 | "\u{1b}[[B"
   rxvt_ins   | "\u{1b}[2$"
   paste      | "\u{1b}[200~ls\r\u{1d}d\u{1b}[201~"
 }
 
-fn Sample.event(self) -> tui.Event {
+fn Sample.events(self) -> List<tui.Event> {
   match self {
-    :letter => :key(:char('a'), :plain)
-    :emoji => :key(:char('🎹'), :plain)
-    :arrow => :key(:up, :ctrl)
-    :alt => :key(:char('b'), :alt)
-    :function => :key(:function(1), :plain)
-    :alt_emoji => :key(:char('🎹'), :alt)
-    :alt_arrow => :key(:up, :alt)
-    :console_f2 => :key(:function(2), :plain)
-    :rxvt_ins => :key(:insert, :shift)
-    :paste => :paste("ls\r\u{1d}d")
+    :letter => [:key(:char('a'), :plain)]
+    :emoji => [:key(:char('🎹'), :plain)]
+    :arrow => [:key(:up, :ctrl)]
+    :alt => [:key(:char('b'), :alt)]
+    :function => [:key(:function(1), :plain)]
+    :alt_emoji => [:key(:char('🎹'), :alt)]
+    :esc_arrow => [:key(:escape, :plain), :key(:up, :plain)]
+    :console_f2 => [:key(:function(2), :plain)]
+    :rxvt_ins => [:key(:insert, :shift)]
+    :paste => [:paste("ls\r\u{1d}d")]
   }
 }
 
@@ -39,12 +39,13 @@ test "however reads and turns cut them, inputs are whole and have their first by
     turn_of_byte.grow_by(piece.size, turn)
   }
 
-  expect inputs.size == samples.size
-  var start = 0
-  for index, sample in samples {
-    expect inputs[index] == Input { event: sample.event(), turn: turn_of_byte[start] }
+  var start = 0, expected = List<Input>()
+  for sample in samples {
+    for event in sample.events() { expected.push(Input { event, turn: turn_of_byte[start] }) }
     start += sample.sent.size
   }
+
+  expect inputs == expected
 }
 
 test "Esc arrives after a silence, but no silence ends a paste" {
@@ -69,11 +70,12 @@ test "a paste is one paste, of its first byte's turn, even if a silence ends its
   expect early.size == if cut <= 2 { 1 } else { 0 }  // Esc and Alt-[ are keys too.
   keyboard.set_turn(3, none, now + 1h)
   inputs = keyboard.read(Sample.paste.sent[cut..], now + 1h)
-  expect inputs == [Input { event: Sample.paste.event(), turn: 1 }]
+  expect inputs == [Input { event: Sample.paste.events()[0], turn: 1 }]
 }
 
 test "Esc is still a key if a paste or the terminal's reply comes right behind it" {
-  (sent, event) = each((Sample.paste.sent, Sample.paste.event()), ("\u{1b}[5;7R", :answer(6, 4)))
+  (sent, event) =
+    each((Sample.paste.sent, Sample.paste.events()[0]), ("\u{1b}[5;7R", :answer(6, 4)))
   var keyboard = Keyboard.new()
   events = keyboard.read("\u{1b}{sent}", Clock.monotonic()).map(input => input.event)
   expect events == [:key(:escape, :plain), event]
@@ -106,7 +108,7 @@ fn spells_special_key(sent: [u8]) -> Bool {
   sent is [0x1b, '[', 'A'..='D' | 'F' | 'H', ..]
     | [0x1b, '[', '[', 'A'..='E']
     | [0x1b, '[', '0'..='9', _]
-    | [0x1b, 0x1b, '[' | 'O', 'A'..='D' | 'P']
+    | [0x1b, 0x1b, '[', 'A'..='D']
 }
 
 test "each of xterm's special keys is typed as it came, with any modifiers, and so is Esc before it" {
