@@ -730,6 +730,16 @@ test "a terminal's reply still counts if it has been asked again meanwhile" {
   })
 }
 
+test "the rest of my terminal's reply isn't typed if a silence cuts off its Esc" {
+  with_ann_and_bob((ann, _) => {
+    var link = Link { client: ann }
+    replies = link.catch_up()
+    press(ann, replies[..1])
+    press(ann, replies[1..] + "a")
+    expect program_input() == "\u{1b}a"
+  })
+}
+
 test "however slow my link is, my keys count from my terminal's first reply on, and no sooner" {
   // These are in ticks of 200ms.
   round_trip = each(0, 4, 6, 13, 24)
