@@ -740,6 +740,21 @@ test "the rest of my terminal's reply isn't typed if a silence cuts off its Esc"
   })
 }
 
+test "wherever a silence cuts my terminal's reply, it confirms my turn and isn't typed or refused" {
+  silence = each(0s, 2s)
+  with_ann_and_bob((ann, bob) => {
+    var link = Link { client: bob }
+    press(bob, link.catch_up())
+    press(ann, "{menu}p")
+    reply = link.catch_up()
+    cut = each(1..reply.size)
+    press(bob, reply[..cut])
+    wait(silence)
+    press(bob, reply[cut..] + "b")
+    expect program_input() == "b" and not logged().has("discarded bob")
+  })
+}
+
 test "however slow my link is, my keys count from my terminal's first reply on, and no sooner" {
   // These are in ticks of 200ms.
   round_trip = each(0, 4, 6, 13, 24)
