@@ -196,12 +196,15 @@ fn events_of(piece: Piece) -> List<tui.Event> {
   var events = List<tui.Event>()
   if piece.bytes is [0x1b, 0x1b, ..] { events.push(:key(:escape, :plain)) }
 
+  rest = piece.bytes[piece.given..]
   if piece.pasted() is some(pasted) {
     events.push(:paste(pasted.utf8_lossy()))
   } else if piece.given > 0 and piece.bytes.size > 2 {
-    events.push(:unknown(piece.bytes[piece.given..]))
+    // The terminal's reply is still a reply if a silence has ended its front.
+    whole = keys_of(piece.bytes)
+    events.append(if whole is [:answer(..)] { whole } else { [:unknown(rest)] })
   } else {
-    events.append(keys_of(cutter.without_alt(piece.bytes[piece.given..])))
+    events.append(keys_of(cutter.without_alt(rest)))
   }
 
   events
