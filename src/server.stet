@@ -24,6 +24,9 @@ const max_connections = 1000
 // How often the clocks are looked at, while anybody is in the rotation or is pointing.
 const tick = 100ms
 
+// How long the program has to end after a hangup, before it's killed.
+const hangup_time = 2s
+
 type Peer = program | viewer(id: Int)
 
 type Viewer {
@@ -67,6 +70,7 @@ type Server {
     receive,
     handle_event,
     handle_events,
+    hang_up,
     serve_until,
     finish,
   ] {
@@ -81,6 +85,7 @@ type Server {
     receive,
     handle_event,
     handle_events,
+    hang_up,
     serve_until,
     finish,
   ] { @keeps_turn_of(old self) }
@@ -158,8 +163,10 @@ pub fn run(place: Path, command: [Text], timing: Timing, announce: fn() fails io
   }
 
   _ = take listener
-  if reason is none { _ = exec.stop(child, :hup, 2s) }
-  tasks.uncanceled(forever, () => server.finish(reason else "the session was stopped"))
+  tasks.uncanceled(forever, () => {
+    if reason is none { server.hang_up(child) }
+    server.finish(reason else "the session was stopped")
+  })
 }
 
 fn Server.new(terminal: net.ConnId, timing: Timing, take journal: Journal) -> Server {
@@ -209,6 +216,23 @@ fn Server.handle_event(edit self, take event: conns.Event<Peer>) {
     :writable(:viewer(id)) => @catch_up(id)
     :writable(:program) => {}
   }
+}
+
+// Gives the program time to end, and goes on reading its terminal so that it can. What it was
+// running is left to finish saving, where `exec.stop` would kill that as soon as a script exits.
+fn Server.hang_up(edit self, child: exec.Child) {
+  _ = Exec.signal(child, :hup, true)  // It only fails once the program has ended.
+  deadline = Clock.monotonic() + hangup_time
+  while Clock.monotonic() < deadline {
+    (_, end) = tasks.limit_waits(deadline - Clock.monotonic(), () => {
+      tasks.race(() => @peers.wait(), () => exec.wait_for_end(child))
+    })
+
+    @handle_events()
+    if end is not :timed_out { return }
+  }
+
+  _ = exec.stop(child, :kill, 0s)
 }
 
 // Shows the program's last output, and says goodbye. Each wait is limited, since a process that

@@ -9,37 +9,44 @@ import sys
 sys.dont_write_bytecode = True
 from terminals import PROGRAM, Terminal, cleaning_up, wait_for
 
-WORK = "echo working; while :; do sleep 0.1; done"
-LAUNCHERS = ['exec sh -c "$0"', 'sh -c "$0"; true']
-LAST_WORDS = ["sleep 0.2", "seq 50000"]
+DIRECTLY, FROM_A_SCRIPT = 'exec sh -c "$0"', 'sh -c "$0"; true'
 
 
-def host(launcher, script):
+def host(folder, launcher, on_hangup):
     """Returns the ids of the server and the program, once that's at work."""
+    script = f"trap '{on_hangup}' HUP; echo working; while :; do sleep 0.1; done"
     command = f"echo $PPID $$ > ids; {launcher}"
-    Terminal("host", "s", "ann", "--", "sh", "-c", command, script).wait_to_show("working")
+    Terminal("host", folder, "ann", "--", "sh", "-c", command, script).wait_to_show("working")
     with open("ids") as ids:
         return [int(word) for word in ids.read().split()]
 
 
-def stop_by_command(_server):
-    subprocess.run([PROGRAM, "stop", "s"], check=True, timeout=30)
+def stop_by_command(folder, _server):
+    subprocess.run([PROGRAM, "stop", folder], check=True, timeout=30)
 
 
-def stop_by_signal(server):
+def stop_by_signal(_folder, server):
     os.kill(server, signal.SIGTERM)
 
 
-for case in itertools.product(LAUNCHERS, LAST_WORDS, [stop_by_command, stop_by_signal]):
+cases = [
+    *itertools.product(
+        [DIRECTLY, FROM_A_SCRIPT], ["sleep 0.2", "seq 50000"], [stop_by_command, stop_by_signal]
+    ),
+    (FROM_A_SCRIPT, "sleep 3", stop_by_command),  # It outlasts the server.
+]
+
+for number, case in enumerate(cases):
     launcher, last_words, stop = case
-    with cleaning_up("s"):
+    folder = f"s{number}"
+    with cleaning_up(folder):
         # A script's exit sends a second hangup, as on any terminal.
-        server, _ = host(launcher, f"trap 'trap \"\" HUP; {last_words}; touch saved; exit' HUP; {WORK}")
-        stop(server)
+        server, _ = host(folder, launcher, f'trap "" HUP; {last_words}; touch saved; exit')
+        stop(folder, server)
         wait_for(f"the work to be saved in {case}", lambda: os.path.exists("saved"), 20)
         os.remove("saved")
 
-with cleaning_up("s"):
-    server, program = host(LAUNCHERS[0], f"trap '' HUP; {WORK}")
-    stop_by_command(server)
+with cleaning_up("stubborn"):
+    server, program = host("stubborn", DIRECTLY, "")
+    stop_by_command("stubborn", server)
     assert not os.path.exists(f"/proc/{program}"), "a program that ignores the hangup is killed"
