@@ -704,6 +704,18 @@ test "no part of a key or a paste is typed if a link stalls inside it until my t
   })
 }
 
+test "a key that comes too soon doesn't hide the warning of a half-typed line" {
+  with_ann_and_bob((ann, bob) => {
+    var link = Link { client: bob }
+    press(bob, link.catch_up())
+    press(ann, "rm -rf {menu}p")
+    wait(500ms)
+    press(bob, "l" + link.catch_up())
+    expect screen_of(bob).contains("ann may have left a line half typed")
+    expect screen_of(bob).contains("wasn't typed")
+  })
+}
+
 test "a terminal whose reply was lost is asked again" {
   with_ann_and_bob((ann, bob) => {
     var link = Link { client: bob }
