@@ -9,7 +9,7 @@ import server/scenarios {
   CommandResult, HostProcess, read_file, run_command, set_disk_fault, start_command, write_file,
 }
 import ./journal
-import ./keyboard { Input }
+import ./keyboard { Input, Keyboard }
 import ./protocol { Inbox, Refusal, ScreenSize, Status, ToViewer }
 import ./seat { Seat }
 
@@ -491,6 +491,23 @@ fn with_ann_and_bob(scene: fn(HostProcess, HostProcess)) {
     press(bob, "{menu}r")
     scene(ann, bob)
   })
+}
+
+test "whatever else I'm told, I'm warned of a half-typed line for as long as I could add to it" {
+  refusal = each(Refusal.all)
+  keys = each("", menu, "{menu}l", "{menu}l\r")
+  var seat = Seat.new("bob")
+  seat.receive(:status(Status {
+    turn: protocol.TurnStatus { number: 2, holder: "bob", clock: :overtime(20) },
+    waiting: ["cy", "di", "ed", "ann"],
+    open_line_by: "ann",
+  }))
+
+  var reader = Keyboard.new()
+  for input in take reader.read(keys, Clock.monotonic()) { seat.press(input) }
+  expect seat.frame((80, 24)).text().contains("ann may have left a line half typed")
+  seat.receive(:refused(refusal))
+  expect seat.frame((80, 24)).text().contains("ann may have left a line half typed")
 }
 
 test "the holder types, and a watcher doesn't" {
