@@ -39,6 +39,12 @@ fn Seat.bar_style(self) -> tui.Style {
 
 fn Seat.bar_text(self) -> Text {
   var parts: List<Text> = [@turn_text()]
+
+  // The warning moves up here while its own row has something else to say.
+  if @open_line_by() is some(name) and (@notice is not none or @mode is not :normal) {
+    parts.push(warn_of_open_line(name))
+  }
+
   if not @status.waiting.is_empty() { parts.push("next: {@labels(@status.waiting)}") }
   if not @status.watching.is_empty() { parts.push("watching: {@labels(@status.watching)}") }
   parts.join("  |  ")
@@ -68,12 +74,13 @@ fn Seat.open_line_by(self) -> Text? {
   if @own_turn() is none or @status.open_line_by == @name { none } else { @status.open_line_by }
 }
 
+fn warn_of_open_line(name: Str) -> Text { "{name} may have left a line half typed" }
+
 fn Seat.hint(self) -> Text {
   match @mode {
     :menu => "r request  p pass  l point  w just watch  d detach  Ctrl-] types itself"
     :pointing(_) => "Arrows move, Tab finds others' lines, Enter leaves it lit, Esc clears."
-    :normal if @open_line_by() is some(name) =>
-      "Check the screen: {name} may have left a line half typed."
+    :normal if @open_line_by() is some(name) => "Check the screen: {warn_of_open_line(name)}."
     :normal if @pointer_above() is some(name) =>
       "{name} is pointing above the screen. Ctrl-] l, then Tab, goes there."
     :normal if @own_turn() is not none => "Ctrl-] p passes the keyboard. Ctrl-] shows the menu."
