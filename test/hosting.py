@@ -1,7 +1,9 @@
 #!/usr/bin/env python3
 """Hosts real programs: starting up, losing the host, passwords and shutting down."""
+import os
 import signal
 import sys
+import time
 
 sys.dont_write_bytecode = True
 from terminals import PROGRAM, RECORDER, Terminal, cleaning_up, log_of, recorded, wait_for
@@ -45,3 +47,19 @@ with cleaning_up("secret"):
     ann.wait_to_show("ptk: the program exited with code 7")
     assert ann.process.wait(30) == 0
     assert {entry["event"] for entry in log_of("secret")} & {"typed", "typed_hidden"} == {"typed_hidden"}
+
+with cleaning_up("crash"):
+    # A server that's killed as keys go through has logged them all, and the folder can be used again.
+    ann = Terminal("host", "crash", "ann", "--", "sh", "-c", f"echo $PPID > server; {RECORDER[2]}")
+    ann.wait_to_show("recording")
+    ann.wait_to_show("\a")
+    for number in range(200):
+        ann.type(b"%d," % number)
+        time.sleep(0.001)
+    wait_for("some of the keys", lambda: recorded().startswith(b"0,1,"))
+    with open("server") as server:
+        os.kill(int(server.read()), signal.SIGKILL)
+    ann.wait_to_show("lost the connection")
+    logged = "".join(entry["text"] for entry in log_of("crash") if entry["event"] == "typed")
+    assert logged.encode().startswith(recorded())
+    Terminal("host", "crash", "ann", "--", *RECORDER).wait_to_show("\a")
