@@ -15,11 +15,19 @@
 - **Does a newcomer go ahead of people who were already waiting?** Yes, if they've had a turn.
   "Everyone waiting gets a turn before anyone gets a second" is read strictly, so the next turn goes
   to whoever has gone longest without one.
+- **Should a paste at a password prompt be logged after its first line?** None of it is, since the
+  second line may be the password again. But it may be a command, which then runs and is only in the
+  log as "typed a password".
+- **Should a silently dead link count as dropped?** It doesn't until sshd notices, so that person is
+  given whole turns meanwhile. A terminal that fails to confirm its turn could start the grace period.
+- **Should a turn's clock stop while its holder is away?** It doesn't, so somebody who's back within
+  the grace period may find that their turn has run out.
 
 ## Rules that must always hold
 
 1. Only the keys of the person who holds the keyboard reach the program.
-2. Keys from a turn that has ended never reach the program, even if I hold the keyboard again.
+2. Keys from a turn that has ended never reach the program, even if I hold the keyboard again. A pass
+   from that turn doesn't end my new one.
 3. My paste or special key reaches the program whole or not at all, with nobody's keys inside it.
 4. While I'm waiting, nobody gets a second turn before I get one.
 5. If my connection drops and I'm back within the grace period, I still have my turn or my place.
@@ -42,7 +50,10 @@
 - The shared screen is as large as the smallest viewer has room for, from 20 by 5 to 1,000 by 1,000,
   with 2,000 lines of scrollback. A change of width clears the pointers.
 - The program sees an xterm-256color. It gets no mouse events, and a paste loses its control
-  characters, apart from tabs and line breaks.
+  characters, apart from tabs and line breaks. Typed bytes that aren't UTF-8 are dropped, and so are
+  the control characters U+0080 to U+009F.
+- Once the program has closed every handle to its terminal, nothing more is shown. If it opens the
+  terminal again, it still gets keys.
 - A paste is only known to be one if the terminal marks it, as nearly all do. An unmarked one counts
   as fast typing, so the end of overtime can cut it.
 - A new turn starts at least half a second after the last key of the one before, so that one
