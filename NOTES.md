@@ -2,26 +2,7 @@
 
 ## Open questions
 
-- **Is a half-typed command line a splice?** The host can't know where an arbitrary program's
-  "line" ends, and waiting for Enter forever would let one person keep the keyboard. So a handover
-  waits longer in the middle of a line, but not without end. The line is then left as it is, since
-  a Ctrl-U or Ctrl-C of ours could do harm, and the next holder is warned.
-- **How long a silence may a special key have inside it?** Its front can be a key too: Esc, Alt-[ or
-  Alt-O. Holding those until the next key would make Esc useless, so a silence ends them, as the
-  first of the other rules says. If the rest then comes after the turn has ended, it's discarded,
-  and the program has had just that Esc or Alt key. That takes a silence of over a second, or
-  `--overtime` near 0 and a request that ends an overdue turn at once. A paste that's cut there is
-  still whole or discarded, but the Esc or Alt key has gone ahead of it.
-- **Does a newcomer go ahead of people who were already waiting?** Yes, if they've had a turn.
-  "Everyone waiting gets a turn before anyone gets a second" is read strictly, so the next turn goes
-  to whoever has gone longest without one.
-- **Should a paste at a password prompt be logged after its first line?** None of it is, since the
-  second line may be the password again. But it may be a command, which then runs and is only in the
-  log as "typed a password".
-- **Should a silently dead link count as dropped?** It doesn't until sshd notices, so that person is
-  given whole turns meanwhile. A terminal that fails to confirm its turn could start the grace period.
-- **Should a turn's clock stop while its holder is away?** It doesn't, so somebody who's back within
-  the grace period may find that their turn has run out.
+None.
 
 ## Rules that must always hold
 
@@ -31,7 +12,8 @@
 3. My paste or special key reaches the program whole or not at all, with nobody's keys inside it.
 4. While I'm waiting, nobody gets a second turn before I get one.
 5. If my connection drops and I'm back within the grace period, I still have my turn or my place.
-   If I'm not, the others carry on without me.
+   If I'm not, the others carry on without me. A drop buys me no extra time: my turn's clock runs
+   while I'm away, so my turn can run out within the grace period.
 6. Every input that reaches the program is in the log, under the name of the person who typed it.
 7. Watching and pointing never type anything, and a stuck watcher never holds up the others.
 8. Turns are given in the order that's shown after "next:". Somebody who joins may go in between.
@@ -43,6 +25,9 @@
   Alt-[ and Alt-O are sent after 1 s, but in a turn's last 15 s and in overtime they wait for the
   next key, and hold up the handover as a paste does. So do `Esc [ [` and `Esc O` with digits. Any
   other part of a key always waits for the rest.
+- If the rest of a key comes after a silence has ended its front, and after the turn has ended, it's
+  discarded, and the program has had just that Esc or Alt key. A paste that's cut there is still
+  whole or discarded, but the Esc or Alt key has gone ahead of it.
 - Esc and the keys right behind it are typed as they came, unless they spell one of xterm's special
   keys. So a special key with Meta or with no name, or rxvt's Shift or Ctrl with an arrow, is passed
   on unchanged, and rxvt's Alt with an arrow is Esc and that arrow. Ctrl-] opens the menu even right
@@ -56,6 +41,9 @@
   terminal again, it still gets keys.
 - A paste is only known to be one if the terminal marks it, as nearly all do. An unmarked one counts
   as fast typing, so the end of overtime can cut it.
+- A half-typed line that somebody else finishes is a splice, and a known limit. The line is left as
+  it is at a handover, since a Ctrl-U or Ctrl-C of ours could do harm, and the next holder is warned.
+- A newcomer goes ahead of people who have had a turn, even if they were already waiting.
 - A new turn starts at least half a second after the last key of the one before, so that one
   person's Esc and another's letter aren't read as an Alt key.
 - Keys that a turn has admitted stay queued until the program reads them, even after that turn. If
@@ -64,8 +52,8 @@
   has never answered such a query isn't waited for. On one of those, a [ that's the next key after
   Esc counts for that Esc's turn, and the rest of an F1 to F4 that's cut after its Esc is typing.
 - Passing keeps you in the rotation, and is refused if no connected person is waiting.
-- Somebody who's away ends nobody's turn, but still gets their own if it comes up. Its clock runs
-  while they're away. Detaching on purpose has no grace period.
+- Somebody who's away ends nobody's turn, but still gets their own if it comes up. Detaching on
+  purpose has no grace period.
 - A connection counts as dropped when its `ptk` ends, so a silently dead SSH link keeps getting
   turns until sshd notices, or until somebody attaches under that name.
 - A name is one word of up to 20 characters, and is compared exactly. Attaching under a name that's
@@ -73,6 +61,8 @@
 - While the log can't be written, keys are refused and the typist is told. Other entries wait.
 - The log is synced when the session ends, so a power cut can lose its last entries. A later session
   in the same folder adds to it, and numbers its turns from 1 again.
+- A paste at a password prompt stays wholly out of the log, even if it has a command on a later
+  line. Only its name and turn are logged.
 - A watcher's stray keys are neither sent nor logged. Late keys are logged without their text.
 - Stopping a session hangs up on its program, which is killed with its process group if it hasn't
   ended in 2 s. If it has, whatever it was running is left to end by itself.
