@@ -5,9 +5,10 @@ import os
 import signal
 import subprocess
 import sys
+import time
 
 sys.dont_write_bytecode = True
-from terminals import PROGRAM, Terminal, cleaning_up, wait_for
+from terminals import PROGRAM, Terminal, cleaning_up, log_of, wait_for
 
 DIRECTLY, FROM_A_SCRIPT = 'exec sh -c "$0"', 'sh -c "$0"; true'
 
@@ -23,6 +24,14 @@ def host(folder, launcher, on_hangup):
 
 def stop_by_command(folder, _server):
     subprocess.run([PROGRAM, "stop", folder], check=True, timeout=30)
+
+
+def timed_stop(folder):
+    started = time.monotonic()
+    stopped = subprocess.run(
+        [PROGRAM, "stop", folder], check=True, timeout=30, capture_output=True, text=True
+    )
+    return stopped, time.monotonic() - started
 
 
 def stop_by_signal(_folder, server):
@@ -46,7 +55,15 @@ for number, case in enumerate(cases):
         wait_for(f"the work to be saved in {case}", lambda: os.path.exists("saved"), 20)
         os.remove("saved")
 
+with cleaning_up("slow"):
+    host("slow", DIRECTLY, "sleep 3; echo ok > saved; exit")
+    stopped, seconds = timed_stop("slow")
+    assert os.path.exists("saved"), "a program that needs 3 seconds gets to save"
+    assert (stopped.stdout, stopped.stderr) == ("", "") and 3 <= seconds < 9, (stopped, seconds)
+
 with cleaning_up("stubborn"):
-    server, program = host("stubborn", DIRECTLY, "")
-    stop_by_command("stubborn", server)
+    _, program = host("stubborn", DIRECTLY, "")
+    stopped, seconds = timed_stop("stubborn")
     assert not os.path.exists(f"/proc/{program}"), "a program that ignores the hangup is killed"
+    assert 10 <= seconds < 16 and stopped.stdout == "" and "killed" in stopped.stderr, stopped
+    assert "killed" in log_of("stubborn")[-1]["text"]
