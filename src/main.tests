@@ -858,3 +858,28 @@ test "a pointer stops at the first line and the last, and Enter lights it howeve
     expect screen_of(ann).contains("line 29  < you")
   })
 }
+
+test "a stopped program gets 10 seconds, and whoever stopped it is told just when it's killed" {
+  needs = each(100ms, 2.5s, 6s, 9.8s, 10.3s, 1h)
+  is_by_command = each(true, false)
+  scenarios.run(main, autostart: false, () => {
+    Exec.register("shell", Script { steps: [:sleep(1s + needs)], ignores_signals: true })
+    session = start_command("serve s shell")
+    wait(1s)
+    stopped_at = Clock.monotonic()
+    is_killed = needs > 10s
+    reason = "the session was stopped"
+      + if is_killed { ", and its program was killed since it hadn't ended in 10s" } else { "" }
+
+    if is_by_command {
+      expect run_command("stop s")
+        == CommandResult { stderr: if is_killed { "ptk: {reason}\n" } else { "" } }
+    } else {
+      session.signal(:term)
+    }
+
+    expect session.wait_for_exit(1m) == 0
+    expect -100ms <= Clock.monotonic() - stopped_at - min(needs, 10s) <= 200ms
+    expect Exec.signals.has(:kill) == is_killed and logged().last() == "ended  {reason}"
+  })
+}
