@@ -65,7 +65,8 @@ None.
   line. Only its name and turn are logged.
 - A watcher's stray keys are neither sent nor logged. Late keys are logged without their text.
 - Stopping a session hangs up on its program, which is killed with its process group if it hasn't
-  ended in 2 s. If it has, whatever it was running is left to end by itself.
+  ended in 10 s. If it has, whatever it was running is left to end by itself. Meanwhile turns stand
+  still, and nobody can attach or stop the session again.
 - A session can't be hosted or attached from inside another, which PTK_SESSION marks.
 - Exit codes are 0, 1 for a failure and 2 for a wrong command line. The shared program's own code is
   shown and logged, but isn't passed on.

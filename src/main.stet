@@ -10,7 +10,7 @@ import ./background
 import ./client
 import ./folder
 import ./journal
-import ./protocol { Name, ToServer }
+import ./protocol { Inbox, Name, ToServer, ToViewer }
 import ./rotation { Timing }
 import ./server
 import ./transcript { Transcript }
@@ -64,7 +64,7 @@ fn attach(place: Path, name: Name, wants_turn: Bool) {
 fn serve(place: Path, launch: Launch) {
   shell: Text = "{Env.get("SHELL") else "sh"}"
   command: List<Text> = if launch.command.is_empty() { [shell] } else { launch.command }
-  _ = sockets.until_signal([:term, :int, :hup], 10s, () => {
+  _ = sockets.until_signal([:term, :int, :hup], server.shutdown_time, () => {
     server.run(place, command, launch.timing(), () => io.write_stdout(background.ready_line + "\n"))
   })
 }
@@ -90,9 +90,13 @@ fn show_log(place: Path) {
 fn stop(place: Path) {
   connection = folder.connect(place)
   connection.add(protocol.encode(ToServer.stop))
-  while connection.next() is not none {}
+  var inbox = Inbox.new()
+  while connection.next() is some(bytes) { inbox.push(bytes) }
   _ = take connection
   folder.wait_until_free(place)
+  if inbox.next<ToViewer>() == :goodbye(server.killed_reason) {
+    Log.line("ptk: {system.unquoted_line(server.killed_reason)}")
+  }
 }
 
 fn run(action: Action) {

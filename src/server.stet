@@ -25,7 +25,14 @@ const max_connections = 1000
 const tick = 100ms
 
 // How long the program has to end after a hangup, before it's killed.
-const hangup_time = 2s
+const hangup_time = 10s
+
+// How long a canceled session may take to end, which leaves time for goodbyes after a kill.
+pub const shutdown_time = hangup_time + 10s
+
+// Why a session ended, if its program didn't end by itself after the hangup.
+pub const killed_reason: Text =
+  "the session was stopped, and its program was killed since it hadn't ended in {hangup_time}"
 
 type Peer = program | viewer(id: Int)
 
@@ -164,8 +171,8 @@ pub fn run(place: Path, command: [Text], timing: Timing, announce: fn() fails io
 
   _ = take listener
   tasks.uncanceled(forever, () => {
-    if reason is none { server.hang_up(child) }
-    server.finish(reason else "the session was stopped")
+    was_killed = reason is none and server.hang_up(child)
+    server.finish(if was_killed { killed_reason } else { reason else "the session was stopped" })
   })
 }
 
@@ -220,7 +227,8 @@ fn Server.handle_event(edit self, take event: conns.Event<Peer>) {
 
 // Gives the program time to end, and goes on reading its terminal so that it can. What it was
 // running is left to finish saving, where `exec.stop` would kill that as soon as a script exits.
-fn Server.hang_up(edit self, child: exec.Child) {
+// Returns whether the program had to be killed.
+fn Server.hang_up(edit self, child: exec.Child) -> Bool {
   _ = Exec.signal(child, :hup, true)  // It only fails once the program has ended.
   deadline = Clock.monotonic() + hangup_time
   while Clock.monotonic() < deadline {
@@ -229,10 +237,10 @@ fn Server.hang_up(edit self, child: exec.Child) {
     })
 
     @handle_events()
-    if end is not :timed_out { return }
+    if end is not :timed_out { return false }
   }
 
-  _ = exec.stop(child, :kill, 0s)
+  exec.stop(child, :kill, 0s) is not :exited(_)
 }
 
 // Shows the program's last output, and says goodbye. Each wait is limited, since a process that
