@@ -37,8 +37,8 @@ None.
 - The program sees an xterm-256color. It gets no mouse events, and a paste loses its control
   characters, apart from tabs and line breaks. Typed bytes that aren't UTF-8 are dropped, and so are
   the control characters U+0080 to U+009F.
-- Once the program has closed every handle to its terminal, nothing more is shown. If it opens the
-  terminal again, it still gets keys.
+- A program that has closed every handle to its terminal still gets keys, which wait until it opens
+  the terminal again. What it then prints is shown.
 - A paste is only known to be one if the terminal marks it, as nearly all do. An unmarked one counts
   as fast typing, so the end of overtime can cut it.
 - A half-typed line that somebody else finishes is a splice, and a known limit. The line is left as

@@ -1,6 +1,8 @@
-// Starts the shared program on a pseudo-terminal.
+// Starts the shared program on a pseudo-terminal, and reads what it prints there.
 import error
 import exec
+import net
+import tasks
 import ./protocol { ScreenSize }
 
 pub fn start(command: [Text], size: ScreenSize) -> exec.Child {
@@ -24,6 +26,21 @@ pub fn start(command: [Text], size: ScreenSize) -> exec.Child {
     :started(child) => child
     :not_runnable => fail error.other("can't run {name}: it isn't a program")
     :failed(cause) => fail error.other("can't run {name}: {cause}")
+  }
+}
+
+// Waits for output, or returns none if the wait is canceled or nobody has the terminal open.
+pub fn read_output(terminal: net.ConnId) -> List<u8>? {
+  var bytes = List<u8>()
+  if Net.read(terminal, edit bytes, 1 << 16) is :ok(_) { bytes } else { none }
+}
+
+// Waits for output from a terminal that may be closed for now, or returns none if it's canceled.
+// Nothing announces that a terminal has been opened again, so this keeps trying.
+pub fn wait_for_output(terminal: net.ConnId) -> List<u8>? {
+  loop {
+    if read_output(terminal) is some(bytes) { return bytes }
+    if tasks.sleep(100ms) is not :woke { return none }
   }
 }
 

@@ -59,7 +59,7 @@ type Server {
   viewers: Map<Int, Viewer> = Map(),
   marks: Map<Text, Mark> = Map(),  // Where each person is pointing.
   next_id: Int = 0,
-  has_output_ended: Bool = false,
+  was_terminal_closed: Bool = false,  // The program closed it, so `peers` no longer reads it.
   is_stopping: Bool = false,
 }
   // A new connection never takes the number of an earlier one.
@@ -78,7 +78,7 @@ type Server {
     handle_event,
     handle_events,
     hang_up,
-    serve_until,
+    serve_until_empty,
     finish,
   ] {
     every id, _ in @viewers { @name_of(id) == (old self).name_of(id) }
@@ -93,7 +93,7 @@ type Server {
     handle_event,
     handle_events,
     hang_up,
-    serve_until,
+    serve_until_empty,
     finish,
   ] { @keeps_turn_of(old self) }
 
@@ -156,7 +156,7 @@ pub fn run(place: Path, command: [Text], timing: Timing, announce: fn() fails io
     }
 
     (_, end, _) = tasks.race(
-      () => server.peers.wait_and_accept([listener.id()]),
+      () => server.wait([listener.id()]),
       () => exec.wait_for_end(child),
       () => tasks.sleep(next_tick),
     )
@@ -190,6 +190,16 @@ fn Server.new(terminal: net.ConnId, timing: Timing, take journal: Journal) -> Se
   Server { peers, terminal, pane, rotation: Rotation.new(timing), journal }
 }
 
+// Waits for news from a peer or a listener. The program may open a terminal that it has closed, so
+// that's read for as long as the session lasts.
+fn Server.wait(edit self, listeners: [net.ConnId]) {
+  if not @was_terminal_closed { return @peers.wait_and_accept(listeners) }
+  terminal = @terminal
+  (_, output) =
+    tasks.race(() => @peers.wait_and_accept(listeners), () => program.wait_for_output(terminal))
+  if output is some(bytes) { @show_output(bytes) }
+}
+
 fn Server.handle_events(edit self) {
   while @peers.next() is some(event) { @handle_event(event) }
 }
@@ -218,7 +228,7 @@ fn Server.handle_event(edit self, take event: conns.Event<Peer>) {
     :accepted(connection, _) => @accept(connection)
     :data(:program, bytes) => @show_output(bytes)
     :data(:viewer(id), bytes) => @receive(id, bytes)
-    :read_closed(:program) | :closed(:program, _) => @has_output_ended = true
+    :read_closed(:program) | :closed(:program, _) => @was_terminal_closed = true
     :read_closed(:viewer(id)) | :closed(:viewer(id), _) => @remove_viewer(id, :dropped)
     :writable(:viewer(id)) => @catch_up(id)
     :writable(:program) => {}
@@ -233,7 +243,7 @@ fn Server.hang_up(edit self, child: exec.Child) -> Bool {
   deadline = Clock.monotonic() + hangup_time
   while Clock.monotonic() < deadline {
     (_, end) = tasks.limit_waits(deadline - Clock.monotonic(), () => {
-      tasks.race(() => @peers.wait(), () => exec.wait_for_end(child))
+      tasks.race(() => @wait([]), () => exec.wait_for_end(child))
     })
 
     @handle_events()
@@ -246,17 +256,20 @@ fn Server.hang_up(edit self, child: exec.Child) -> Bool {
 // Shows the program's last output, and says goodbye. Each wait is limited, since a process that
 // the program left behind may keep its terminal open, and a viewer may be stuck.
 fn Server.finish(edit self, reason: Str) {
-  @serve_until(500ms, server => server.has_output_ended)
+  tasks.limit_waits(500ms, () => {
+    while program.read_output(@terminal) is some(bytes) { @show_output(bytes) }
+  })
+
   for id in @viewers.keys() { @dismiss(id, reason) }
   @peers.abort(:program)
-  @serve_until(2s, server => server.peers.is_empty())
+  @serve_until_empty(2s)
   @journal.note(:ended, text: reason)
   @journal.close()
 }
 
-fn Server.serve_until(edit self, limit: Duration, is_done: fn(Server) -> Bool) {
+fn Server.serve_until_empty(edit self, limit: Duration) {
   deadline = Clock.monotonic() + limit
-  while not is_done(self) and Clock.monotonic() < deadline {
+  while not @peers.is_empty() and Clock.monotonic() < deadline {
     tasks.limit_waits(deadline - Clock.monotonic(), () => @peers.wait())
     @handle_events()
   }
