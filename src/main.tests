@@ -883,3 +883,66 @@ test "a stopped program gets 10 seconds, and whoever stopped it is told just whe
     expect Exec.signals.has(:kill) == is_killed and logged().last() == "ended  {reason}"
   })
 }
+
+// Somebody whose terminal answers by itself, over a link that may be slow or silent. A silent link
+// delivers what it held once it's back.
+type Remote {
+  link: Link,
+  round_trip: Duration = 0s,
+  is_silent: Bool = false,
+  in_transit: Deque<(MonotonicTime, Text)> = Deque(),
+}
+
+// Attaches somebody, and has them ask for a turn.
+fn Remote.new(name: Str) -> Remote {
+  var remote = Remote { link: Link { client: attach_as(name) } }
+  remote.type_text("{menu}r")
+  remote.carry()
+  wait(200ms)
+  remote.carry()
+  remote
+}
+
+fn Remote.type_text(edit self, text: Str) {
+  if not text.is_empty() {
+    @in_transit.push_back((Clock.monotonic() + @round_trip, text))
+  }
+}
+
+fn Remote.carry(edit self) {
+  if @is_silent { return }
+  @type_text(@link.catch_up())
+  while @in_transit.first() is some((due, text)) and due <= Clock.monotonic() {
+    @link.client.type_text(text)
+    _ = @in_transit.pop_front()
+  }
+}
+
+fn Remote.screen(self) -> Text { @link.pane.frame(0).text() }
+
+// Lets time pass, while two people's links carry what they can.
+fn let_pass(time: Duration, edit first: Remote, edit second: Remote) {
+  for _ in 0..time.ms() / 250 {
+    first.carry()
+    second.carry()
+    wait(250ms)
+  }
+}
+
+fn times_logged(entry: Str) -> Int { logged().count(line => line == entry) }
+
+test "somebody whose link goes silent as they wait is away, and then out of the rotation" {
+  with_options("--grace 5s", [:read_to_end], _ => {
+    var ann = Remote("ann"), bob = Remote("bob")
+    bob.is_silent = true
+    let_pass(14s, edit ann, edit bob)
+    expect ann.screen().contains("next: bob (away)") and times_logged("dropped bob") == 1
+    ann.type_text("{menu}p")
+    let_pass(1s, edit ann, edit bob)
+    expect ann.screen().contains("Nobody is waiting")
+    let_pass(4s, edit ann, edit bob)
+    expect ann.screen().contains("YOUR TURN") and not ann.screen().contains("bob")
+    expect logged().last_items(2) == ["dropped bob", "grace_expired bob"]
+      and times_logged("turn_began ann") == 1
+  })
+}

@@ -3,6 +3,7 @@ import contextlib
 import fcntl
 import json
 import os
+import re
 import struct
 import subprocess
 import termios
@@ -53,6 +54,42 @@ class Terminal:
 
     def wait_to_show(self, text):
         wait_for(f"{text!r} on the screen", lambda: text.encode() in self.output)
+
+
+class RemoteTerminal(Terminal):
+    """A terminal that answers queries, over a link that can be slow or go silent."""
+
+    def __init__(self, *arguments, bytes_per_second=None, **size):
+        self.bytes_per_second = bytes_per_second
+        self.is_silent = False
+        self.held_keys = b""
+        self.lock = threading.Lock()
+        super().__init__(*arguments, **size)
+
+    def _read(self):
+        answered = 0
+        with contextlib.suppress(OSError):
+            while piece := os.read(self.master, 1 << 16):
+                while self.is_silent:
+                    time.sleep(0.02)
+                if self.bytes_per_second:
+                    time.sleep(len(piece) / self.bytes_per_second)
+                self.output += piece
+                start = answered
+                for query in re.finditer(rb"\x1b\[(\d+;\d+)H\x1b\[6n", self.output[start:]):
+                    answered = start + query.end()
+                    self.type(b"\x1b[%sR" % query[1])
+
+    def type(self, keys):
+        with self.lock:
+            self.held_keys += keys
+            if not self.is_silent:
+                super().type(self.held_keys)
+                self.held_keys = b""
+
+    def come_back(self):
+        self.is_silent = False
+        self.type(b"")
 
 
 @contextlib.contextmanager
