@@ -946,3 +946,112 @@ test "somebody whose link goes silent as they wait is away, and then out of the 
       and times_logged("turn_began ann") == 1
   })
 }
+
+// Runs a scene in which bob's turn has just begun, and ann is waiting.
+fn with_remotes(options: Str, scene: fn(edit Remote, edit Remote)) {
+  with_options(options, [:stdout("\u{1b}[?2004h"), :read_to_end], _ => {
+    var bob = Remote("bob"), ann = Remote("ann")
+    scene(edit bob, edit ann)
+  })
+}
+
+test "whenever my link dies, and whatever I was sending, I hold nobody up beyond 15s and the grace" {
+  set_time_limit(120s)
+  (round_trip, lead_in) = each((0s, 0s), (0s, 1.75s), (4s, 3s), (4s, 6.25s))
+  last_keys = each("", "a", "\u{1b}", "\u{1b}[1;", "{paste_start}a")
+  with_remotes("--grace 1s", (edit bob, edit ann) => {
+    bob.round_trip = round_trip
+    let_pass(lead_in, edit bob, edit ann)
+    bob.link.client.type_text(last_keys)
+    bob.is_silent = true
+    let_pass(15s, edit bob, edit ann)
+    expect times_logged("dropped bob") == 1 and times_logged("dropped ann") == 0
+    let_pass(1s, edit bob, edit ann)
+    expect ann.screen().contains("YOUR TURN")
+  })
+}
+
+test "a link that works is never dropped, however quiet it is, and nor is one that never answers" {
+  set_time_limit(120s)
+  (round_trip, stall) = each((0s, 0s), (4s, 0s), (0s, 4s), (4s, 4s))
+  with_remotes("", (edit bob, edit ann) => {
+    cat = attach_as("cat")
+    press(cat, "{menu}r")
+    before = logged()
+    shown_to_cat = cat.terminal_output().count("\u{1b}[6n")
+    bob.round_trip = round_trip
+    ann.round_trip = round_trip
+    for step in 0..6 {
+      let_pass(10s - stall + step * 250ms, edit bob, edit ann)
+      ann.is_silent = true
+      let_pass(stall, edit bob, edit ann)
+      ann.is_silent = false
+      expect bob.screen().contains("next: ann, cat") and not bob.screen().contains("away")
+    }
+
+    expect program_input() == "" and logged() == before
+    expect cat.terminal_output().count("\u{1b}[6n") == shown_to_cat
+  })
+}
+
+test "if my link is back within the grace period, I have my turn, and its keys are typed once" {
+  with_remotes("", (edit bob, edit ann) => {
+    bob.is_silent = true
+    bob.type_text("ls")
+    let_pass(20s, edit bob, edit ann)
+    expect ann.screen().contains("Keyboard: bob (away)")
+    bob.is_silent = false
+    let_pass(30s, edit bob, edit ann)
+    expect ann.screen().contains("Keyboard: bob 4:") and program_input() == "ls"
+    expect logged().last_items(4)
+      == ["requested ann", "dropped bob", "attached bob", "typed bob ls"]
+  })
+}
+
+test "if my link is back too late, I'm a watcher, and am told why until I ask for a turn" {
+  keys = each("", "late", "{menu}p")
+  with_remotes("--grace 5s", (edit bob, edit ann) => {
+    bob.is_silent = true
+    bob.type_text(keys)
+    let_pass(21s, edit bob, edit ann)
+    bob.is_silent = false
+    let_pass(1s, edit bob, edit ann)
+    expect bob.screen().contains("lost the connection for too long")
+    expect ann.screen().contains("YOUR TURN  |  watching: bob")
+    expect program_input() == "" and times_logged("attached bob") == 2
+    bob.type_text("{menu}r")
+    let_pass(1s, edit bob, edit ann)
+    expect bob.screen().contains("next: you") and not bob.screen().contains("too long")
+  })
+}
+
+test "a silent link whose ptk then ends, or is replaced, has dropped just once" {
+  is_replaced = each(false, true)
+  with_remotes("--grace 10s", (edit bob, edit ann) => {
+    bob.is_silent = true
+    let_pass(18s, edit bob, edit ann)
+    if is_replaced { _ = attach_as("bob") } else { bob.link.client.signal(:hup) }
+    let_pass(7s, edit bob, edit ann)
+    expect logged()[6..]
+      == if is_replaced {
+        ["dropped bob", "attached bob"]
+      } else {
+        ["dropped bob", "grace_expired bob", "turn_began ann"]
+      }
+  })
+}
+
+test "a slow paste arrives as it was, and never counts as a drop" {
+  (letters, pause) = each(("abcdefghij".repeat(4), 500ms), ("ab", 16s))
+  with_remotes("", (edit bob, edit ann) => {
+    bob.type_text(paste_start)
+    for letter in letters.chars {
+      let_pass(pause, edit bob, edit ann)
+      bob.type_text("{letter}")
+    }
+
+    bob.type_text(paste_end)
+    let_pass(500ms, edit bob, edit ann)
+    expect program_input() == paste_start + letters + paste_end and times_logged("dropped bob") == 0
+  })
+}
