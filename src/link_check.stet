@@ -1,0 +1,123 @@
+// Keeps a working link from ever being silent for long, by asking the terminal a question, and
+// takes the replies out of its bytes again. So the keyboard reads just what was typed, even if a
+// reply is cut by a silence or lands inside a paste. It uses no ports.
+
+// Every terminal gives the same reply about its first cell, and no key sends that.
+const query = "\u{1b}[1;1H\u{1b}[6n"
+pub const reply: [u8] = "\u{1b}[1;1R"
+
+const quiet_time = 2s
+
+// A slow link delays a query by the output ahead of it, so there's never much between two.
+const max_unchecked_bytes = 4 << 10
+
+// A reply takes this long at most on a link with a round trip of 4 seconds.
+const reply_time = 5s
+
+// Bytes that came together.
+pub data Burst { bytes: List<u8>, at: MonotonicTime }
+
+data Arrival { byte: u8, at: MonotonicTime }
+
+pub type LinkCheck {
+  pub readonly has_answered: Bool = false,  // A terminal that has never answered isn't asked.
+  owed_replies: Size = 0,
+  held: List<Arrival> = [],  // These may be the front of a reply, or of a key such as Esc.
+  unchecked_bytes: Size = 0,
+  heard_at: MonotonicTime = MonotonicTime.distant_past(),
+  asked_at: MonotonicTime = MonotonicTime.distant_past(),
+}
+  // Nothing is held unless it could be a reply that's on its way.
+  claim @held.size < reply.size and (@owed_replies > 0 or @held.is_empty())
+  claim every i in 0..@held.size { @held[i].byte == reply[i] }
+
+pub fn LinkCheck.new() -> LinkCheck { LinkCheck {} }
+
+pub fn LinkCheck.note_answer(edit self) { @has_answered = true }
+
+pub fn LinkCheck.note_drawn(edit self, size: Size) {
+  if @has_answered { @unchecked_bytes += size }
+}
+
+pub fn LinkCheck.is_holding(self) -> Bool { not @held.is_empty() }
+
+// Returns when to ask next. A reply may have been lost, so asking goes on while one is owed, and
+// is quicker while a key may be waiting for it.
+pub fn LinkCheck.ask_at(self) -> MonotonicTime? {
+  // A terminal that has answered is never left in silence for over 2 seconds without a question.
+  claim (result is not none) == @has_answered
+  claim if result is some(time) { time <= max(@heard_at, @asked_at) + 2s }
+
+  if not @has_answered { return none }
+  if @unchecked_bytes >= max_unchecked_bytes { return @asked_at }
+  if @is_holding() { return max(@heard_at + 50ms, @asked_at + 1s) }
+  max(@heard_at, @asked_at) + quiet_time
+}
+
+// Returns what to write to the terminal, which leaves its cursor at this column and row.
+pub fn LinkCheck.ask(edit self, cursor: (Int, Int)?, now: MonotonicTime) -> Text {
+  @owed_replies += 1
+  @unchecked_bytes = 0
+  @asked_at = now
+  (column, row) = cursor else return query
+  "{query}\u{1b}[{row + 1};{column + 1}H"
+}
+
+// Returns when the last reply will be overdue, if any is owed.
+pub fn LinkCheck.reply_due_at(self) -> MonotonicTime? {
+  if @owed_replies > 0 { @asked_at + reply_time } else { none }
+}
+
+// Takes the terminal's bytes, and returns those that are now known not to be a reply.
+pub fn LinkCheck.sift(edit self, bytes: [u8], now: MonotonicTime) -> List<Burst> {
+  claim if old @owed_replies == 0 { result == [Burst { bytes, at: now }] }
+
+  @heard_at = now
+  if not @is_holding() and (@owed_replies == 0 or not bytes.has(reply[0])) {
+    return [Burst { bytes, at: now }]
+  }
+
+  var bursts = List<Burst>()
+  for byte in bytes {
+    for typed in @push(Arrival { byte, at: now }) {
+      if edit bursts.last() is some(burst) and burst.at == typed.at {
+        burst.bytes.push(typed.byte)
+      } else {
+        bursts.push(Burst { bytes: [typed.byte], at: typed.at })
+      }
+    }
+  }
+
+  bursts
+}
+
+fn LinkCheck.push(edit self, arrival: Arrival) -> List<Arrival> {
+  // Only a whole reply that was owed is taken out. No other byte is lost, added, moved or retimed.
+  spec all = old @held + [arrival]
+  claim if old @owed_replies > 0 and all.map(each => each.byte) == reply {
+    result.is_empty() and @held.is_empty() and @owed_replies == old @owed_replies - 1
+  } else {
+    result + @held == all and @owed_replies == old @owed_replies
+  }
+
+  // No part of such a reply is let through.
+  claim if old @owed_replies > 0 and arrival.byte == reply[old @held.size] { result.is_empty() }
+  claim if old @owed_replies > 0 and arrival.byte == 0x1b { @held == [arrival] }
+
+  var typed = if arrival.byte == reply[@held.size] {
+    List<Arrival>()
+  } else {
+    replace(edit @held, [])
+  }
+
+  if @owed_replies == 0 or arrival.byte != reply[@held.size] {
+    typed.push(arrival)
+  } else if @held.size + 1 < reply.size {
+    @held.push(arrival)
+  } else {
+    @held.clear()
+    @owed_replies -= 1
+  }
+
+  typed
+}
