@@ -7,7 +7,8 @@ import system
 import tasks
 import terminal
 import extra/tui
-import ./keyboard { Keyboard }
+import ./keyboard { Input, Keyboard }
+import ./link_check { LinkCheck }
 import ./protocol { Inbox, Name, ToViewer }
 import ./seat { Seat }
 
@@ -17,6 +18,9 @@ const frame_time = 16ms
 // How long a draw waits for a program that says it's in the middle of an update.
 const update_time = 150ms
 
+// A program reads Esc and a key right behind it as one key, so two that were held are kept apart.
+const held_key_gap = 100ms
+
 type Peer = server
 
 type Client {
@@ -24,8 +28,10 @@ type Client {
   inbox: Inbox,
   seat: Seat,
   keyboard: Keyboard,
+  link_check: LinkCheck,
   display: tui.Display,
-  drawn_turn: Int? = none,  // This person's turn, if the last frame showed one.
+  cursor: (Int, Int)? = none,  // Where the last frame left it.
+  drawn_turn: Int? = none,     // This person's turn, if the last frame showed one.
   needs_receipt: Bool = true,
   drawn_at: MonotonicTime = MonotonicTime.distant_past(),
   changed_at: MonotonicTime? = none,  // When the first change came that hasn't been drawn.
@@ -46,13 +52,15 @@ pub fn run(take connection: net.Conn, name: Name, wants_turn: Bool) -> Text {
     inbox: Inbox.new(),
     seat: Seat.new(name),
     keyboard: Keyboard.new(),
+    link_check: LinkCheck.new(),
     display: tui.Display.new(tui.Modes { palette: terminal.palette(:output) }),
   }
 
   (_, signal) = terminal.full_screen(2s, screen => {
     client.seat.greet(screen.size(), wants_turn)
     while client.seat.goodbye is none and not tasks.is_canceled() { client.run_round(screen) }
-    client.absorb_reply()
+    client.link.abort(:server)  // A server that's ending needn't wait for this terminal.
+    client.absorb_replies()
     Stdout.write(client.display.restore())
   })
 
@@ -61,9 +69,9 @@ pub fn run(take connection: net.Conn, name: Name, wants_turn: Bool) -> Text {
 }
 
 fn Client.run_round(edit self, screen: terminal.Screen) {
-  for message in @seat.take_outbox() { _ = @link.send(:server, protocol.encode(message)) }
-
-  wake_at = [@keyboard.flush_at(@seat.own_clock()), @draw_at()].filter_map(time => time).min()
+  @send_outbox()
+  times = [@keyboard.flush_at(@seat.own_clock()), @draw_at(), @link_check.ask_at()]
+  wake_at = times.filter_map(time => time).min()
   wait = wake_at.map(time => time - Clock.monotonic()) else forever
   (_, _, is_resized, read) = tasks.race(
     () => @link.wait(),
@@ -74,15 +82,14 @@ fn Client.run_round(edit self, screen: terminal.Screen) {
 
   now = Clock.monotonic()
   @changed_at = @changed_at else now
-  inputs = match read {
-    :ok(bytes) => @keyboard.read(bytes, now)
-    :timed_out | :canceled => @keyboard.read_silence(@seat.own_clock(), now)
+  match read {
+    :ok(bytes) => @read_keys(bytes, now)
+    :timed_out | :canceled => @press(@keyboard.read_silence(@seat.own_clock(), now))
     :closed | :failed(_) | :malformed => fail error.other("the terminal has closed")
   }
 
-  for input in take inputs { @seat.press(input) }
-  @seat.report_unfinished(@keyboard.unfinished_turn())
-  if read is :ok(_) and @keyboard.has_lost_reply(now) { @needs_receipt = true }
+  held_turn = if @link_check.is_holding() { @seat.own_turn() } else { none }
+  @seat.report_unfinished(@keyboard.unfinished_turn() else held_turn)
 
   if is_resized {
     @seat.resize(screen.size())
@@ -91,6 +98,43 @@ fn Client.run_round(edit self, screen: terminal.Screen) {
 
   @read_messages()
   if @draw_at() is some(time) and now >= time { @draw(screen.size()) }
+  if @link_check.ask_at() is some(time) and Clock.monotonic() >= time {
+    io.write_stdout(@link_check.ask(@cursor, Clock.monotonic()))
+  }
+}
+
+fn Client.send_outbox(edit self) {
+  for message in @seat.take_outbox() { _ = @link.send(:server, protocol.encode(message)) }
+}
+
+// Only a wait writes to the server, and it doesn't while there are messages to read.
+fn Client.send_outbox_now(edit self) {
+  @send_outbox()
+  @read_messages()
+  tasks.limit_waits(0s, () => @link.wait())
+}
+
+// Bytes that the link check held are read as of when they came, with the silence that followed.
+fn Client.read_keys(edit self, bytes: [u8], now: MonotonicTime) {
+  bursts = @link_check.sift(bytes, now)
+  for index, burst in bursts {
+    @press(@keyboard.read(burst.bytes, burst.at))
+    if burst.at == now { continue }
+    ended = @keyboard.read_silence(@seat.own_clock(), bursts.get(index + 1)?.at else now)
+    if ended.is_empty() { continue }
+    @press(ended)
+    @send_outbox_now()
+    _ = tasks.sleep(held_key_gap)
+  }
+
+  if not bursts.is_empty() and @keyboard.has_lost_reply(now) { @needs_receipt = true }
+}
+
+fn Client.press(edit self, take inputs: List<Input>) {
+  for input in take inputs {
+    if input.event is :answer(..) { @link_check.note_answer() }
+    @seat.press(input)
+  }
 }
 
 fn Client.read_messages(edit self) {
@@ -112,7 +156,9 @@ fn Client.draw_at(self) -> MonotonicTime? {
 }
 
 fn Client.draw(edit self, size: (Int, Int)) {
-  var output = @display.draw(@seat.frame(size))
+  frame = @seat.frame(size)
+  @cursor = frame.cursor
+  var output = @display.draw(frame)
   turn = @seat.own_turn()
   if turn != @drawn_turn and turn is not none { output.add(bell) }
   if turn != @drawn_turn or @needs_receipt {
@@ -124,14 +170,19 @@ fn Client.draw(edit self, size: (Int, Int)) {
   }
 
   io.write_stdout(output)
+  @link_check.note_drawn(output.size)
   @changed_at = none
   @drawn_at = Clock.monotonic()
 }
 
 // A reply that came after this program had exited would be typed at the shell.
-fn Client.absorb_reply(edit self) {
-  while @keyboard.reply_due_at() is some(due) {
+fn Client.absorb_replies(edit self) {
+  loop {
+    times = [@keyboard.reply_due_at(), @link_check.reply_due_at()]
+    due = times.filter_map(time => time).max() else return
     :ok(bytes) = tasks.limit_waits(due - Clock.monotonic(), () => Stdin.read(1 << 16)) else return
-    _ = @keyboard.read(bytes, Clock.monotonic())
+    for burst in @link_check.sift(bytes, Clock.monotonic()) {
+      _ = @keyboard.read(burst.bytes, burst.at)
+    }
   }
 }

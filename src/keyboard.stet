@@ -8,6 +8,7 @@
 import system
 import extra/tui
 import ./cutter { Cutter, Piece }
+import ./link_check
 import ./protocol { TurnClock }
 
 // `turn` is none if this person didn't hold the keyboard. An `unknown` event is typed as its bytes,
@@ -223,6 +224,7 @@ fn is_likely_typing(bytes: [u8]) -> Bool {
 }
 
 fn keys_of(bytes: [u8]) -> List<tui.Event> {
+  if bytes == link_check.reply { return [:answer(0, 0)] }  // The parser would take it for F3.
   if is_likely_typing(bytes) { return [:unknown(bytes)] }
   var parser = tui.InputParser.new(system.no_limit), events = List<tui.Event>()
   parser.push(bytes)
