@@ -2,7 +2,12 @@
 
 ## Open questions
 
-None.
+- **How slow may a link be, and still count as working?** Rule 11 holds for a round trip and a stall
+  of 4 s each. A link that takes over about 10 s to carry one screen, or a terminal that stops in the
+  middle of a paste for that long and doesn't answer meanwhile, looks dead, so rule 10 wins.
+- **What if a paste has the very bytes of a check's reply, `Esc [1;1R`?** While a reply is owed they
+  can't be told apart from it, and are taken out, against rule 12. Leaving them in would type the
+  real reply whenever a terminal puts that inside a paste.
 
 ## Rules that must always hold
 
@@ -18,6 +23,11 @@ None.
 7. Watching and pointing never type anything, and a stuck watcher never holds up the others.
 8. Turns are given in the order that's shown after "next:". Somebody who joins may go in between.
 9. Ordinary keys that I type in my turn all reach the program, however many arrive together.
+10. If my link dies, however quietly, the others wait for me no longer than 15 seconds and the grace
+    period, provided that my terminal has answered before.
+11. While my link works, I'm never counted as dropped, however long I'm quiet.
+12. Checking on my link never types anything into the program, and never changes or loses a key or a
+    paste of mine.
 
 ## Other rules
 
@@ -54,8 +64,18 @@ None.
 - Passing keeps you in the rotation, and is refused if no connected person is waiting.
 - Somebody who's away ends nobody's turn, but still gets their own if it comes up. Detaching on
   purpose has no grace period.
-- A connection counts as dropped when its `ptk` ends, so a silently dead SSH link keeps getting
-  turns until sshd notices, or until somebody attaches under that name.
+- A connection counts as dropped when its `ptk` ends, or when somebody in the rotation has sent
+  nothing for 12 s from a terminal that has answered a query. Such a terminal is asked where its
+  cursor is after every 2 s of silence, and after every 4 KB that's drawn. A watcher's silence is
+  never a drop.
+- Somebody who's dropped for silence loses their pointer, doesn't limit the screen's size and isn't
+  listed as watching. If their `ptk` then ends, that isn't logged, and their grace period runs on.
+- Somebody whose link comes back after the grace period is shown why they're a watcher until they
+  press Ctrl-] r or Ctrl-] w.
+- While the terminal owes a reply to a check, Esc and Alt-[ wait for its next byte, since they may be
+  that reply's front. That's a round trip at most, or up to 1 s more once a reply has been lost. A
+  handover waits for them as it does for any unfinished key.
+- On leaving, `ptk` waits up to 5 s for a reply that's owed, so that the shell doesn't get it.
 - A name is one word of up to 20 characters, and is compared exactly. Attaching under a name that's
   in use takes over from the older connection.
 - While the log can't be written, keys are refused and the typist is told. Other entries wait.

@@ -90,6 +90,7 @@ fn Client.run_round(edit self, screen: terminal.Screen) {
 
   held_turn = if @link_check.is_holding() { @seat.own_turn() } else { none }
   @seat.report_unfinished(@keyboard.unfinished_turn() else held_turn)
+  if read is :ok(_) and @link_check.has_answered { @seat.report_alive() }
 
   if is_resized {
     @seat.resize(screen.size())

@@ -483,8 +483,10 @@ const paste_start = "\u{1b}[200~"
 const paste_end = "\u{1b}[201~"
 
 // Runs a scene in which ann's turn of 60s has just begun, and bob is waiting.
-fn with_ann_and_bob(scene: fn(HostProcess, HostProcess)) {
-  with_session([:stdout("\u{1b}[?2004h"), :read_to_end], _ => {
+fn with_ann_and_bob(scene: fn(HostProcess, HostProcess)) { with_pair("--turn 60s", scene) }
+
+fn with_pair(options: Str, scene: fn(HostProcess, HostProcess)) {
+  with_options(options, [:stdout("\u{1b}[?2004h"), :read_to_end], _ => {
     ann = attach_as("ann")
     bob = attach_as("bob")
     press(ann, "{menu}r")
@@ -694,11 +696,12 @@ fn Link.catch_up(edit self) -> Text {
 }
 
 test "keys that a stalled link delivers in my next turn are discarded" {
-  with_ann_and_bob((ann, bob) => {
+  stall = each(6s, 61s)  // The longer one counts as a drop, and nobody can pass to me then.
+  with_pair("--turn 5s --grace 5m", (ann, bob) => {
     var link = Link { client: ann }
     press(ann, link.catch_up() + "a")
-    wait(61s)
-    press(bob, "b{menu}p")
+    wait(stall)
+    press(bob, if stall < 10s { "b{menu}p" } else { "b{menu}w" })
     wait(1s)
     press(ann, "X{menu}p" + link.catch_up() + "c")
     expect program_input() == "abc" and logged().has("discarded ann")
@@ -708,11 +711,13 @@ test "keys that a stalled link delivers in my next turn are discarded" {
 
 test "no part of a key or a paste is typed if a link stalls inside it until my turn" {
   (input, cut) = each_cut_input()
-  with_ann_and_bob((_, bob) => {
+  stall = each(5s, 70s)  // The longer one counts as a drop.
+  with_pair("--grace 5m", (ann, bob) => {
     var link = Link { client: bob }
     press(bob, link.catch_up())
     bob.type_bytes(input[..cut])
-    wait(70s)
+    wait(stall)
+    press(ann, "{menu}w")
     bob.type_bytes(input[cut..])
     press(bob, link.catch_up())
     wait(1s)
@@ -1142,5 +1147,45 @@ test "a check leaves the cursor where it was, and its reply isn't left for my sh
     expect ann.link.client.wait_for_exit(3s) is none
     press(ann.link.client, reply)
     expect ann.link.client.exit_code() == 0
+  })
+}
+
+test "a handover still waits for my paste if my link was silent in the middle of it" {
+  with_remotes("--turn 25s", (edit bob, edit ann) => {
+    bob.type_text("{paste_start}one")
+    let_pass(1s, edit bob, edit ann)
+    bob.is_silent = true
+    let_pass(20s, edit bob, edit ann)
+    bob.is_silent = false
+    let_pass(10s, edit bob, edit ann)
+    bob.type_text(" two{paste_end}")
+    let_pass(500ms, edit bob, edit ann)
+    expect program_input() == "{paste_start}one two{paste_end}" and times_logged("dropped bob") == 1
+  })
+}
+
+test "a watcher's silent link isn't a drop, and doesn't count against their next request" {
+  with_remotes("", (edit bob, edit ann) => {
+    ann.type_text("{menu}w")
+    let_pass(1s, edit bob, edit ann)
+    ann.is_silent = true
+    ann.type_text("{menu}r")
+    let_pass(20s, edit bob, edit ann)
+    ann.is_silent = false
+    let_pass(1s, edit bob, edit ann)
+    expect logged().last_items(2) == ["withdrew ann", "requested ann"]
+  })
+}
+
+test "somebody whose link is silent neither limits the screen nor points, until it's back" {
+  with_session([:read_to_end], _ => {
+    var ann = member("ann"), bob = Probe("bob", 40, 10)
+    for message in [ToServer.alive, :request, :point(0)] { bob.say(message) }
+    wait(13s)
+    ann.listen()
+    expect ann.pane.columns == 80 and ann.status.pointers == [] and ann.status.away == ["bob"]
+    bob.say(:alive)
+    ann.listen()
+    expect ann.pane.columns == 40 and ann.status.away == []
   })
 }

@@ -28,6 +28,7 @@ pub fn ScreenSize.nearest(columns: Int, rows: Int) -> ScreenSize {
 pub type ToServer =
   | hello(name: Name, room: ScreenSize)
   | resize(room: ScreenSize)
+  | alive  // The terminal has sent something, and is one that answers queries.
   | request
   | pass(turn: Int)
   | withdraw
@@ -52,6 +53,7 @@ pub data Status {
   waiting: List<Text> = [],  // These are in the order of their turns.
   watching: List<Text> = [],
   away: List<Text> = [],
+  lost_place: List<Text> = [],  // Their links were silent for longer than the grace period.
   open_line_by: Text? = none,
   pointers: List<Pointer> = [],
 }

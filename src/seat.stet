@@ -155,6 +155,13 @@ pub fn Seat.report_unfinished(edit self, turn: Int?) {
   @unfinished_turn = turn
 }
 
+// Tells the server that the link works. It forgets an unfinished input if it had counted the link
+// as dropped, so that's repeated.
+pub fn Seat.report_alive(edit self) {
+  @outbox.push(:alive)
+  if @unfinished_turn is some(turn) { @outbox.push(:mid_input(turn, true)) }
+}
+
 fn Seat.choose(edit self, input: Input) {
   :key(:char(letter), :plain) = input.event else return
   match letter {

@@ -8,6 +8,8 @@ const ending_style = tui.Style { color: :numbered(16), background: :numbered(214
 // The holder's bar changes color this long before their time is up.
 const warning_seconds = 15
 
+const lost_place_reason = "You lost the connection for too long"
+
 // Whether the program has asked for its half-drawn screen not to be shown yet.
 pub fn Seat.is_mid_update(self) -> Bool { @pane.is_updating() }
 
@@ -23,7 +25,7 @@ pub fn Seat.frame(self, terminal: (Int, Int)) -> tui.Frame {
   frame.put(0, rows - 2, blank, @bar_style())
   frame.put(1, rows - 2, @bar_text(), @bar_style())
   frame.put(0, rows - 1, blank, tui.Style {})
-  is_quiet = @mode is :normal and @notice is none and @open_line_by() is none
+  is_quiet = not @is_hint_hidden() and @open_line_by() is none and not @has_lost_place()
   frame.put(1, rows - 1, @notice else @hint(), tui.Style { dim: is_quiet, bold: not is_quiet })
   frame
 }
@@ -40,9 +42,10 @@ fn Seat.bar_style(self) -> tui.Style {
 fn Seat.bar_text(self) -> Text {
   var parts: List<Text> = [@turn_text()]
 
-  // The warning moves up here while its own row has something else to say.
-  if @open_line_by() is some(name) and (@notice is not none or @mode is not :normal) {
-    parts.push(warn_of_open_line(name))
+  // These move up here while their own row has something else to say.
+  if @is_hint_hidden() {
+    if @open_line_by() is some(name) { parts.push(warn_of_open_line(name)) }
+    if @has_lost_place() { parts.push(lost_place_reason) }
   }
 
   if not @status.waiting.is_empty() { parts.push("next: {@labels(@status.waiting)}") }
@@ -76,6 +79,10 @@ fn Seat.open_line_by(self) -> Text? {
 
 fn warn_of_open_line(name: Str) -> Text { "{name} may have left a line half typed" }
 
+fn Seat.has_lost_place(self) -> Bool { @status.lost_place.has(@name) }
+
+fn Seat.is_hint_hidden(self) -> Bool { @notice is not none or @mode is not :normal }
+
 fn Seat.hint(self) -> Text {
   match @mode {
     :menu => "r request  p pass  l point  w just watch  d detach  Ctrl-] types itself"
@@ -83,6 +90,7 @@ fn Seat.hint(self) -> Text {
     :normal if @open_line_by() is some(name) => "Check the screen: {warn_of_open_line(name)}."
     :normal if @pointer_above() is some(name) =>
       "{name} is pointing above the screen. Ctrl-] l, then Tab, goes there."
+    :normal if @has_lost_place() => "{lost_place_reason}, so you're watching. Ctrl-] r rejoins."
     :normal if @own_turn() is not none => "Ctrl-] p passes the keyboard. Ctrl-] shows the menu."
     :normal if @status.waiting.has(@name) => "You're in line. Ctrl-] shows the menu."
     :normal => "Ctrl-] r requests a turn. Ctrl-] shows the menu."

@@ -13,7 +13,7 @@ import ./program
 import ./protocol { Inbox, Name, ScreenSize, Snapshot, Status, ToServer, ToViewer }
 import ./rotation { Rotation, Timing }
 
-part server_turns
+part server_links, server_turns
 
 const first_size = ScreenSize { columns: 80, rows: 24 }
 
@@ -58,6 +58,7 @@ type Server {
   status: Status = Status {},  // This is what the viewers were last told.
   viewers: Map<Int, Viewer> = Map(),
   marks: Map<Text, Mark> = Map(),  // Where each person is pointing.
+  links: Map<Text, Link> = Map(),  // This has the people whose terminals have answered.
   next_id: Int = 0,
   was_terminal_closed: Bool = false,  // The program closed it, so `peers` no longer reads it.
   is_stopping: Bool = false,
@@ -155,6 +156,7 @@ pub fn run(place: Path, command: [Text], timing: Timing, announce: fn() fails io
       tick
     }
 
+    read_at = Clock.monotonic()
     (_, end, _) = tasks.race(
       () => server.wait([listener.id()]),
       () => exec.wait_for_end(child),
@@ -164,6 +166,7 @@ pub fn run(place: Path, command: [Text], timing: Timing, announce: fn() fails io
     // This comes first, so that keys are too late once their turn is due to end.
     server.keep_time()
     server.handle_events()
+    server.drop_silent_links(read_at)
     server.keep_time()
     server.publish_status()
     reason = program.describe_end(end)
@@ -299,6 +302,7 @@ fn Server.receive(edit self, id: Int, bytes: [u8]) {
   }
 
   if edit @viewers.get(id) is some(viewer) { viewer.inbox.push(bytes) }
+  if @viewers.get(id)?.person is some(person) { @hear_from(person.name) }
   loop {
     next = @next_message(id) catch _ { return @dismiss(id, "the server got a bad message") }
     @handle_message(id, next else return)
@@ -353,6 +357,9 @@ fn Server.handle_message(edit self, id: Int, message: ToServer) {
       viewer.person = Person { name, room }
       @fit_screen()
     }
+    (some(name), :alive) => if not @links.has(name) {
+      @links[name] = Link { heard_at: Clock.monotonic() }
+    }
     (some(name), :request) => @request(name)
     (some(name), :pass(turn)) => @pass(id, name, turn)
     (some(name), :withdraw) => @withdraw(name)
@@ -394,10 +401,16 @@ fn Server.welcome(edit self, id: Int, person: Person) {
 
   edit viewer = @viewers.get(id) else panic("only a viewer says hello")
   viewer.person = person
-  @rotation.reconnect(person.name)
-  @journal.note(:attached, person.name)
-  @fit_screen()
+  @note_arrival(person.name)
   @send_everything(id)
+}
+
+fn Server.note_arrival(edit self, name: Str) {
+  claim only_loses_viewers(old self, self)
+
+  @rotation.reconnect(name)
+  @journal.note(:attached, name)
+  @fit_screen()
 }
 
 // Closes a viewer's connection, after telling them why.
@@ -416,15 +429,22 @@ fn Server.remove_viewer(edit self, id: Int, how: journal.Event) {
   @peers.close(:viewer(id))
   viewer = @viewers.swap_remove(id) else return
   person = viewer.person else return
-  _ = @marks.swap_remove(person.name)
-  @journal.note(how, person.name)
-  @rotation.disconnect(person.name, Clock.monotonic())
+  has_dropped_already = @links.swap_remove(person.name)?.is_silent == true
+  if not has_dropped_already { @note_departure(person.name, how) }
+}
+
+fn Server.note_departure(edit self, name: Str, how: journal.Event) {
+  claim only_loses_viewers(old self, self)
+
+  _ = @marks.swap_remove(name)
+  @journal.note(how, name)
+  @rotation.disconnect(name, Clock.monotonic())
   @fit_screen()
 }
 
 // Makes the screen as large as every viewer has room for.
 fn Server.fit_screen(edit self) {
-  rooms = @viewers.filter_map((_, viewer) => viewer.person?.room)
+  rooms = @present().map(person => person.room)
   columns = rooms.map(room => room.columns).min() else return
   rows = rooms.map(room => room.rows).min() else return
   if columns == @pane.columns and rows == @pane.rows { return }

@@ -7,6 +7,7 @@ fn Server.keep_time(edit self) {
   while @rotation.first_overdue(now) is some(name) {
     @rotation.withdraw(name)
     @journal.note(:grace_expired, name)
+    @set_lost_place(name, true)
   }
 
   if @rotation.end_due_turn(now) is some(turn) {
@@ -21,11 +22,13 @@ fn Server.keep_time(edit self) {
 fn Server.request(edit self, name: Str) {
   if not @rotation.has(name) { @journal.note(:requested, name) }
   @rotation.request(name)
+  @set_lost_place(name, false)
 }
 
 fn Server.withdraw(edit self, name: Str) {
   if @rotation.has(name) { @journal.note(:withdrew, name) }
   @rotation.withdraw(name)
+  @set_lost_place(name, false)
 }
 
 fn Server.pass(edit self, id: Int, name: Str, turn: Int) {
@@ -94,13 +97,18 @@ fn Server.publish_status(edit self) {
       clock: @turn_clock(turn, Clock.monotonic()),
     }),
     waiting: @rotation.waiting(),
-    watching: @viewers
-      .filter_map((_, viewer) => viewer.person.map(person => Text(person.name)))
+    watching: @present()
+      .map(person => Text(person.name))
       .filter(name => not @rotation.has(name))
       .sorted(),
     away: @rotation.members
       .filter(member => member.away_until is not none)
       .map(member => member.name),
+    lost_place: @links.filter_map((name, link) => if link.has_lost_place {
+      Text(name)
+    } else {
+      none
+    }),
     open_line_by: @rotation.open_line_by,
     pointers: @marks.map((name, mark) => protocol.Pointer { name, line: mark.line }),
   }
