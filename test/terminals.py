@@ -59,26 +59,35 @@ class Terminal:
 class RemoteTerminal(Terminal):
     """A terminal that answers queries, over a link that can be slow or go silent."""
 
-    def __init__(self, *arguments, bytes_per_second=None, **size):
-        self.bytes_per_second = bytes_per_second
+    def __init__(self, *arguments, bytes_per_second=None, window=1):
+        """The link takes `window` bytes at a time, as sshd does once its buffers are full."""
+        self.bytes_per_second, self.window = bytes_per_second, window
         self.is_silent = False
         self.held_keys = b""
+        self.answered = 0
         self.lock = threading.Lock()
-        super().__init__(*arguments, **size)
+        super().__init__(*arguments)
 
     def _read(self):
-        answered = 0
+        taken = b""
         with contextlib.suppress(OSError):
             while piece := os.read(self.master, 1 << 16):
-                while self.is_silent:
-                    time.sleep(0.02)
-                if self.bytes_per_second:
-                    time.sleep(len(piece) / self.bytes_per_second)
-                self.output += piece
-                start = answered
-                for query in re.finditer(rb"\x1b\[(\d+;\d+)H\x1b\[6n", self.output[start:]):
-                    answered = start + query.end()
-                    self.type(b"\x1b[%sR" % query[1])
+                taken += piece
+                if len(taken) >= self.window:
+                    for start in range(0, len(taken), 1024):
+                        self._show(taken[start : start + 1024])
+                    taken = b""
+
+    def _show(self, piece):
+        while self.is_silent:
+            time.sleep(0.02)
+        if self.bytes_per_second:
+            time.sleep(len(piece) / self.bytes_per_second)
+        self.output += piece
+        start = self.answered
+        for query in re.finditer(rb"\x1b\[(\d+;\d+)H\x1b\[6n", self.output[start:]):
+            self.answered = start + query.end()
+            self.type(b"\x1b[%sR" % query[1])
 
     def type(self, keys):
         with self.lock:
