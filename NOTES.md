@@ -66,8 +66,8 @@
   purpose has no grace period.
 - A connection counts as dropped when its `ptk` ends, or when somebody in the rotation has sent
   nothing for 12 s from a terminal that has answered a query. Such a terminal is asked where its
-  cursor is after every 2 s of silence, and after every 4 KB that's drawn. A watcher's silence is
-  never a drop.
+  cursor is after every 2 s of silence, and any terminal is after every 4 KB that's drawn. A
+  watcher's silence is never a drop.
 - Somebody who's dropped for silence loses their pointer, doesn't limit the screen's size and isn't
   listed as watching. If their `ptk` then ends, that isn't logged, and their grace period runs on.
 - Somebody whose link comes back after the grace period is shown why they're a watcher until they

@@ -8,7 +8,8 @@ pub const reply: [u8] = "\u{1b}[1;1R"
 
 const quiet_time = 2s
 
-// A slow link delays a query by the output ahead of it, so there's never much between two.
+// A slow link delays a query by the output ahead of it, so there's never much between two, even
+// before the first answer has come.
 const max_unchecked_bytes = 4 << 10
 
 // A reply takes this long at most on a link with a round trip of 4 seconds.
@@ -20,7 +21,7 @@ pub data Burst { bytes: List<u8>, at: MonotonicTime }
 data Arrival { byte: u8, at: MonotonicTime }
 
 pub type LinkCheck {
-  pub readonly has_answered: Bool = false,  // A terminal that has never answered isn't asked.
+  pub readonly has_answered: Bool = false,
   owed_replies: Size = 0,
   held: List<Arrival> = [],  // These may be the front of a reply, or of a key such as Esc.
   unchecked_bytes: Size = 0,
@@ -35,9 +36,7 @@ pub fn LinkCheck.new() -> LinkCheck { LinkCheck {} }
 
 pub fn LinkCheck.note_answer(edit self) { @has_answered = true }
 
-pub fn LinkCheck.note_drawn(edit self, size: Size) {
-  if @has_answered { @unchecked_bytes += size }
-}
+pub fn LinkCheck.note_drawn(edit self, size: Size) { @unchecked_bytes += size }
 
 pub fn LinkCheck.is_holding(self) -> Bool { not @held.is_empty() }
 
@@ -45,11 +44,12 @@ pub fn LinkCheck.is_holding(self) -> Bool { not @held.is_empty() }
 // is quicker while a key may be waiting for it.
 pub fn LinkCheck.ask_at(self) -> MonotonicTime? {
   // A terminal that has answered is never left in silence for over 2 seconds without a question.
-  claim (result is not none) == @has_answered
-  claim if result is some(time) { time <= max(@heard_at, @asked_at) + 2s }
+  claim if @has_answered {
+    result is some(time) and time <= max(@heard_at, @asked_at) + 2s
+  }
 
-  if not @has_answered { return none }
   if @unchecked_bytes >= max_unchecked_bytes { return @asked_at }
+  if not @has_answered { return none }
   if @is_holding() { return max(@heard_at + 50ms, @asked_at + 1s) }
   max(@heard_at, @asked_at) + quiet_time
 }
@@ -63,32 +63,29 @@ pub fn LinkCheck.ask(edit self, cursor: (Int, Int)?, now: MonotonicTime) -> Text
   "{query}\u{1b}[{row + 1};{column + 1}H"
 }
 
-// Returns when the last reply will be overdue, if any is owed.
+// Returns when the last reply will be overdue, if any is expected.
 pub fn LinkCheck.reply_due_at(self) -> MonotonicTime? {
-  if @owed_replies > 0 { @asked_at + reply_time } else { none }
+  if @has_answered and @owed_replies > 0 { @asked_at + reply_time } else { none }
 }
 
 // Takes the terminal's bytes, and returns those that are now known not to be a reply.
 pub fn LinkCheck.sift(edit self, bytes: [u8], now: MonotonicTime) -> List<Burst> {
   claim if old @owed_replies == 0 { result == [Burst { bytes, at: now }] }
 
+  // No key waits for a terminal that may never answer.
+  claim if not @has_answered { @held.is_empty() }
+
   @heard_at = now
   if not @is_holding() and (@owed_replies == 0 or not bytes.has(reply[0])) {
     return [Burst { bytes, at: now }]
   }
 
-  var bursts = List<Burst>()
-  for byte in bytes {
-    for typed in @push(Arrival { byte, at: now }) {
-      if edit bursts.last() is some(burst) and burst.at == typed.at {
-        burst.bytes.push(typed.byte)
-      } else {
-        bursts.push(Burst { bytes: [typed.byte], at: typed.at })
-      }
-    }
-  }
-
-  bursts
+  var typed = List<Arrival>()
+  for byte in bytes { typed.append(@push(Arrival { byte, at: now })) }
+  if not @has_answered { typed.append(replace(edit @held, [])) }
+  typed
+    .chunks_by(arrival => arrival.at)
+    .map(together => Burst { bytes: together.map(arrival => arrival.byte), at: together[0].at })
 }
 
 fn LinkCheck.push(edit self, arrival: Arrival) -> List<Arrival> {

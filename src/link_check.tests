@@ -13,6 +13,7 @@ test "wherever the replies fall and reads cut them, what's left is what was type
 ) {
   var check = LinkCheck.new(), now = Clock.monotonic(), unanswered = 0
   var typed = List<Arrival>(), sifted = List<Arrival>()
+  check.note_answer()
   for (step, read_size) in steps + [(:letter, 0)] {
     if step is :ask {
       _ = check.ask(none, now)
@@ -34,15 +35,15 @@ test "wherever the replies fall and reads cut them, what's left is what was type
   expect sifted == typed and (check.reply_due_at() is none) == (unanswered == 0)
 }
 
-test "a terminal is asked once it has answered, after a silence or much output" {
+test "a terminal is asked after much output, and once it has answered, after a silence" {
   var check = LinkCheck.new()
   now = Clock.monotonic()
   _ = check.sift("a", now)
-  check.note_drawn(1 << 20)
+  check.note_drawn(4095)
   expect check.ask_at() is none
   check.note_answer()
   expect check.ask_at() == now + 2s
-  check.note_drawn(4096)
+  check.note_drawn(1)
   expect check.ask_at() is some(time) and time <= now
   expect check.ask((4, 2), now + 1s) == "\u{1b}[1;1H\u{1b}[6n\u{1b}[3;5H"
   expect check.ask_at() == now + 3s

@@ -983,7 +983,6 @@ test "a link that works is never dropped, however quiet it is, and nor is one th
     cat = attach_as("cat")
     press(cat, "{menu}r")
     before = logged()
-    shown_to_cat = cat.terminal_output().count("\u{1b}[6n")
     bob.round_trip = round_trip
     ann.round_trip = round_trip
     for step in 0..6 {
@@ -995,7 +994,6 @@ test "a link that works is never dropped, however quiet it is, and nor is one th
     }
 
     expect program_input() == "" and logged() == before
-    expect cat.terminal_output().count("\u{1b}[6n") == shown_to_cat
   })
 }
 
@@ -1187,5 +1185,21 @@ test "somebody whose link is silent neither limits the screen nor points, until 
     bob.say(:alive)
     ann.listen()
     expect ann.pane.columns == 40 and ann.status.away == []
+  })
+}
+
+test "a terminal that never answers is asked amid much output, and its Esc still isn't held up" {
+  var steps = List<ScriptStep>()
+  for filler in ["a", "b", "c", "d"] {
+    steps.extend([:sleep(1s), :stdout((filler.repeat(70) + "\r\n").repeat(22))])
+  }
+
+  with_session(steps + [:read_to_end], _ => {
+    ann = attach_as("ann")
+    press(ann, "{menu}r")
+    wait(5s)
+    expect ann.terminal_output().contains("\u{1b}[1;1H\u{1b}[6n")
+    press(ann, "\u{1b}")
+    expect program_input() == "\u{1b}"
   })
 }
