@@ -82,25 +82,24 @@ fn Client.run_round(edit self, screen: terminal.Screen) {
 
   now = Clock.monotonic()
   @changed_at = @changed_at else now
+  @read_messages()
   match read {
-    :ok(bytes) => @read_keys(bytes, now)
-    :timed_out | :canceled => @press(@keyboard.read_silence(@seat.own_clock(), now))
+    :ok(bytes) => @read_input(bytes, now)
+    :timed_out | :canceled => {
+      @press(@keyboard.read_silence(@seat.own_clock(), now))
+      @report_unfinished()
+    }
     :closed | :failed(_) | :malformed => fail error.other("the terminal has closed")
   }
-
-  held_turn = if @link_check.is_holding() { @seat.own_turn() } else { none }
-  @seat.report_unfinished(@keyboard.unfinished_turn() else held_turn)
-  if read is :ok(_) and @link_check.has_answered { @seat.report_alive() }
 
   if is_resized {
     @seat.resize(screen.size())
     @display.invalidate()
   }
 
-  @read_messages()
   if @draw_at() is some(time) and now >= time { @draw(screen.size()) }
   if @link_check.ask_at() is some(time) and Clock.monotonic() >= time {
-    io.write_stdout(@link_check.ask(@cursor, Clock.monotonic()))
+    @write(@link_check.ask(@cursor, Clock.monotonic()))
   }
 }
 
@@ -108,15 +107,16 @@ fn Client.send_outbox(edit self) {
   for message in @seat.take_outbox() { _ = @link.send(:server, protocol.encode(message)) }
 }
 
-// Only a wait writes to the server, and it doesn't while there are messages to read.
+// Only a wait writes to the server, and it wouldn't if an earlier one had left a message to read.
 fn Client.send_outbox_now(edit self) {
   @send_outbox()
-  @read_messages()
+  @link.pause(:server, true)
   tasks.limit_waits(0s, () => @link.wait())
+  @link.pause(:server, false)
 }
 
 // Bytes that the link check held are read as of when they came, with the silence that followed.
-fn Client.read_keys(edit self, bytes: [u8], now: MonotonicTime) {
+fn Client.read_input(edit self, bytes: [u8], now: MonotonicTime) {
   bursts = @link_check.sift(bytes, now)
   for index, burst in bursts {
     @press(@keyboard.read(burst.bytes, burst.at))
@@ -129,6 +129,13 @@ fn Client.read_keys(edit self, bytes: [u8], now: MonotonicTime) {
   }
 
   if not bursts.is_empty() and @keyboard.has_lost_reply(now) { @needs_receipt = true }
+  @report_unfinished()
+  if @link_check.has_answered { @seat.report_alive() }
+}
+
+fn Client.report_unfinished(edit self) {
+  held_turn = if @link_check.is_holding() { @seat.own_turn() } else { none }
+  @seat.report_unfinished(@keyboard.unfinished_turn() else held_turn)
 }
 
 fn Client.press(edit self, take inputs: List<Input>) {
@@ -170,10 +177,31 @@ fn Client.draw(edit self, size: (Int, Int)) {
     @needs_receipt = false
   }
 
-  io.write_stdout(output)
-  @link_check.note_drawn(output.size)
   @changed_at = none
+  @write(output)
+  @link_check.note_drawn(output.size)
   @drawn_at = Clock.monotonic()
+}
+
+// A slow link can block a write for long, and mustn't seem silent meanwhile.
+fn Client.write(edit self, output: Str) {
+  (_, failure) = tasks.race(() => @read_until_canceled(), () => try_to_write(output))
+  if failure is some(cause) { fail cause }
+}
+
+fn Client.read_until_canceled(edit self) {
+  while Stdin.read(1 << 16) is :ok(bytes) {
+    @changed_at = @changed_at else Clock.monotonic()
+    @read_input(bytes, Clock.monotonic())
+    @send_outbox_now()
+  }
+
+  _ = tasks.sleep(forever)  // If the terminal has closed, the write or the next round says so.
+}
+
+fn try_to_write(output: Str) -> io.Error? {
+  io.write_stdout(output) catch e { return e }
+  none
 }
 
 // A reply that came after this program had exited would be typed at the shell.
