@@ -104,11 +104,7 @@ fn Server.publish_status(edit self) {
     away: @rotation.members
       .filter(member => member.away_until is not none)
       .map(member => member.name),
-    lost_place: @links.filter_map((name, link) => if link.has_lost_place {
-      Text(name)
-    } else {
-      none
-    }),
+    lost_place: @links.keys().filter(name => @links[name].has_lost_place),
     open_line_by: @rotation.open_line_by,
     pointers: @marks.map((name, mark) => protocol.Pointer { name, line: mark.line }),
   }
