@@ -2,12 +2,9 @@
 
 ## Open questions
 
-- **How slow may a link be, and still count as working?** Rule 11 holds for a round trip and a stall
-  of 4 s each. A link that takes over about 10 s to carry one screen, or a terminal that stops in the
-  middle of a paste for that long and doesn't answer meanwhile, looks dead, so rule 10 wins.
-- **What if a paste has the very bytes of a check's reply, `Esc [1;1R`?** While a reply is owed they
-  can't be told apart from it, and are taken out, against rule 12. Leaving them in would type the
-  real reply whenever a terminal puts that inside a paste.
+- **Is it a password if the log doesn't hide it?** One that's typed ahead of its prompt, inside `ssh`
+  or at a prompt that shows stars looks like any other text. So it's logged, and it can be kept for
+  its owner, against rule 14. The ticket's test, "hidden from the log", decides.
 
 ## Rules that must always hold
 
@@ -22,12 +19,26 @@
 6. Every input that reaches the program is in the log, under the name of the person who typed it.
 7. Watching and pointing never type anything, and a stuck watcher never holds up the others.
 8. Turns are given in the order that's shown after "next:". Somebody who joins may go in between.
-9. Ordinary keys that I type in my turn all reach the program, however many arrive together.
+9. Ordinary keys that I type in my turn all reach the program, however many arrive together. The one
+   exception is the guard, which refuses them while somebody else's line is open.
 10. If my link dies, however quietly, the others wait for me no longer than 15 seconds and the grace
     period, provided that my terminal has answered before.
 11. While my link works, I'm never counted as dropped, however long I'm quiet.
 12. Checking on my link never types anything into the program, and never changes or loses a key or a
     paste of mine.
+13. Where the guard applies, nothing that I type is added to somebody else's open line, or runs it,
+    unless I chose to continue it.
+14. A kept line comes back only to its owner, exactly, at most once, and never runs by itself. No
+    password is ever kept.
+15. If the guard refuses my keys, I'm told.
+
+Rules 11 and 12 each have a known limit:
+
+- Rule 11 holds for a round trip and a stall of 4 s each. A link that takes over about 10 s to carry
+  one screen, or a terminal that stops in the middle of a paste for that long and doesn't answer
+  meanwhile, looks dead, so rule 10 wins.
+- While a check's reply is owed, the bytes `Esc [1;1R` in a paste can't be told apart from it, and
+  are taken out. Leaving them in would type the real reply whenever a terminal puts that in a paste.
 
 ## Other rules
 
@@ -51,8 +62,23 @@
   the terminal again. What it then prints is shown.
 - A paste is only known to be one if the terminal marks it, as nearly all do. An unmarked one counts
   as fast typing, so the end of overtime can cut it.
-- A half-typed line that somebody else finishes is a splice, and a known limit. The line is left as
-  it is at a handover, since a Ctrl-U or Ctrl-C of ours could do harm, and the next holder is warned.
+- A printable character is any but a control character, a line or paragraph separator, or a mark
+  that changes the text's direction. So a paste with a tab or a line break leaves a line open and
+  unknown. Backspace takes one code point off the known text, and the 4,000 are code points too.
+- Ctrl-D, Ctrl-L and Ctrl-Z make an open line's text unknown. So does Ctrl-H, and so does Enter or
+  Ctrl-C with Alt or right behind Esc.
+- Where there's no guard, the warning is about the same open lines, and names whoever typed last.
+- Of keys that arrive together at the guard, those ahead of a Ctrl-C are refused, and the rest go
+  through. Ctrl-C is still refused while the log can't be written, by rule 6, and in the menu or while
+  pointing it types nothing.
+- The Ctrl-E and Ctrl-U that set a line aside, and a line that's brought back, put off a handover as
+  any typing inside a line does. Continuing a line doesn't.
+- A line that had a hidden part stays unfit to keep until it closes, even if that part is erased or
+  somebody continues it.
+- Word that the guard refused my keys, or of why a choice was refused, outlasts my turn. The first
+  stays until I press a key after it has been drawn, and is printed if I leave before then.
+- Word that my line was set aside stays for my next turn, or until I bring a line back. If I'm away
+  when that turn ends, I'm told again in the one after.
 - A newcomer goes ahead of people who have had a turn, even if they were already waiting.
 - A new turn starts at least half a second after the last key of the one before, so that one
   person's Esc and another's letter aren't read as an Alt key.
