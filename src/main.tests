@@ -523,6 +523,24 @@ test "the holder types, and a watcher doesn't" {
   })
 }
 
+test "a line is open until it's ended or erased, or the program switches screens" {
+  (event, owner): (tui.Event, Text?) = each(
+    (:key(:char('b'), :plain), "ann"),
+    (:key(:enter, :plain), none),
+    (:key(:backspace, :plain), none),
+  )
+
+  with_session([:sleep(1s), :stdout("\u{1b}[?1049h"), :read_to_end], _ => {
+    var ann = member("ann")
+    ann.say(:keys(1, [:key(:char('a'), :plain), :key(:char('a'), :super), event]))
+    ann.listen()  // The status goes out once the log has been written.
+    expect ann.status.open_line_by == owner
+    wait(1s)
+    ann.listen()
+    expect ann.status.open_line_by is none
+  })
+}
+
 test "ordinary keys that arrive together all reach the program, and the log" {
   keys = "\u{1b}" + each("Ohello", "Oand", "O12 x", "[Mabc", "[[zz", "[I", "P1jj", "_Gx", "[E")
   with_ann_and_bob((ann, bob) => {

@@ -32,7 +32,6 @@ pub type Rotation {
   pub readonly holders: List<Text> = [],
   pub readonly turn: Turn? = none,
   pub readonly last_input_at: MonotonicTime = MonotonicTime.distant_past(),
-  pub readonly open_line_by: Text? = none,  // Who typed last, if they didn't end their line.
 }
   // The current turn is the latest one, and its holder wants it.
   claim if @turn is some(turn) {
@@ -200,7 +199,6 @@ pub fn Rotation.note_input(edit self, ends_line: Bool, now: MonotonicTime) {
 
   edit turn = @turn else panic("somebody holds the keyboard")
   turn.busy_until = now + if ends_line { pause_after_line } else { pause_inside_line }
-  @open_line_by = if ends_line { none } else { turn.holder }
   @last_input_at = now
 }
 

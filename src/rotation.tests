@@ -84,7 +84,6 @@ test "a handover waits for a pause, and longer inside a line" {
   var rotation = ann_then_bob()
   rotation.note_input(ends_line, at(59.5s))
   rotation.expect_end(59.5s + pause)
-  expect (rotation.open_line_by is none) == ends_line
 }
 
 test "a handover waits for the rest of a paste" {

@@ -9,6 +9,7 @@ import tasks
 import extra/tui
 import ./folder
 import ./journal { Journal }
+import ./lines { Lines }
 import ./program
 import ./protocol { Inbox, Name, ScreenSize, Snapshot, Status, ToServer, ToViewer }
 import ./rotation { Rotation, Timing }
@@ -54,6 +55,7 @@ type Server {
   terminal: net.ConnId,
   pane: tui.Pane,
   rotation: Rotation,
+  lines: Lines,
   journal: Journal,
   status: Status = Status {},  // This is what the viewers were last told.
   viewers: Map<Int, Viewer> = Map(),
@@ -190,7 +192,7 @@ fn Server.new(terminal: net.ConnId, timing: Timing, take journal: Journal) -> Se
   if not peers.add(:program, terminal.into_owner()) { panic("it's the first connection") }
   peers.set_max_unsent(:program, system.no_limit)
   pane = tui.Pane.new(first_size.columns, first_size.rows, protocol.scrollback_lines)
-  Server { peers, terminal, pane, rotation: Rotation.new(timing), journal }
+  Server { peers, terminal, pane, rotation: Rotation.new(timing), lines: Lines.new(), journal }
 }
 
 // Waits for news from a peer or a listener. The program may open a terminal that it has closed, so
@@ -279,6 +281,7 @@ fn Server.serve_until_empty(edit self, limit: Duration) {
 }
 
 fn Server.show_output(edit self, take bytes: List<u8>) {
+  @lines.note_output(bytes)
   replies = @pane.push(bytes)
   if not replies.is_empty() and @peers.unsent_bytes(:program) < max_backlog_bytes {
     _ = @peers.send(:program, replies)
@@ -488,9 +491,11 @@ fn Server.broadcast(edit self, message: ToViewer) {
   for id in ids { @send(id, line) }
 }
 
-fn Server.send(edit self, id: Int, lines: Str) {
+fn Server.send(edit self, id: Int, messages: Str) {
   claim only_loses_viewers(old self, self)
 
   edit viewer = @viewers.get(id) else panic("only a viewer is sent anything")
-  if not viewer.is_behind { viewer.is_behind = @peers.send(:viewer(id), lines) is :full }
+  if not viewer.is_behind {
+    viewer.is_behind = @peers.send(:viewer(id), messages) is :full
+  }
 }

@@ -65,6 +65,15 @@ fn Server.type_keys(edit self, id: Int, name: Str, turn: Int, events: [tui.Event
 
   @write_keys(keys)
   @rotation.note_input(ends_line(last), Clock.monotonic())
+  for event in events {
+    if @stroke_of(event) is some(stroke) { @lines.note_input(name, stroke) }
+  }
+}
+
+// It's none for an event that sends the program nothing.
+fn Server.stroke_of(self, event: tui.Event) -> lines.Stroke? {
+  keys = @encode(event)
+  if keys.is_empty() { none } else { lines.stroke_of(event, keys) }
 }
 
 // Returns what the program is sent for an event. Bytes that aren't text couldn't be logged.
@@ -105,7 +114,7 @@ fn Server.publish_status(edit self) {
       .filter(member => member.away_until is not none)
       .map(member => member.name),
     lost_place: @links.keys().filter(name => @links[name].has_lost_place),
-    open_line_by: @rotation.open_line_by,
+    open_line_by: @lines.owner(),
     pointers: @marks.map((name, mark) => protocol.Pointer { name, line: mark.line }),
   }
 

@@ -1,0 +1,60 @@
+// Follows the line that's being typed, and whose it is. It can't see inside the program, so it goes
+// by simple rules about the keys. It uses no ports, and knows people only by name.
+import extra/tui
+import ./screen_watch { ScreenWatch }
+
+// What a key or a paste does to a line.
+pub type Stroke =
+  | text(Text)  // These are printable characters.
+  | backspace
+  | clear      // Ctrl-U
+  | enter      // Enter or Ctrl-J
+  | interrupt  // Ctrl-C
+  | command    // Ctrl-D, Ctrl-L or Ctrl-Z, which leave nothing on an empty line
+  | other
+
+// `keys` is what the program is sent for the event.
+pub fn stroke_of(event: tui.Event, keys: [u8]) -> Stroke {
+  match (event, keys) {
+    (:paste(text), _) if is_printable(text) => :text(text)
+    (:key(..), [0x7f]) => :backspace
+    (:key(..), [0x15]) => :clear
+    (:key(..), ['\r' | '\n']) => :enter
+    (:key(..), [0x03]) => :interrupt
+    (:key(..), [0x04 | 0x0c | 0x1a]) => :command
+    (:key(..), _) if keys.utf8() is some(text) and is_printable(text) => :text(text)
+    else => :other
+  }
+}
+
+fn is_printable(text: Str) -> Bool { text.chars.all(char => not char.is_unsafe_to_print()) }
+
+// `text` is none if it isn't known.
+data Line { owner: Text, text: Text? }
+
+pub type Lines { screen: ScreenWatch, open: Line? = none }
+
+pub fn Lines.new() -> Lines { Lines { screen: ScreenWatch.new() } }
+
+// Returns whose line is open, if one is.
+pub fn Lines.owner(self) -> Text? { @open?.owner }
+
+pub fn Lines.note_output(edit self, bytes: [u8]) {
+  if @screen.push(bytes) { @open = none }
+}
+
+// Records that a key or a paste from `name` has gone to the program.
+pub fn Lines.note_input(edit self, name: Str, stroke: Stroke) {
+  if stroke is :command and @open is none { return }
+  var line = @open.take() else Line { owner: name, text: "" }
+  line.owner = name
+  match stroke {
+    :text(added) => if edit line.text is some(text) { text.add(added) }
+    :backspace => if edit line.text is some(text) { _ = text.pop() }
+    :clear => if edit line.text is some(text) { text.clear() }
+    :enter | :interrupt => return
+    :command | :other => line.text = none
+  }
+
+  if line.text != "" { @open = line }
+}
