@@ -9,7 +9,7 @@ import ./rotation { Timing }
 pub const ready_line = "ptk: the session is ready"
 
 // Returns once the server is ready, or fails with the reason that it gave.
-pub fn start_server(folder: Path, command: [Text], timing: Timing) {
+pub fn start_server(folder: Path, command: [Text], timing: Timing, has_guard: Bool) {
   options = exec.Start { output: :pipe, error: :same_as_output, group: :new_session }
   times: List<Text> = [
     "--turn={timing.turn}",
@@ -17,7 +17,8 @@ pub fn start_server(folder: Path, command: [Text], timing: Timing) {
     "--grace={timing.grace}",
   ]
 
-  words = ["serve"] + times + ["--", exec.path_argument(folder)] + command
+  flags: List<Text> = if has_guard { [] } else { ["--no-guard"] }
+  words = ["serve"] + times + flags + ["--", exec.path_argument(folder)] + command
   server = match exec.start_detached(exec.any_program("/proc/self/exe", words), options) {
     :started(child) => child
     :not_runnable => fail error.other("can't start the server")

@@ -17,13 +17,16 @@ pub type Event =
   | typed
   | typed_hidden
   | discarded
+  | refused
+  | set_aside
 
 pub data Entry {
   at: Moment,
   event: Event,
   name: Text? = none,
   turn: Int? = none,
-  text: Text? = none,  // The keys as the program got them, the command, or why the session ended.
+  text: Text? = none,   // The keys as the program got them, the command, or why the session ended.
+  owner: Text? = none,  // Whose open line it's about.
 }
 
 pub Entry is Json { is_saved = true }
@@ -49,16 +52,26 @@ pub fn Journal.note(
   name: Str? = none,
   turn: Int? = none,
   text: Str? = none,
+  owner: Str? = none,
 ) {
   claim last json.encode<Entry>(entry) returned line
-    and entry == Entry { at: entry.at, event, name, turn, text }
+    and entry == Entry { at: entry.at, event, name, turn, text, owner }
     and @unwritten == old @unwritten + line + "\n"
 
-  @unwritten.add(json.encode(Entry { at: Clock.now(), event, name, turn, text }) + "\n")
+  @unwritten.add(json.encode(Entry { at: Clock.now(), event, name, turn, text, owner }) + "\n")
 }
 
 // Writes an input to the log now, or fails and forgets it. A password's keys are left out.
-pub fn Journal.record_input(edit self, name: Str, turn: Int, keys: [u8], is_hidden: Bool) {
+// If the keys set somebody's line aside, `owner` is whose, and that's logged with them or not at
+// all.
+pub fn Journal.record_input(
+  edit self,
+  name: Str,
+  turn: Int,
+  keys: [u8],
+  is_hidden: Bool,
+  owner: Str?,
+) {
   claim if succeeds { io.Appender.add returned _ }
 
   // The log's new last line has this name, this turn and these keys.
@@ -75,6 +88,7 @@ pub fn Journal.record_input(edit self, name: Str, turn: Int, keys: [u8], is_hidd
   // Keys that weren't typed are never logged later, and no other entry is lost or repeated.
   claim @unwritten == if succeeds { "" } else { old @unwritten }
 
+  choice = owner.map(whose => choice_line(:set_aside, name, turn, whose)) else ""
   entry = Entry {
     at: Clock.now(),
     event: if is_hidden { :typed_hidden } else { :typed },
@@ -83,8 +97,12 @@ pub fn Journal.record_input(edit self, name: Str, turn: Int, keys: [u8], is_hidd
     text: if is_hidden { none } else { keys.utf8_lossy() },
   }
 
-  @append(@unwritten + json.encode(entry) + "\n")
+  @append(@unwritten + choice + json.encode(entry) + "\n")
   @unwritten.clear()
+}
+
+fn choice_line(event: Event, name: Str, turn: Int, owner: Str) -> Text {
+  json.encode(Entry { at: Clock.now(), event, name, turn, owner }) + "\n"
 }
 
 pub fn Journal.flush(edit self) {

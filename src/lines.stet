@@ -32,12 +32,19 @@ fn is_printable(text: Str) -> Bool { text.chars.all(char => not char.is_unsafe_t
 // `text` is none if it isn't known.
 data Line { owner: Text, text: Text? }
 
-pub type Lines { screen: ScreenWatch, open: Line? = none }
+pub type Lines { has_guard: Bool, screen: ScreenWatch, open: Line? = none }
 
-pub fn Lines.new() -> Lines { Lines { screen: ScreenWatch.new() } }
+pub fn Lines.new(has_guard: Bool) -> Lines { Lines { has_guard, screen: ScreenWatch.new() } }
 
 // Returns whose line is open, if one is.
 pub fn Lines.owner(self) -> Text? { @open?.owner }
+
+// Returns whose line is guarded against the keys of `name`, if one is.
+pub fn Lines.guarded_owner(self, name: Str) -> Text? {
+  if @has_guard and not @screen.is_alternate and @owner() != name { @owner() } else { none }
+}
+
+pub fn Lines.set_aside(edit self) { @open = none }
 
 pub fn Lines.note_output(edit self, bytes: [u8]) {
   if @screen.push(bytes) { @open = none }

@@ -10,7 +10,7 @@ fn Lines.type_in(edit self, name: Str, typed: Str) {
 }
 
 fn line_after(typed: Str) -> Line? {
-  var lines = Lines.new()
+  var lines = Lines.new(has_guard: true)
   lines.type_in("ann", typed)
   lines.open
 }
@@ -38,7 +38,7 @@ test "anything else leaves a line open and unknown, even after Ctrl-U" {
 }
 
 test "a switch of screens closes the line, and asking for the same screen doesn't" {
-  var lines = Lines.new()
+  var lines = Lines.new(has_guard: true)
   for (output, is_switch) in [("l", false), ("h", true), ("h", false), ("l", true)] {
     lines.type_in("ann", "a")
     lines.note_output("\u{1b}[?1049{output}")

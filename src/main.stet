@@ -28,6 +28,7 @@ data Launch {
   turn: TurnLength = 5m,      // how long a turn lasts if somebody is waiting
   overtime: Allowance = 20s,  // how much longer it may last while its holder is typing
   grace: Allowance = 30s,     // how long a dropped connection keeps its turn or its place
+  no_guard: Bool,             // only warn of somebody else's half-typed line, and let keys through
 }
 
 type TurnLength = Duration where it >= 1s, "has to be at least 1s"
@@ -51,7 +52,7 @@ fn check_terminal() {
 
 fn host(place: Path, name: Name, launch: Launch) {
   check_terminal()
-  background.start_server(place, launch.command, launch.timing())
+  background.start_server(place, launch.command, launch.timing(), not launch.no_guard)
   attach(place, name, wants_turn: true)
 }
 
@@ -65,7 +66,9 @@ fn serve(place: Path, launch: Launch) {
   shell: Text = "{Env.get("SHELL") else "sh"}"
   command: List<Text> = if launch.command.is_empty() { [shell] } else { launch.command }
   _ = sockets.until_signal([:term, :int, :hup], server.shutdown_time, () => {
-    server.run(place, command, launch.timing(), () => io.write_stdout(background.ready_line + "\n"))
+    server.run(place, command, launch.timing(), not launch.no_guard, () => {
+      io.write_stdout(background.ready_line + "\n")
+    })
   })
 }
 

@@ -20,6 +20,9 @@ fn with_session(steps: [ScriptStep], scene: fn(HostProcess)) {
   with_options("--turn 60s", steps, scene)
 }
 
+// These options are for tests in which people take turns typing on one line.
+const unguarded = "--turn 60s --no-guard"
+
 fn with_options(options: Str, steps: [ScriptStep], scene: fn(HostProcess)) {
   scenarios.run(main, autostart: false, () => {
     Exec.register("shell", Script { steps })
@@ -170,7 +173,7 @@ fn program_input() -> Text {
 fn wait(time: Duration) { _ = tasks.sleep(time) }
 
 test "only the holder's keys of this turn reach the program" {
-  with_session([:read_to_end], _ => {
+  with_options(unguarded, [:read_to_end], _ => {
     var ann = member("ann"), bob = member("bob"), cy = Probe("cy")
     ann.type_in(1, "a")
     bob.type_in(each(1, 2), "X")
@@ -282,7 +285,7 @@ test "the keyboard moves on a second after Enter or Ctrl-C, and five after any o
 }
 
 test "keys wait in order for a program that isn't reading, however many there are" {
-  with_session([:sleep(10s), :read_to_end], _ => {
+  with_options(unguarded, [:sleep(10s), :read_to_end], _ => {
     var ann = member("ann"), bob = member("bob")
     long = "a".repeat(400_000)
     ann.say(:keys(1, [:paste(long)]))
@@ -327,12 +330,12 @@ test "attaching again takes over from the old connection" {
 fn logged() -> List<Text> {
   (read_file("s/log.jsonl") else "").lines().map(line => {
     entry = json.decode<journal.Entry>(line)
-    [entry.event.name, entry.name else "", entry.text else ""].join(" ").trim()
+    [entry.event.name, entry.name else "", entry.text else entry.owner else ""].join(" ").trim()
   })
 }
 
 test "the log says who typed what, and keeps nothing of discarded keys" {
-  with_session([:read_until("b")], session => {
+  with_options(unguarded, [:read_until("b")], session => {
     var ann = member("ann"), bob = member("bob")
     ann.type_in(1, "a")
     ann.say(:pass(1))
@@ -349,7 +352,7 @@ test "the log says who typed what, and keeps nothing of discarded keys" {
 }
 
 test "the log numbers each turn and its keys" {
-  with_session([:read_to_end], _ => {
+  with_options(unguarded, [:read_to_end], _ => {
     var ann = member("ann"), bob = member("bob")
     ann.type_in(1, "a")
     wait(61s)
@@ -586,7 +589,7 @@ test "mouse reports and bytes that aren't text are never typed" {
 }
 
 test "a handover waits for a slow paste, in which the menu key means nothing" {
-  with_ann_and_bob((ann, bob) => {
+  with_pair(unguarded, (ann, bob) => {
     wait(58s)
     press(ann, "{paste_start}one {menu}d")
     wait(10s)
@@ -599,7 +602,7 @@ test "a handover waits for a slow paste, in which the menu key means nothing" {
 }
 
 test "a paste that outlasts overtime is discarded whole, even in the paster's next turn" {
-  with_ann_and_bob((ann, bob) => {
+  with_pair(unguarded, (ann, bob) => {
     press(ann, "{paste_start}rm -rf ")
     wait(81s)
     press(bob, "b{menu}p")
@@ -666,7 +669,7 @@ test "no part of a key or a paste is typed if my turn begins in a silence inside
 
 test "a handover waits out a silence inside a key or a paste" {
   (input, cut) = each_cut_input()
-  with_ann_and_bob((ann, bob) => {
+  with_pair(unguarded, (ann, bob) => {
     wait(59s)
     ann.type_bytes(input[..cut])
     wait(if cut == 1 { 500ms } else { 15s })
@@ -694,7 +697,7 @@ test "Esc, Alt-[ and Alt-O reach the program by themselves, and [ isn't held up 
 }
 
 test "I can press Esc and then pass in my turn's last seconds" {
-  with_ann_and_bob((ann, bob) => {
+  with_pair(unguarded, (ann, bob) => {
     wait(58s)
     press(ann, "\u{1b}")
     press(ann, "{menu}p")
@@ -715,7 +718,7 @@ fn Link.catch_up(edit self) -> Text {
 
 test "keys that a stalled link delivers in my next turn are discarded" {
   stall = each(6s, 61s)  // The longer one counts as a drop, and nobody can pass to me then.
-  with_pair("--turn 5s --grace 5m", (ann, bob) => {
+  with_pair("--turn 5s --grace 5m --no-guard", (ann, bob) => {
     var link = Link { client: ann }
     press(ann, link.catch_up() + "a")
     wait(stall)
@@ -1219,5 +1222,106 @@ test "a terminal that never answers is asked amid much output, and its Esc still
     expect ann.terminal_output().contains("\u{1b}[1;1H\u{1b}[6n")
     press(ann, "\u{1b}")
     expect program_input() == "\u{1b}"
+  })
+}
+
+const ctrl_c = "\u{3}"
+
+// Runs a scene in which ann has typed these keys and passed, and bob's turn has begun.
+fn after_ann_types(keys: Str, scene: fn(HostProcess, HostProcess)) {
+  with_ann_and_bob((ann, bob) => {
+    type_and_pass(ann, keys)
+    scene(ann, bob)
+  })
+}
+
+fn type_and_pass(client: HostProcess, keys: Str) {
+  press(client, "{keys}{menu}p")
+  wait(500ms)
+}
+
+fn pasted(text: Str) -> Text { paste_start + text + paste_end }
+
+test "however my turn ended, the next holder's keys are refused, and logged without their text" {
+  (ending, delay) =
+    each(("{menu}p", 1s), ("{menu}w", 1s), ("{menu}d", 1s), ("", 61s), ("drop", 31s))
+  with_ann_and_bob((ann, bob) => {
+    press(ann, "ab")
+    if ending == "drop" { ann.signal(:hup) } else { press(ann, ending) }
+    wait(delay)
+    for keys in ["ls keep\r", pasted("x"), "\u{1b}[A", "\u{7f}\u{15}\u{4}\n"] { press(bob, keys) }
+    expect program_input() == "ab" and screen_of(bob).contains("refused")
+    expect logged().last_items(5) == ["turn_began bob"] + List.filled(4, Text("refused bob ann"))
+  })
+}
+
+test "the guard passes on to the next holder, and the line's owner just carries on" {
+  with_ann_and_bob((ann, bob) => {
+    cat = attach_as("cat")
+    press(cat, "{menu}r")
+    type_and_pass(ann, "ab")
+    type_and_pass(bob, pasted("x"))
+    type_and_pass(cat, "y")
+    press(ann, "c")
+    expect program_input() == "abc" and times_logged("refused cat ann") == 1
+  })
+}
+
+test "there's no guard once a line is ended or erased" {
+  keys = each("ls\r", "ls\u{7f}\u{7f}", "ls\u{15}", "\u{c}")
+  after_ann_types(keys, (_, bob) => {
+    expect not screen_of(bob).contains("line")
+    press(bob, "x")
+    expect program_input() == keys + "x"
+  })
+}
+
+test "Ctrl-C goes through the guard, with the keys behind it and none ahead of it" {
+  after_ann_types("ab", (_, bob) => {
+    press(bob, "x{ctrl_c}ls")
+    expect program_input() == "ab{ctrl_c}ls"
+    expect logged().last_items(3)
+      == ["refused bob ann", "set_aside bob ann", "typed bob {ctrl_c}ls"]
+    shown = run_command("log s").stdout
+    expect shown.contains("bob (turn 2) had keys refused, to guard ann's line\n")
+    expect shown.contains("bob (turn 2) set aside ann's line\n")
+  })
+}
+
+test "refused keys don't delay a handover, and nor does a paste that will be refused" {
+  keys = each("x", "{paste_start}x")
+  after_ann_types("ab", (ann, bob) => {
+    wait(59s)
+    press(bob, keys)
+    wait(1s)
+    expect screen_of(ann).contains("YOUR TURN")
+  })
+}
+
+test "on the alternate screen I'm only warned, and switching back closes the line" {
+  steps: List<ScriptStep> = [
+    :stdout("\u{1b}[?1049h"),
+    :read_until("x"),
+    :stdout("\u{1b}[?1049l"),
+    :read_to_end,
+  ]
+  with_session(steps, _ => {
+    ann = attach_as("ann")
+    bob = attach_as("bob")
+    for client in [ann, bob] { press(client, "{menu}r") }
+    type_and_pass(ann, "ihello")
+    expect screen_of(bob).contains("ann may have left a line half typed")
+    type_and_pass(bob, "x")
+    press(ann, "y")
+    expect program_input() == "ihelloxy"
+  })
+}
+
+test "with --no-guard I'm only warned" {
+  with_pair(unguarded, (ann, bob) => {
+    type_and_pass(ann, "ab")
+    expect screen_of(bob).contains("ann may have left a line half typed")
+    press(bob, "x")
+    expect program_input() == "abx"
   })
 }

@@ -55,6 +55,7 @@ pub data Status {
   away: List<Text> = [],
   lost_place: List<Text> = [],  // Their links were silent for longer than the grace period.
   open_line_by: Text? = none,
+  is_guarded: Bool = false,  // That line is guarded against the holder's keys.
   pointers: List<Pointer> = [],
 }
 
@@ -66,7 +67,7 @@ pub data TurnStatus { number: Int, holder: Text, clock: TurnClock }
 // A turn is unlimited while nobody is waiting. The numbers are the seconds that are left.
 pub type TurnClock = unlimited | running(Int) | overtime(Int)
 
-pub type Refusal = late_keys | log_failed | not_holder | nobody_waiting
+pub type Refusal = late_keys | guarded | log_failed | not_holder | nobody_waiting
 
 pub ToServer is Json
 pub ToViewer is Json

@@ -72,6 +72,7 @@ pub fn Seat.receive(edit self, take message: ToViewer) {
 
 table explain(refusal: Refusal) -> Str {
   :late_keys      => "Your turn had ended, so what you typed was discarded."
+  :guarded        => "Somebody else's line was open, so what you typed was refused."
   :log_failed     => "The session log can't be written, so what you typed was discarded."
   :not_holder     => "You can only pass during your turn."
   :nobody_waiting => "Nobody is waiting, so you still have the keyboard."

@@ -121,7 +121,13 @@ spec fn turn_named_by(message: ToServer) -> Int? {
 }
 
 // Runs a session until its program ends, somebody stops it or this task is canceled.
-pub fn run(place: Path, command: [Text], timing: Timing, announce: fn() fails io.Error) {
+pub fn run(
+  place: Path,
+  command: [Text],
+  timing: Timing,
+  has_guard: Bool,
+  announce: fn() fails io.Error,
+) {
   require not command.is_empty()
 
   // The program is sent nothing but the emulator's replies to its queries, and keys that were
@@ -129,7 +135,7 @@ pub fn run(place: Path, command: [Text], timing: Timing, announce: fn() fails io
   claim before Conns<Peer>.send(_, peer, bytes) {
     if peer is :program {
       (last tui.Pane.push returned replies and replies.bytes == bytes)
-        or (last Journal.record_input(_, name, turn, keys, _) returned _
+        or (last Journal.record_input(_, name, turn, keys, _, _) returned _
           and keys == bytes
           and last Rotation.admits(_, name, turn) returned true)
     }
@@ -146,7 +152,7 @@ pub fn run(place: Path, command: [Text], timing: Timing, announce: fn() fails io
   child = program.start(command, first_size)
   terminal = Exec.stream(child, :input) else panic("the program has a terminal")
   log.note(:started, text: command.join(" "))
-  var server = Server.new(terminal, timing, log)
+  var server = Server.new(terminal, timing, has_guard, log)
   announce()
 
   var reason: Text? = none
@@ -181,7 +187,12 @@ pub fn run(place: Path, command: [Text], timing: Timing, announce: fn() fails io
   })
 }
 
-fn Server.new(terminal: net.ConnId, timing: Timing, take journal: Journal) -> Server {
+fn Server.new(
+  terminal: net.ConnId,
+  timing: Timing,
+  has_guard: Bool,
+  take journal: Journal,
+) -> Server {
   var peers = Conns<Peer>.new(conns.Limits {
     max_unsent_bytes: max_backlog_bytes,
     max_connections,
@@ -192,7 +203,14 @@ fn Server.new(terminal: net.ConnId, timing: Timing, take journal: Journal) -> Se
   if not peers.add(:program, terminal.into_owner()) { panic("it's the first connection") }
   peers.set_max_unsent(:program, system.no_limit)
   pane = tui.Pane.new(first_size.columns, first_size.rows, protocol.scrollback_lines)
-  Server { peers, terminal, pane, rotation: Rotation.new(timing), lines: Lines.new(), journal }
+  Server {
+    peers,
+    terminal,
+    pane,
+    rotation: Rotation.new(timing),
+    lines: Lines.new(has_guard),
+    journal,
+  }
 }
 
 // Waits for news from a peer or a listener. The program may open a terminal that it has closed, so
@@ -372,7 +390,7 @@ fn Server.handle_message(edit self, id: Int, message: ToServer) {
     }
     (some(name), :keys(turn, events)) => @type_keys(id, name, turn, events)
     (some(name), :mid_input(turn, is_mid_input)) =>
-      @rotation.note_mid_input(name, turn, is_mid_input)
+      @rotation.note_mid_input(name, turn, is_mid_input and @lines.guarded_owner(name) is none)
     (some(name), :point(some(line))) => @marks[name] = Mark {
       line,
       until: Clock.monotonic() + pointer_time,

@@ -40,11 +40,14 @@ fn Server.pass(edit self, id: Int, name: Str, turn: Int) {
 }
 
 // The events are queued for the program in one piece or not at all, so no handover can split one.
+// At somebody else's open line, that's only those from a Ctrl-C on.
 fn Server.type_keys(edit self, id: Int, name: Str, turn: Int, events: [tui.Event]) {
-  claim before Journal.record_input(_, logged_name, logged_turn, keys, _) {
+  claim before Journal.record_input(_, logged_name, logged_turn, keys, _, _) {
     logged_name == name
       and logged_turn == turn
-      and keys == events.flat_map(event => (old self).encode(event))
+      and keys == events[(old self).count_refused(name, events)..].flat_map(
+        event => (old self).encode(event)
+      )
   }
 
   claim Conns<Peer>.send.calls.size <= 1
@@ -54,20 +57,38 @@ fn Server.type_keys(edit self, id: Int, name: Str, turn: Int, events: [tui.Event
     return @tell(id, :refused(:late_keys))
   }
 
-  last = events.last() else return
-  keys = events.flat_map(event => @encode(event))
+  refused = @count_refused(name, events)
+  if refused > 0 {
+    @journal.note(:refused, name, turn, owner: @lines.owner())
+    @tell(id, :refused(:guarded))
+  }
+
+  typed = events[refused..]
+  last = typed.last() else return
+  keys = typed.flat_map(event => @encode(event))
   if keys.is_empty() { return }
 
-  is_password = Exec.modes(@terminal) is :ok(modes) and modes.hides_lines()
-  @journal.record_input(name, turn, keys, is_password) catch _ {
-    return @tell(id, :refused(:log_failed))
-  }
-
-  @write_keys(keys)
-  @rotation.note_input(ends_line(last), Clock.monotonic())
-  for event in events {
+  @deliver(name, turn, keys, ends_line(last)) catch _ { return @tell(id, :refused(:log_failed)) }
+  for event in typed {
     if @stroke_of(event) is some(stroke) { @lines.note_input(name, stroke) }
   }
+}
+
+// Returns how many of the first events the guard refuses.
+fn Server.count_refused(self, name: Str, events: [tui.Event]) -> Size {
+  if @lines.guarded_owner(name) is none { return 0 }
+  events.find_where(event => @stroke_of(event) is some(:interrupt)) else events.size
+}
+
+// Logs the holder's keys and queues them, or fails and changes nothing. The only keys that get
+// past the guard are ones that set its line aside.
+fn Server.deliver(edit self, name: Str, turn: Int, keys: [u8], is_line_ended: Bool) {
+  owner = @lines.guarded_owner(name)
+  is_password = Exec.modes(@terminal) is :ok(modes) and modes.hides_lines()
+  @journal.record_input(name, turn, keys, is_password, owner)
+  if owner is not none { @lines.set_aside() }
+  @write_keys(keys)
+  @rotation.note_input(is_line_ended, Clock.monotonic())
 }
 
 // It's none for an event that sends the program nothing.
@@ -115,6 +136,7 @@ fn Server.publish_status(edit self) {
       .map(member => member.name),
     lost_place: @links.keys().filter(name => @links[name].has_lost_place),
     open_line_by: @lines.owner(),
+    is_guarded: @rotation.turn is some(turn) and @lines.guarded_owner(turn.holder) is not none,
     pointers: @marks.map((name, mark) => protocol.Pointer { name, line: mark.line }),
   }
 

@@ -48,6 +48,8 @@ table phrase(event: Event) -> Str {
   :typed         => "typed"
   :typed_hidden  => "typed a password, which wasn't logged"
   :discarded     => "sent keys too late, which were discarded"
+  :refused       => "had keys refused, to guard"
+  :set_aside     => "set aside"
 }
 
 fn describe(entry: Entry) -> Text {
@@ -55,6 +57,7 @@ fn describe(entry: Entry) -> Text {
   if entry.name is some(name) { line.add("{visible(name)} ") }
   if entry.turn is some(turn) { line.add("(turn {turn}) ") }
   line.add(phrase(entry.event))
+  if entry.owner is some(owner) { line.add(" {visible(owner)}'s line") }
   if entry.text is some(text) { line.add(": {visible(text)}") }
   line + "\n"
 }

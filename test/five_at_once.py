@@ -36,7 +36,8 @@ def entries(event):
 
 
 with cleaning_up("s"):
-    terminals = [Terminal("host", "s", "ann", "--turn", "1s", "--overtime", "100ms", "--", *RECORDER)]
+    options = ["--turn", "1s", "--overtime", "100ms", "--no-guard"]  # They all type on one line.
+    terminals = [Terminal("host", "s", "ann", *options, "--", *RECORDER)]
     terminals[0].wait_to_show("recording")
     terminals += [Terminal("attach", "s", name) for name in NAMES[1:]]
     for terminal in terminals:
