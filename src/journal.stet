@@ -18,6 +18,7 @@ pub type Event =
   | typed_hidden
   | discarded
   | refused
+  | continued
   | set_aside
 
 pub data Entry {
@@ -98,6 +99,15 @@ pub fn Journal.record_input(
   }
 
   @append(@unwritten + choice + json.encode(entry) + "\n")
+  @unwritten.clear()
+}
+
+// Writes to the log now that `name` has continued the line of `owner`, or fails and forgets it.
+pub fn Journal.record_continuing(edit self, name: Str, turn: Int, owner: Str) {
+  claim if succeeds { io.Appender.add returned _ }
+  claim @unwritten == if succeeds { "" } else { old @unwritten }
+
+  @append(@unwritten + choice_line(:continued, name, turn, owner))
   @unwritten.clear()
 }
 

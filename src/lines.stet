@@ -44,6 +44,12 @@ pub fn Lines.guarded_owner(self, name: Str) -> Text? {
   if @has_guard and not @screen.is_alternate and @owner() != name { @owner() } else { none }
 }
 
+// Makes the open line somebody else's, text and all.
+pub fn Lines.hand_to(edit self, name: Str) {
+  edit line = @open else panic("only an open line is continued")
+  line.owner = name
+}
+
 pub fn Lines.set_aside(edit self) { @open = none }
 
 pub fn Lines.note_output(edit self, bytes: [u8]) {

@@ -1325,3 +1325,79 @@ test "with --no-guard I'm only warned" {
     expect program_input() == "abx"
   })
 }
+
+test "I can continue a line, and the keys right behind my choice go through" {
+  after_ann_types("git sta", (_, bob) => {
+    press(bob, "{menu}ctus\r")
+    expect program_input() == "git status\r"
+    expect logged().last_items(5) == [
+      "typed ann git sta",
+      "passed ann",
+      "turn_began bob",
+      "continued bob ann",
+      "typed bob tus",
+    ]
+    expect run_command("log s").stdout.contains("bob (turn 2) continued ann's line\n")
+  })
+}
+
+test "a line that I've continued is mine, text and all" {
+  (keys, expected) = each(("\u{7f}", ""), ("\u{7f}\u{7f}", "y"))
+  after_ann_types("ab", (ann, bob) => {
+    type_and_pass(bob, "{menu}c{keys}")
+    press(ann, "y")
+    expect program_input() == "ab" + keys + expected
+    expect logged().has("refused ann bob") == expected.is_empty()
+  })
+}
+
+const clear_line = "\u{5}\u{15}"
+
+test "I can set a line aside, and what was refused before that is never sent" {
+  after_ann_types("ab", (_, bob) => {
+    press(bob, "x{menu}sy")
+    expect program_input() == "ab{clear_line}y"
+    expect logged().last_items(4)
+      == ["refused bob ann", "set_aside bob ann", "typed bob {clear_line}", "typed bob y"]
+  })
+}
+
+test "a choice changes nothing if it's a watcher's, or has no guard to answer" {
+  choice = menu + each("c", "s")
+  with_ann_and_bob((ann, bob) => {
+    press(ann, "ab")
+    before = logged()
+    press(bob, choice)
+    press(ann, choice)
+    expect screen_of(bob).contains("wasn't during your turn")
+    expect screen_of(ann).contains("No line is being guarded")
+    expect program_input() == "ab" and logged() == before
+  })
+}
+
+test "a choice or a Ctrl-C that can't be logged changes nothing" {
+  keys = each("{menu}c", "{menu}s", ctrl_c)
+  after_ann_types("ab", (_, bob) => {
+    set_disk_fault(:full)
+    press(bob, keys)
+    expect screen_of(bob).contains("log can't be written")
+    set_disk_fault(:ok)
+    press(bob, "x")
+    expect program_input() == "ab"
+    expect logged().last_items(2) == ["turn_began bob", "refused bob ann"]
+  })
+}
+
+test "a choice that a stalled link delivers after my turn changes nothing" {
+  choice = menu + each("c", "s")
+  with_pair("--turn 5s", (ann, bob) => {
+    var link = Link { client: bob }
+    press(bob, link.catch_up())
+    type_and_pass(ann, "ab")
+    press(bob, link.catch_up())
+    wait(6s)
+    press(bob, choice + link.catch_up())
+    press(ann, "c")
+    expect program_input() == "abc" and screen_of(bob).contains("wasn't during your turn")
+  })
+}

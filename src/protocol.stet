@@ -34,9 +34,13 @@ pub type ToServer =
   | withdraw
   | leave  // A connection that closes without this has dropped, and gets the grace period.
   | keys(turn: Int, events: List<tui.Event>)  // An event is a whole key or a whole paste.
+  | choose(turn: Int, choice: Choice)
   | mid_input(turn: Int, is_mid_input: Bool)
   | point(line: Size?)
   | stop
+
+// What the holder can do about a half-typed line.
+pub type Choice = continue_line | set_aside
 
 pub type ToViewer =
   | snapshot(Snapshot)
@@ -67,7 +71,15 @@ pub data TurnStatus { number: Int, holder: Text, clock: TurnClock }
 // A turn is unlimited while nobody is waiting. The numbers are the seconds that are left.
 pub type TurnClock = unlimited | running(Int) | overtime(Int)
 
-pub type Refusal = late_keys | guarded | log_failed | not_holder | nobody_waiting
+pub type Refusal =
+  | late_keys
+  | guarded
+  | log_failed
+  | not_holder
+  | nobody_waiting
+  | choice_out_of_turn
+  | choice_not_logged
+  | no_guard
 
 pub ToServer is Json
 pub ToViewer is Json

@@ -2,7 +2,9 @@
 // It uses no ports. What it has to tell the server collects in `outbox`.
 import extra/tui
 import ./keyboard { Input }
-import ./protocol { Name, Pointer, Refusal, ScreenSize, Status, ToServer, ToViewer, TurnClock }
+import ./protocol {
+  Choice, Name, Pointer, Refusal, ScreenSize, Status, ToServer, ToViewer, TurnClock,
+}
 
 part seat_drawing, seat_pointing
 
@@ -71,11 +73,14 @@ pub fn Seat.receive(edit self, take message: ToViewer) {
 }
 
 table explain(refusal: Refusal) -> Str {
-  :late_keys      => "Your turn had ended, so what you typed was discarded."
-  :guarded        => "Somebody else's line was open, so what you typed was refused."
-  :log_failed     => "The session log can't be written, so what you typed was discarded."
-  :not_holder     => "You can only pass during your turn."
-  :nobody_waiting => "Nobody is waiting, so you still have the keyboard."
+  :late_keys          => "Your turn had ended, so what you typed was discarded."
+  :guarded            => "Somebody else's line was open, so what you typed was refused."
+  :log_failed         => "The session log can't be written, so what you typed was discarded."
+  :not_holder         => "You can only pass during your turn."
+  :nobody_waiting     => "Nobody is waiting, so you still have the keyboard."
+  :choice_out_of_turn => "That wasn't during your turn, so nothing was changed."
+  :choice_not_logged  => "The session log can't be written, so nothing was changed."
+  :no_guard           => "No line is being guarded, so there's nothing to continue or set aside."
 }
 
 fn is_menu_key(event: tui.Event) -> Bool { event is :key(:char(']'), :ctrl) }
@@ -101,9 +106,10 @@ spec fn is_typed(seat: Seat, input: Input) -> Bool {
 }
 
 pub fn Seat.press(edit self, take input: Input) {
-  // Nothing is typed by somebody who's watching, and keys and passes keep the turn of their input.
+  // Nothing is typed by a watcher, and keys, choices and passes keep the turn of their input.
   claim every message in @outbox {
-    if message is :keys(turn, _) | :pass(turn) and not (old @outbox).has(message) {
+    if message is :keys(turn, _) | :choose(turn, _) | :pass(turn)
+        and not (old @outbox).has(message) {
       turn == (old input).turn
     }
   }
@@ -172,6 +178,15 @@ fn Seat.choose(edit self, input: Input) {
     'l' => @start_pointing()
     'w' => @outbox.push(:withdraw)
     'd' => @outbox.push(:leave)
+    'c' => @send_choice(input.turn, :continue_line)
+    's' => @send_choice(input.turn, :set_aside)
     else => {}
+  }
+}
+
+fn Seat.send_choice(edit self, turn: Int?, choice: Choice) {
+  match turn {
+    some(number) => @outbox.push(:choose(number, choice))
+    none => @notice = explain(:choice_out_of_turn)
   }
 }

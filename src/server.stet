@@ -11,10 +11,10 @@ import ./folder
 import ./journal { Journal }
 import ./lines { Lines }
 import ./program
-import ./protocol { Inbox, Name, ScreenSize, Snapshot, Status, ToServer, ToViewer }
+import ./protocol { Choice, Inbox, Name, Refusal, ScreenSize, Snapshot, Status, ToServer, ToViewer }
 import ./rotation { Rotation, Timing }
 
-part server_links, server_turns
+part server_choices, server_links, server_turns
 
 const first_size = ScreenSize { columns: 80, rows: 24 }
 
@@ -117,7 +117,11 @@ spec fn Server.keeps_turn_of(self, before: Server) -> Bool {
 }
 
 spec fn turn_named_by(message: ToServer) -> Int? {
-  if message is :keys(turn, _) | :mid_input(turn, _) | :pass(turn) { turn } else { none }
+  if message is :keys(turn, _) | :choose(turn, _) | :mid_input(turn, _) | :pass(turn) {
+    turn
+  } else {
+    none
+  }
 }
 
 // Runs a session until its program ends, somebody stops it or this task is canceled.
@@ -142,8 +146,9 @@ pub fn run(
   }
 
   // Keys and names have no other way in than the one that `handle_event` has claims about.
-  claim never uses Journal.record_input except [Server.type_keys]
+  claim never uses Journal.record_input except [Server.type_keys, Server.choose]
   claim never uses Server.type_keys except [Server.handle_event]
+  claim never uses Server.choose except [Server.handle_event]
   claim never uses Server.welcome except [Server.handle_event]
 
   _lock = folder.reserve(place)
@@ -236,6 +241,16 @@ fn Server.handle_event(edit self, take event: conns.Event<Peer>) {
       and last Server.next_message(_, id) returned some(:keys(sent_turn, sent_events))
       and sent_turn == turn
       and sent_events == events
+  }
+
+  // So is a choice about a line.
+  claim before Server.choose(server, id, name, turn, choice) {
+    old event is :data(:viewer(sender), _)
+      and sender == id
+      and server.name_of(id) == name
+      and last Server.next_message(_, id) returned some(:choose(sent_turn, sent_choice))
+      and sent_turn == turn
+      and sent_choice == choice
   }
 
   // A connection only gets a name once, and from its own hello.
@@ -389,6 +404,7 @@ fn Server.handle_message(edit self, id: Int, message: ToServer) {
       @dismiss(id, "you left the session, which is still running")
     }
     (some(name), :keys(turn, events)) => @type_keys(id, name, turn, events)
+    (some(name), :choose(turn, choice)) => @choose(id, name, turn, choice)
     (some(name), :mid_input(turn, is_mid_input)) =>
       @rotation.note_mid_input(name, turn, is_mid_input and @lines.guarded_owner(name) is none)
     (some(name), :point(some(line))) => @marks[name] = Mark {

@@ -49,6 +49,7 @@ table phrase(event: Event) -> Str {
   :typed_hidden  => "typed a password, which wasn't logged"
   :discarded     => "sent keys too late, which were discarded"
   :refused       => "had keys refused, to guard"
+  :continued     => "continued"
   :set_aside     => "set aside"
 }
 
