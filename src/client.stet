@@ -165,6 +165,7 @@ fn Client.draw_at(self) -> MonotonicTime? {
 
 fn Client.draw(edit self, size: (Int, Int)) {
   frame = @seat.frame(size)
+  @seat.note_drawn()
   @cursor = frame.cursor
   var output = @display.draw(frame)
   turn = @seat.own_turn()

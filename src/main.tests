@@ -516,7 +516,7 @@ test "whatever else I'm told, I'm warned of a half-typed line for as long as I c
 }
 
 test "the holder types, and a watcher doesn't" {
-  with_ann_and_bob((ann, bob) => {
+  with_pair(unguarded, (ann, bob) => {
     press(ann, "l{menu}{menu}\u{1b}[A")
     press(bob, "X{menu}{menu}")
     expect program_input() == "l{menu}\u{1b}[A" and screen_of(bob).contains("wasn't typed")
@@ -748,7 +748,7 @@ test "no part of a key or a paste is typed if a link stalls inside it until my t
 }
 
 test "a key that comes too soon doesn't hide the warning of a half-typed line" {
-  with_ann_and_bob((ann, bob) => {
+  with_pair(unguarded, (ann, bob) => {
     var link = Link { client: bob }
     press(bob, link.catch_up())
     press(ann, "rm -rf {menu}p")
@@ -1399,5 +1399,63 @@ test "a choice that a stalled link delivers after my turn changes nothing" {
     press(bob, choice + link.catch_up())
     press(ann, "c")
     expect program_input() == "abc" and screen_of(bob).contains("wasn't during your turn")
+  })
+}
+
+test "I see whose line it is and my choices within 80 columns, and others see whose it is" {
+  owner = each("ann", "a".repeat(20), "日".repeat(20))
+  with_session([:read_to_end], _ => {
+    var ann = member(owner)
+    bob = attach_as("bob")
+    cat = attach_as("cat")
+    press(bob, "{menu}r")
+    ann.type_in(1, "ab")
+    ann.say(:pass(1))
+    wait(1s)
+    choices = "Ctrl-] c continues it, Ctrl-] s sets it aside, Ctrl-C cancels."
+    expect screen_of(bob).contains("Choose first: {choices}")
+    press(bob, "x")
+    expect screen_of(bob).contains("Keys refused: {choices}")
+    expect screen_of(bob).contains("{owner} left a line open")
+    expect screen_of(cat).contains("{owner}'s line is holding things up")
+    press(bob, "{menu}s")
+    expect not screen_of(bob).contains("line") and not screen_of(cat).contains("holding")
+  })
+}
+
+test "a key that comes too soon doesn't hide whose line is guarded" {
+  with_ann_and_bob((ann, bob) => {
+    var link = Link { client: bob }
+    press(bob, link.catch_up())
+    type_and_pass(ann, "rm -rf ")
+    press(bob, "l" + link.catch_up())
+    expect screen_of(bob).contains("ann left a line open")
+    expect screen_of(bob).contains("wasn't typed")
+  })
+}
+
+test "I'm told that my keys were refused, whatever I sent right behind them" {
+  command = menu + each("", "p", "w", "w{menu}r", "d", "c", "s", "s{menu}s", "l")
+  after_ann_types("ab", (_, bob) => {
+    press(bob, "x" + each(command, ctrl_c))
+    wait(2s)
+    expect screen_of(bob).contains("refused")
+  })
+}
+
+test "my next key doesn't take away word of a refusal until that has been drawn" {
+  var seat = Seat.new("bob")
+  seat.receive(:refused(:guarded))
+  for is_shown in [true, false] {
+    seat.press(Input { event: :key(:char('x'), :plain), turn: 2 })
+    expect seat.frame((80, 24)).text().contains("refused") == is_shown
+    seat.note_drawn()
+  }
+}
+
+test "I'm told why a choice was refused, even if I passed right behind it" {
+  with_ann_and_bob((ann, _) => {
+    type_and_pass(ann, "{menu}s")
+    expect screen_of(ann).contains("No line is being guarded")
   })
 }

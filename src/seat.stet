@@ -14,13 +14,21 @@ const bar_rows = 2
 // Commands always follow the menu key, so that keys which overrun a turn can't act as commands.
 type Mode = normal | menu | pointing(Pointing)
 
+// A notice is shown until the next key or the next turn. One that outlasts a turn is only ended by
+// this person's own.
+data Notice { text: Text, outlasts_turn: Bool = false }
+
+// Word that the guard has refused some keys, which nothing takes away until it has been drawn.
+type Rebuff = undrawn | drawn
+
 pub type Seat {
   name: Name,
   pane: tui.Pane = tui.Pane.new(1, 1, 0),
   first_line: Int = 0,  // The server's number for the line that this pane numbers 0.
   status: Status = Status {},
   mode: Mode = :normal,
-  notice: Text? = none,          // It's shown until the next key or the next turn.
+  notice: Notice? = none,
+  rebuff: Rebuff? = none,
   unfinished_turn: Int? = none,  // The server knows that an input of this turn is under way.
   was_command: Bool = false,     // The last key went to the menu or the pointer.
   outbox: List<ToServer> = [],
@@ -64,17 +72,41 @@ pub fn Seat.receive(edit self, take message: ToViewer) {
     }
     :output(bytes) => _ = @pane.push(bytes)  // The server's pane answers the program's queries.
     :status(status) => {
-      if status.turn is some(turn) and turn.number != @status.turn?.number { @notice = none }
+      if status.turn is some(turn) and turn.number != @status.turn?.number {
+        if turn.holder == @name { @clear_notices() }
+        if @notice?.outlasts_turn == false { @notice = none }
+      }
+
       @status = status
     }
-    :refused(refusal) => @notice = explain(refusal)
-    :goodbye(reason) => @goodbye = reason
+    :refused(:guarded) => @rebuff = :undrawn
+    :refused(refusal) => @notice = notice_of(refusal)
+    :goodbye(reason) => @goodbye = if @rebuff is none {
+      reason
+    } else {
+      "{reason}. {explain(:guarded)}"
+    }
   }
+}
+
+// Call this on drawing a frame.
+pub fn Seat.note_drawn(edit self) {
+  if @rebuff is not none { @rebuff = :drawn }
+}
+
+fn Seat.clear_notices(edit self) {
+  @notice = none
+  if @rebuff is some(:drawn) { @rebuff = none }
+}
+
+fn notice_of(refusal: Refusal) -> Notice {
+  is_about_turn = refusal is :late_keys | :log_failed | :not_holder | :nobody_waiting
+  Notice { text: explain(refusal), outlasts_turn: not is_about_turn }
 }
 
 table explain(refusal: Refusal) -> Str {
   :late_keys          => "Your turn had ended, so what you typed was discarded."
-  :guarded            => "Somebody else's line was open, so what you typed was refused."
+  :guarded            => "Somebody else's line was open, so some of your keys were refused."
   :log_failed         => "The session log can't be written, so what you typed was discarded."
   :not_holder         => "You can only pass during your turn."
   :nobody_waiting     => "Nobody is waiting, so you still have the keyboard."
@@ -129,7 +161,7 @@ pub fn Seat.press(edit self, take input: Input) {
   // A silence can cut an arrow so that its Esc ends the pointing. The rest of it isn't typing.
   if @was_command and event is :unknown(bytes) and bytes is not [0x1b, ..] { return }
   @was_command = @mode is not :normal
-  @notice = none
+  @clear_notices()
   match @mode {
     :normal => if is_menu_key(event) { @mode = :menu } else { @send_keys(input) }
     :pointing(pointing) => @move_pointer(pointing.line, event)
@@ -143,7 +175,7 @@ pub fn Seat.press(edit self, take input: Input) {
 // Keys that came together go in one message, in case they're a paste that the terminal didn't mark.
 fn Seat.send_keys(edit self, take input: Input) {
   turn = input.turn else {
-    @notice = "You didn't have the keyboard, so that wasn't typed."
+    @notice = Notice { text: "You didn't have the keyboard, so that wasn't typed." }
     return
   }
 
@@ -174,7 +206,7 @@ fn Seat.choose(edit self, input: Input) {
   match letter {
     'r' => @outbox.push(:request)
     'p' if input.turn is some(turn) => @outbox.push(:pass(turn))
-    'p' => @notice = explain(:not_holder)
+    'p' => @notice = notice_of(:not_holder)
     'l' => @start_pointing()
     'w' => @outbox.push(:withdraw)
     'd' => @outbox.push(:leave)
@@ -187,6 +219,6 @@ fn Seat.choose(edit self, input: Input) {
 fn Seat.send_choice(edit self, turn: Int?, choice: Choice) {
   match turn {
     some(number) => @outbox.push(:choose(number, choice))
-    none => @notice = explain(:choice_out_of_turn)
+    none => @notice = notice_of(:choice_out_of_turn)
   }
 }

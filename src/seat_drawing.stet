@@ -9,6 +9,7 @@ const ending_style = tui.Style { color: :numbered(16), background: :numbered(214
 const warning_seconds = 15
 
 const lost_place_reason = "You lost the connection for too long"
+const guard_choices = "Ctrl-] c continues it, Ctrl-] s sets it aside, Ctrl-C cancels."
 
 // Whether the program has asked for its half-drawn screen not to be shown yet.
 pub fn Seat.is_mid_update(self) -> Bool { @pane.is_updating() }
@@ -25,8 +26,13 @@ pub fn Seat.frame(self, terminal: (Int, Int)) -> tui.Frame {
   frame.put(0, rows - 2, blank, @bar_style())
   frame.put(1, rows - 2, @bar_text(), @bar_style())
   frame.put(0, rows - 1, blank, tui.Style {})
-  is_quiet = not @is_hint_hidden() and @open_line_by() is none and not @has_lost_place()
-  frame.put(1, rows - 1, @notice else @hint(), tui.Style { dim: is_quiet, bold: not is_quiet })
+  is_quiet =
+    not (@is_hint_hidden() or @is_guarded() or @has_lost_place()) and @open_line_by() is none
+  frame.put(1, rows - 1, @notice?.text else @hint(), tui.Style {
+    dim: is_quiet,
+    bold: not is_quiet,
+  })
+
   frame
 }
 
@@ -48,6 +54,11 @@ fn Seat.bar_text(self) -> Text {
     if @has_lost_place() { parts.push(lost_place_reason) }
   }
 
+  if @rebuff is not none and (@notice is not none or @mode is not :normal) {
+    parts.push("keys refused")
+  }
+
+  if @guarded_owner() is some(name) { parts.push("{name} left a line open") }
   if not @status.waiting.is_empty() { parts.push("next: {@labels(@status.waiting)}") }
   if not @status.watching.is_empty() { parts.push("watching: {@labels(@status.watching)}") }
   parts.join("  |  ")
@@ -74,23 +85,38 @@ fn Seat.labels(self, names: [Text]) -> Text { names.map(name => @label(name)).jo
 
 // Returns whose unfinished line this person's keys would be added to.
 fn Seat.open_line_by(self) -> Text? {
-  if @own_turn() is none or @status.open_line_by == @name { none } else { @status.open_line_by }
+  if @own_turn() is none or @status.is_guarded or @status.open_line_by == @name { return none }
+  @status.open_line_by
 }
+
+// Returns whose line is holding things up.
+fn Seat.guarded_owner(self) -> Text? {
+  if @status.is_guarded { @status.open_line_by } else { none }
+}
+
+fn Seat.is_guarded(self) -> Bool { @status.is_guarded and @own_turn() is not none }
 
 fn warn_of_open_line(name: Str) -> Text { "{name} may have left a line half typed" }
 
 fn Seat.has_lost_place(self) -> Bool { @status.lost_place.has(@name) }
 
-fn Seat.is_hint_hidden(self) -> Bool { @notice is not none or @mode is not :normal }
+fn Seat.is_hint_hidden(self) -> Bool {
+  @notice is not none or @rebuff is not none or @mode is not :normal
+}
 
 fn Seat.hint(self) -> Text {
   match @mode {
     :menu => "r request  p pass  l point  w just watch  d detach  Ctrl-] types itself"
     :pointing(_) => "Arrows move, Tab finds others' lines, Enter leaves it lit, Esc clears."
+    :normal if @is_guarded() and @rebuff is none => "Choose first: {guard_choices}"
+    :normal if @is_guarded() => "Keys refused: {guard_choices}"
+    :normal if @rebuff is not none => explain(:guarded)
     :normal if @open_line_by() is some(name) => "Check the screen: {warn_of_open_line(name)}."
     :normal if @pointer_above() is some(name) =>
       "{name} is pointing above the screen. Ctrl-] l, then Tab, goes there."
     :normal if @has_lost_place() => "{lost_place_reason}, so you're watching. Ctrl-] r rejoins."
+    :normal if @guarded_owner() is some(name) =>
+      "{name}'s line is holding things up. Ctrl-] shows the menu."
     :normal if @own_turn() is not none => "Ctrl-] p passes the keyboard. Ctrl-] shows the menu."
     :normal if @status.waiting.has(@name) => "You're in line. Ctrl-] shows the menu."
     :normal => "Ctrl-] r requests a turn. Ctrl-] shows the menu."
