@@ -1,6 +1,7 @@
 // Follows the line that's being typed, and whose it is. It can't see inside the program, so it goes
 // by simple rules about the keys. It uses no ports, and knows people only by name.
 import extra/tui
+import ./protocol { Refusal }
 import ./screen_watch { ScreenWatch }
 
 // What a key or a paste does to a line.
@@ -29,10 +30,17 @@ pub fn stroke_of(event: tui.Event, keys: [u8]) -> Stroke {
 
 fn is_printable(text: Str) -> Bool { text.chars.all(char => not char.is_unsafe_to_print()) }
 
-// `text` is none if it isn't known.
-data Line { owner: Text, text: Text? }
+const max_kept_characters = 4000
 
-pub type Lines { has_guard: Bool, screen: ScreenWatch, open: Line? = none }
+// `text` is none if it isn't known. `was_hidden` is whether the log hid any of it as a password.
+data Line { owner: Text, text: Text?, was_hidden: Bool = false }
+
+pub type Lines {
+  has_guard: Bool,
+  screen: ScreenWatch,
+  open: Line? = none,
+  kept: Map<Text, Text> = Map(),  // This has the text of each owner's kept line.
+}
 
 pub fn Lines.new(has_guard: Bool) -> Lines { Lines { has_guard, screen: ScreenWatch.new() } }
 
@@ -50,17 +58,38 @@ pub fn Lines.hand_to(edit self, name: Str) {
   line.owner = name
 }
 
-pub fn Lines.set_aside(edit self) { @open = none }
+// Closes the open line, and returns whether it was kept for its owner.
+pub fn Lines.set_aside(edit self) -> Bool {
+  line = @open.take() else panic("only an open line is set aside")
+  text = line.text else return false
+  if line.was_hidden or text.char_count() > max_kept_characters { return false }
+  @kept[line.owner] = text
+  true
+}
+
+// Returns the line that's kept for `name`, or fails with why it can't be brought back now.
+pub fn Lines.kept_text(self, name: Str) -> Text {
+  if @screen.is_alternate { fail Refusal.alternate_screen }
+  if @open is not none { fail Refusal.line_open }
+  @kept.get(name) else fail Refusal.nothing_kept
+}
+
+// Records that the line which was kept for `name` has gone to the program.
+pub fn Lines.note_brought_back(edit self, name: Str, is_hidden: Bool) {
+  text = @kept.swap_remove(name) else panic("only a kept line is brought back")
+  @open = Line { owner: name, text, was_hidden: is_hidden }
+}
 
 pub fn Lines.note_output(edit self, bytes: [u8]) {
   if @screen.push(bytes) { @open = none }
 }
 
 // Records that a key or a paste from `name` has gone to the program.
-pub fn Lines.note_input(edit self, name: Str, stroke: Stroke) {
+pub fn Lines.note_input(edit self, name: Str, stroke: Stroke, is_hidden: Bool) {
   if stroke is :command and @open is none { return }
   var line = @open.take() else Line { owner: name, text: "" }
   line.owner = name
+  if is_hidden { line.was_hidden = true }
   match stroke {
     :text(added) => if edit line.text is some(text) { text.add(added) }
     :backspace => if edit line.text is some(text) { _ = text.pop() }

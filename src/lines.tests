@@ -1,11 +1,11 @@
 import ./keyboard { Keyboard }
 
 // Types what a terminal sends as these bytes.
-fn Lines.type_in(edit self, name: Str, typed: Str) {
+fn Lines.type_in(edit self, name: Str, typed: Str, is_hidden: Bool = false) {
   var reader = Keyboard.new()
   pane = tui.Pane.new(20, 5, 0)
   for input in reader.read(typed, Clock.monotonic()) {
-    @note_input(name, stroke_of(input.event, pane.encode_event(input.event, 0, 0)))
+    @note_input(name, stroke_of(input.event, pane.encode_event(input.event, 0, 0)), is_hidden)
   }
 }
 
@@ -44,4 +44,39 @@ test "a switch of screens closes the line, and asking for the same screen doesn'
     lines.note_output("\u{1b}[?1049{output}")
     expect (lines.owner() is none) == is_switch
   }
+}
+
+test "a line is kept if it has at most 4,000 characters by the time that it's set aside" {
+  (count, erased) = each((4000, 0), (4001, 0), (4001, 1))
+  var lines = Lines.new(has_guard: true)
+  lines.type_in("ann", pasted("日".repeat(count)) + "\u{7f}".repeat(erased))
+  expect lines.set_aside() == (count - erased == 4000)
+  expect lines.kept.get("ann") == if count - erased == 4000 { "日".repeat(4000) } else { none }
+}
+
+test "only a newer kept line replaces mine, and one that had a hidden part is never kept" {
+  var lines = Lines.new(has_guard: true)
+  for text in ["one", "two"] {
+    lines.type_in("ann", text)
+    expect lines.set_aside()
+  }
+
+  lines.type_in("ann", "\t")
+  expect not lines.set_aside()
+  lines.type_in("ann", "a")
+  lines.type_in("ann", "b", is_hidden: true)
+  lines.type_in("ann", each("c", "\u{7f}"))
+  lines.hand_to(each("ann", "bob"))
+  expect not lines.set_aside() and lines.kept_text("ann") == "two"
+  expect lines.kept_text("bob") fails :nothing_kept
+}
+
+test "a line can't be brought back on the alternate screen, and is still there afterwards" {
+  var lines = Lines.new(has_guard: true)
+  lines.type_in("ann", "ls")
+  _ = lines.set_aside()
+  lines.note_output("\u{1b}[?1049h")
+  expect lines.kept_text("ann") fails :alternate_screen
+  lines.note_output("\u{1b}[?1049l")
+  expect lines.kept_text("ann") == "ls"
 }

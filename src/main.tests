@@ -1327,7 +1327,7 @@ test "with --no-guard I'm only warned" {
 }
 
 test "I can continue a line, and the keys right behind my choice go through" {
-  after_ann_types("git sta", (_, bob) => {
+  after_ann_types("git sta", (ann, bob) => {
     press(bob, "{menu}ctus\r")
     expect program_input() == "git status\r"
     expect logged().last_items(5) == [
@@ -1338,6 +1338,9 @@ test "I can continue a line, and the keys right behind my choice go through" {
       "typed bob tus",
     ]
     expect run_command("log s").stdout.contains("bob (turn 2) continued ann's line\n")
+    type_and_pass(bob, "")
+    press(ann, "{menu}b")
+    expect program_input() == "git status\r" and screen_of(ann).contains("No line is being kept")
   })
 }
 
@@ -1457,5 +1460,80 @@ test "I'm told why a choice was refused, even if I passed right behind it" {
   with_ann_and_bob((ann, _) => {
     type_and_pass(ann, "{menu}s")
     expect screen_of(ann).contains("No line is being guarded")
+  })
+}
+
+test "my kept line lasts through detaching, and comes back once, in my turn, on an empty line" {
+  with_ann_and_bob((first, bob) => {
+    press(first, "café\u{7f}e{pasted(" 日本")}{menu}d")
+    wait(500ms)
+    before = program_input()
+    press(bob, "{ctrl_c}{menu}b")
+    expect screen_of(bob).contains("No line is being kept")
+    ann = attach_as("ann")
+    press(ann, "{menu}r{menu}b")
+    expect screen_of(ann).contains("wasn't during your turn")
+    type_and_pass(bob, "")
+    press(ann, "x{menu}b")
+    expect screen_of(ann).contains("while another is open")
+    press(ann, "\u{7f}{menu}b")
+    expect logged().last() == "typed ann cafe 日本"
+    press(ann, "\r{menu}b")
+    expect screen_of(ann).contains("No line is being kept")
+    expect program_input() == before + "{ctrl_c}x\u{7f}cafe 日本\r"
+  })
+}
+
+test "a line that I bring back is guarded, and can be kept again" {
+  after_ann_types("ab", (ann, bob) => {
+    for _ in 0..2 {
+      type_and_pass(bob, "x{menu}s")
+      type_and_pass(ann, "{menu}b")
+    }
+
+    expect program_input() == "ab{clear_line}ab{clear_line}ab"
+  })
+}
+
+test "my kept line isn't lost if bringing it back can't be logged, or comes too late" {
+  with_session([:read_to_end], _ => {
+    var ann = member("ann"), bob = member("bob")
+    ann.type_in(1, "ab")
+    ann.say(:pass(1))
+    wait(1s)
+    for message in [ToServer.choose(2, :set_aside), :pass(2)] { bob.say(message) }
+    wait(1s)
+    ann.say(:choose(1, :bring_back))
+    set_disk_fault(:full)
+    ann.say(:choose(3, :bring_back))
+    set_disk_fault(:ok)
+    expect program_input() == "ab{clear_line}"
+    ann.say(:choose(3, :bring_back))
+    expect program_input() == "ab{clear_line}ab"
+    expect ann.refusals == [:choice_out_of_turn, :choice_not_logged]
+  })
+}
+
+test "half a password is guarded, but never kept" {
+  with_ann_and_bob((ann, bob) => {
+    var modes = exec.TerminalModes {}
+    modes.set([:echo], false)
+    Exec.terminal = modes
+    type_and_pass(ann, "hunt")
+    Exec.terminal = exec.TerminalModes {}
+    type_and_pass(bob, "x" + each("{menu}s", ctrl_c))
+    before = program_input()
+    press(ann, "{menu}b")
+    expect program_input() == before and not before.contains("x")
+    expect not logged().any(entry => entry.contains("hunt"))
+  })
+}
+
+test "the menu shows every command within 80 columns" {
+  with_ann_and_bob((ann, _) => {
+    press(ann, menu)
+    expect screen_of(ann).contains("r request  p pass  l point  w watch  d detach")
+    expect screen_of(ann).contains("c continue  s set aside  b back")
+    expect screen_of(ann).contains("Ctrl-] types itself")
   })
 }

@@ -40,7 +40,7 @@ pub type ToServer =
   | stop
 
 // What the holder can do about a half-typed line.
-pub type Choice = continue_line | set_aside
+pub type Choice = continue_line | set_aside | bring_back
 
 pub type ToViewer =
   | snapshot(Snapshot)
@@ -80,6 +80,9 @@ pub type Refusal =
   | choice_out_of_turn
   | choice_not_logged
   | no_guard
+  | alternate_screen
+  | line_open
+  | nothing_kept
 
 pub ToServer is Json
 pub ToViewer is Json

@@ -113,6 +113,9 @@ table explain(refusal: Refusal) -> Str {
   :choice_out_of_turn => "That wasn't during your turn, so nothing was changed."
   :choice_not_logged  => "The session log can't be written, so nothing was changed."
   :no_guard           => "No line is being guarded, so there's nothing to continue or set aside."
+  :alternate_screen   => "A line can't be brought back in a full-screen program."
+  :line_open          => "A line can't be brought back while another is open."
+  :nothing_kept       => "No line is being kept for you."
 }
 
 fn is_menu_key(event: tui.Event) -> Bool { event is :key(:char(']'), :ctrl) }
@@ -212,6 +215,7 @@ fn Seat.choose(edit self, input: Input) {
     'd' => @outbox.push(:leave)
     'c' => @send_choice(input.turn, :continue_line)
     's' => @send_choice(input.turn, :set_aside)
+    'b' => @send_choice(input.turn, :bring_back)
     else => {}
   }
 }

@@ -60,6 +60,7 @@ fn Seat.bar_text(self) -> Text {
 
   if @guarded_owner() is some(name) { parts.push("{name} left a line open") }
   if not @status.waiting.is_empty() { parts.push("next: {@labels(@status.waiting)}") }
+  if @mode is :menu { parts.push("Ctrl-] types itself") }  // The menu's own row is full.
   if not @status.watching.is_empty() { parts.push("watching: {@labels(@status.watching)}") }
   parts.join("  |  ")
 }
@@ -106,7 +107,7 @@ fn Seat.is_hint_hidden(self) -> Bool {
 
 fn Seat.hint(self) -> Text {
   match @mode {
-    :menu => "r request  p pass  l point  w just watch  d detach  Ctrl-] types itself"
+    :menu => "r request  p pass  l point  w watch  d detach  c continue  s set aside  b back"
     :pointing(_) => "Arrows move, Tab finds others' lines, Enter leaves it lit, Esc clears."
     :normal if @is_guarded() and @rebuff is none => "Choose first: {guard_choices}"
     :normal if @is_guarded() => "Keys refused: {guard_choices}"

@@ -15,12 +15,20 @@ fn Server.choose(edit self, id: Int, name: Str, turn: Int, choice: Choice) {
 
 fn Server.carry_out(edit self, name: Str, turn: Int, choice: Choice) {
   if not @rotation.admits(name, turn) { fail Refusal.choice_out_of_turn }
-  owner = @lines.guarded_owner(name) else fail Refusal.no_guard
   match choice {
     :continue_line => {
+      owner = @lines.guarded_owner(name) else fail Refusal.no_guard
       @journal.record_continuing(name, turn, owner)
       @lines.hand_to(name)
     }
-    :set_aside => @deliver(name, turn, clearing_keys, is_line_ended: false)
+    :set_aside => {
+      if @lines.guarded_owner(name) is none { fail Refusal.no_guard }
+      _ = @deliver(name, turn, clearing_keys, is_line_ended: false)
+    }
+    :bring_back => {
+      text = @lines.kept_text(name)
+      is_hidden = @deliver(name, turn, text, is_line_ended: false)
+      @lines.note_brought_back(name, is_hidden)
+    }
   }
 }

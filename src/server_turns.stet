@@ -68,9 +68,12 @@ fn Server.type_keys(edit self, id: Int, name: Str, turn: Int, events: [tui.Event
   keys = typed.flat_map(event => @encode(event))
   if keys.is_empty() { return }
 
-  @deliver(name, turn, keys, ends_line(last)) catch _ { return @tell(id, :refused(:log_failed)) }
+  is_hidden = @deliver(name, turn, keys, ends_line(last)) catch _ {
+    return @tell(id, :refused(:log_failed))
+  }
+
   for event in typed {
-    if @stroke_of(event) is some(stroke) { @lines.note_input(name, stroke) }
+    if @stroke_of(event) is some(stroke) { @lines.note_input(name, stroke, is_hidden) }
   }
 }
 
@@ -81,14 +84,15 @@ fn Server.count_refused(self, name: Str, events: [tui.Event]) -> Size {
 }
 
 // Logs the holder's keys and queues them, or fails and changes nothing. The only keys that get
-// past the guard are ones that set its line aside.
-fn Server.deliver(edit self, name: Str, turn: Int, keys: [u8], is_line_ended: Bool) {
+// past the guard are ones that set its line aside. Returns whether the log hid them.
+fn Server.deliver(edit self, name: Str, turn: Int, keys: [u8], is_line_ended: Bool) -> Bool {
   owner = @lines.guarded_owner(name)
   is_password = Exec.modes(@terminal) is :ok(modes) and modes.hides_lines()
   @journal.record_input(name, turn, keys, is_password, owner)
-  if owner is not none { @lines.set_aside() }
+  if owner is not none { _ = @lines.set_aside() }
   @write_keys(keys)
   @rotation.note_input(is_line_ended, Clock.monotonic())
+  is_password
 }
 
 // It's none for an event that sends the program nothing.
