@@ -78,7 +78,7 @@ Rules 11 and 12 each have a known limit:
 - Word that the guard refused my keys, or of why a choice was refused, outlasts my turn. The first
   stays until I press a key after it has been drawn, and is printed if I leave before then.
 - Word that my line was set aside stays for my next turn, or until I bring a line back. If I'm away
-  when that turn ends, I'm told again in the one after.
+  or still at a guard when that turn ends, I'm told again in the one after.
 - A newcomer goes ahead of people who have had a turn, even if they were already waiting.
 - A new turn starts at least half a second after the last key of the one before, so that one
   person's Esc and another's letter aren't read as an Alt key.

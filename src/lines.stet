@@ -1,7 +1,7 @@
 // Follows the line that's being typed, and whose it is. It can't see inside the program, so it goes
 // by simple rules about the keys. It uses no ports, and knows people only by name.
 import extra/tui
-import ./protocol { Refusal }
+import ./protocol { Fate, Refusal }
 import ./screen_watch { ScreenWatch }
 
 // What a key or a paste does to a line.
@@ -59,12 +59,12 @@ pub fn Lines.hand_to(edit self, name: Str) {
 }
 
 // Closes the open line, and returns whether it was kept for its owner.
-pub fn Lines.set_aside(edit self) -> Bool {
+pub fn Lines.set_aside(edit self) -> Fate {
   line = @open.take() else panic("only an open line is set aside")
-  text = line.text else return false
-  if line.was_hidden or text.char_count() > max_kept_characters { return false }
+  text = line.text else return :not_kept
+  if line.was_hidden or text.char_count() > max_kept_characters { return :not_kept }
   @kept[line.owner] = text
-  true
+  :kept
 }
 
 // Returns the line that's kept for `name`, or fails with why it can't be brought back now.

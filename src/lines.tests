@@ -50,7 +50,7 @@ test "a line is kept if it has at most 4,000 characters by the time that it's se
   (count, erased) = each((4000, 0), (4001, 0), (4001, 1))
   var lines = Lines.new(has_guard: true)
   lines.type_in("ann", pasted("日".repeat(count)) + "\u{7f}".repeat(erased))
-  expect lines.set_aside() == (count - erased == 4000)
+  expect (lines.set_aside() is :kept) == (count - erased == 4000)
   expect lines.kept.get("ann") == if count - erased == 4000 { "日".repeat(4000) } else { none }
 }
 
@@ -58,16 +58,16 @@ test "only a newer kept line replaces mine, and one that had a hidden part is ne
   var lines = Lines.new(has_guard: true)
   for text in ["one", "two"] {
     lines.type_in("ann", text)
-    expect lines.set_aside()
+    expect lines.set_aside() is :kept
   }
 
   lines.type_in("ann", "\t")
-  expect not lines.set_aside()
+  expect lines.set_aside() is :not_kept
   lines.type_in("ann", "a")
   lines.type_in("ann", "b", is_hidden: true)
   lines.type_in("ann", each("c", "\u{7f}"))
   lines.hand_to(each("ann", "bob"))
-  expect not lines.set_aside() and lines.kept_text("ann") == "two"
+  expect lines.set_aside() is :not_kept and lines.kept_text("ann") == "two"
   expect lines.kept_text("bob") fails :nothing_kept
 }
 

@@ -1523,6 +1523,7 @@ test "half a password is guarded, but never kept" {
     Exec.terminal = exec.TerminalModes {}
     type_and_pass(bob, "x" + each("{menu}s", ctrl_c))
     before = program_input()
+    expect screen_of(ann).contains("wasn't kept")
     press(ann, "{menu}b")
     expect program_input() == before and not before.contains("x")
     expect not logged().any(entry => entry.contains("hunt"))
@@ -1535,5 +1536,48 @@ test "the menu shows every command within 80 columns" {
     expect screen_of(ann).contains("r request  p pass  l point  w watch  d detach")
     expect screen_of(ann).contains("c continue  s set aside  b back")
     expect screen_of(ann).contains("Ctrl-] types itself")
+  })
+}
+
+test "in my next turn, and no later one, I'm told that my line was set aside and if it was kept" {
+  (keys, news) = each(
+    ("ls", "Your line was set aside, and kept. Ctrl-] b brings it back."),
+    ("\u{1b}[A", "Your line was set aside, and wasn't kept."),
+    ("ls\t\u{15}", "Your line was set aside, and wasn't kept."),
+  )
+
+  after_ann_types(keys, (ann, bob) => {
+    type_and_pass(bob, "x{menu}s")
+    expect program_input() == keys + clear_line
+    expect screen_of(ann).contains(news) and not screen_of(bob).contains("set aside")
+    type_and_pass(ann, "")
+    type_and_pass(bob, "")
+    expect screen_of(ann).contains("YOUR TURN") and not screen_of(ann).contains("set aside")
+  })
+}
+
+test "I'm told of my own line while I'm guarded against another, until I bring mine back" {
+  after_ann_types("ab", (ann, bob) => {
+    type_and_pass(bob, "{menu}scd")
+    expect screen_of(ann).contains("bob left a line open  |  your line: set aside, kept")
+    press(ann, "{menu}s")
+    expect screen_of(ann).contains("Your line was set aside, and kept")
+    type_and_pass(ann, "{menu}b\r")
+    press(bob, "{menu}b")
+    expect program_input() == "ab{clear_line}cd{clear_line}ab\rcd"
+    expect not screen_of(bob).contains("set aside")
+  })
+}
+
+test "if I'm away for my next turn, I'm told of my line in the one after, and it's still kept" {
+  after_ann_types("ab", (first, bob) => {
+    first.signal(:hup)
+    press(bob, "{menu}s{menu}w")
+    wait(31s)
+    ann = attach_as("ann")
+    press(ann, "{menu}r")
+    expect times_logged("turn_began ann") == 3 and screen_of(ann).contains("set aside, and kept")
+    press(ann, "{menu}b")
+    expect program_input() == "ab{clear_line}ab"
   })
 }

@@ -60,8 +60,11 @@ pub data Status {
   lost_place: List<Text> = [],  // Their links were silent for longer than the grace period.
   open_line_by: Text? = none,
   is_guarded: Bool = false,  // That line is guarded against the holder's keys.
+  set_aside: Fate? = none,   // What became of the holder's own line, if that was set aside.
   pointers: List<Pointer> = [],
 }
+
+pub type Fate = kept | not_kept
 
 // Lines are numbered as a Snapshot's `top_line` is.
 pub data Pointer { name: Text, line: Size }

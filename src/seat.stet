@@ -3,7 +3,7 @@
 import extra/tui
 import ./keyboard { Input }
 import ./protocol {
-  Choice, Name, Pointer, Refusal, ScreenSize, Status, ToServer, ToViewer, TurnClock,
+  Choice, Fate, Name, Pointer, Refusal, ScreenSize, Status, ToServer, ToViewer, TurnClock,
 }
 
 part seat_drawing, seat_pointing

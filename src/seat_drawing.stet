@@ -26,15 +26,14 @@ pub fn Seat.frame(self, terminal: (Int, Int)) -> tui.Frame {
   frame.put(0, rows - 2, blank, @bar_style())
   frame.put(1, rows - 2, @bar_text(), @bar_style())
   frame.put(0, rows - 1, blank, tui.Style {})
-  is_quiet =
-    not (@is_hint_hidden() or @is_guarded() or @has_lost_place()) and @open_line_by() is none
-  frame.put(1, rows - 1, @notice?.text else @hint(), tui.Style {
-    dim: is_quiet,
-    bold: not is_quiet,
-  })
-
+  is_quiet = not (@is_hint_hidden() or @is_guarded() or @has_lost_place())
+    and @open_line_by() is none
+    and @own_fate() is none
+  frame.put(1, rows - 1, @last_row(), tui.Style { dim: is_quiet, bold: not is_quiet })
   frame
 }
+
+fn Seat.last_row(self) -> Text { @notice?.text else @hint() }
 
 fn Seat.bar_style(self) -> tui.Style {
   if @own_turn() is none { return watching_style }
@@ -59,6 +58,10 @@ fn Seat.bar_text(self) -> Text {
   }
 
   if @guarded_owner() is some(name) { parts.push("{name} left a line open") }
+  if @own_fate() is some(fate) and @last_row() != describe_fate(fate) {
+    parts.push("your line: set aside, {if fate is :kept { "kept" } else { "not kept" }}")
+  }
+
   if not @status.waiting.is_empty() { parts.push("next: {@labels(@status.waiting)}") }
   if @mode is :menu { parts.push("Ctrl-] types itself") }  // The menu's own row is full.
   if not @status.watching.is_empty() { parts.push("watching: {@labels(@status.watching)}") }
@@ -97,6 +100,15 @@ fn Seat.guarded_owner(self) -> Text? {
 
 fn Seat.is_guarded(self) -> Bool { @status.is_guarded and @own_turn() is not none }
 
+fn Seat.own_fate(self) -> Fate? {
+  if @own_turn() is none { none } else { @status.set_aside }
+}
+
+table describe_fate(fate: Fate) -> Str {
+  :kept     => "Your line was set aside, and kept. Ctrl-] b brings it back."
+  :not_kept => "Your line was set aside, and wasn't kept."
+}
+
 fn warn_of_open_line(name: Str) -> Text { "{name} may have left a line half typed" }
 
 fn Seat.has_lost_place(self) -> Bool { @status.lost_place.has(@name) }
@@ -116,6 +128,7 @@ fn Seat.hint(self) -> Text {
     :normal if @pointer_above() is some(name) =>
       "{name} is pointing above the screen. Ctrl-] l, then Tab, goes there."
     :normal if @has_lost_place() => "{lost_place_reason}, so you're watching. Ctrl-] r rejoins."
+    :normal if @own_fate() is some(fate) => describe_fate(fate)
     :normal if @guarded_owner() is some(name) =>
       "{name}'s line is holding things up. Ctrl-] shows the menu."
     :normal if @own_turn() is not none => "Ctrl-] p passes the keyboard. Ctrl-] shows the menu."

@@ -11,7 +11,9 @@ import ./folder
 import ./journal { Journal }
 import ./lines { Lines }
 import ./program
-import ./protocol { Choice, Inbox, Name, Refusal, ScreenSize, Snapshot, Status, ToServer, ToViewer }
+import ./protocol {
+  Choice, Fate, Inbox, Name, Refusal, ScreenSize, Snapshot, Status, ToServer, ToViewer,
+}
 import ./rotation { Rotation, Timing }
 
 part server_choices, server_links, server_turns
@@ -61,6 +63,7 @@ type Server {
   viewers: Map<Int, Viewer> = Map(),
   marks: Map<Text, Mark> = Map(),  // Where each person is pointing.
   links: Map<Text, Link> = Map(),  // This has the people whose terminals have answered.
+  fates: Map<Text, Fate> = Map(),  // These are of lines whose owners have yet to be told.
   next_id: Int = 0,
   was_terminal_closed: Bool = false,  // The program closed it, so `peers` no longer reads it.
   is_stopping: Bool = false,

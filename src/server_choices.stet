@@ -29,6 +29,15 @@ fn Server.carry_out(edit self, name: Str, turn: Int, choice: Choice) {
       text = @lines.kept_text(name)
       is_hidden = @deliver(name, turn, text, is_line_ended: false)
       @lines.note_brought_back(name, is_hidden)
+      _ = @fates.swap_remove(name)
     }
   }
+}
+
+// An owner is told for a whole turn that their line was set aside. They're told for another if they
+// were away at the end of that one, or still at a guard, which leaves little room for other news.
+fn Server.forget_told_fate(edit self) {
+  shown = @status.turn else return
+  is_told = not @status.away.has(shown.holder) and not @status.is_guarded
+  if is_told and shown.number != @rotation.turn?.number { _ = @fates.swap_remove(shown.holder) }
 }

@@ -89,7 +89,7 @@ fn Server.deliver(edit self, name: Str, turn: Int, keys: [u8], is_line_ended: Bo
   owner = @lines.guarded_owner(name)
   is_password = Exec.modes(@terminal) is :ok(modes) and modes.hides_lines()
   @journal.record_input(name, turn, keys, is_password, owner)
-  if owner is not none { _ = @lines.set_aside() }
+  if owner is some(other) { @fates[other] = @lines.set_aside() }
   @write_keys(keys)
   @rotation.note_input(is_line_ended, Clock.monotonic())
   is_password
@@ -124,6 +124,7 @@ fn Server.publish_status(edit self) {
     last Server.broadcast(_, message) returned _ and message == :status(@status)
   }
 
+  @forget_told_fate()
   status = Status {
     turn: @rotation.turn.map(turn => protocol.TurnStatus {
       number: turn.number,
@@ -141,6 +142,7 @@ fn Server.publish_status(edit self) {
     lost_place: @links.keys().filter(name => @links[name].has_lost_place),
     open_line_by: @lines.owner(),
     is_guarded: @rotation.turn is some(turn) and @lines.guarded_owner(turn.holder) is not none,
+    set_aside: if @rotation.turn is some(turn) { @fates.get(turn.holder) } else { none },
     pointers: @marks.map((name, mark) => protocol.Pointer { name, line: mark.line }),
   }
 
