@@ -52,7 +52,7 @@ Rules 11 and 12 each have a known limit:
 - Esc and the keys right behind it are typed as they came, unless they spell one of xterm's special
   keys. So a special key with Meta or with no name, or rxvt's Shift or Ctrl with an arrow, is passed
   on unchanged, and rxvt's Alt with an arrow is Esc and that arrow. Ctrl-] opens the menu even right
-  behind Esc.
+  behind Esc, and Ctrl-C is a key of its own there too.
 - The shared screen is as large as the smallest viewer has room for, from 20 by 5 to 1,000 by 1,000,
   with 2,000 lines of scrollback. A change of width clears the pointers.
 - The program sees an xterm-256color. It gets no mouse events, and a paste loses its control
@@ -65,8 +65,8 @@ Rules 11 and 12 each have a known limit:
 - A printable character is any but a control character, a line or paragraph separator, or a mark
   that changes the text's direction. So a paste with a tab or a line break leaves a line open and
   unknown. Backspace takes one code point off the known text, and the 4,000 are code points too.
-- Ctrl-D, Ctrl-L and Ctrl-Z make an open line's text unknown. So does Ctrl-H, and so does Enter or
-  Ctrl-C with Alt or right behind Esc.
+- Ctrl-D, Ctrl-L and Ctrl-Z make an open line's text unknown. So does Ctrl-H, and so does Enter with
+  Alt or right behind Esc.
 - Where there's no guard, the warning is about the same open lines, and names whoever typed last.
 - Of keys that arrive together at the guard, those ahead of a Ctrl-C are refused, and the rest go
   through. Ctrl-C is still refused while the log can't be written, by rule 6, and in the menu or while

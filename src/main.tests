@@ -1581,3 +1581,11 @@ test "if I'm away for my next turn, I'm told of my line in the one after, and it
     expect program_input() == "ab{clear_line}ab"
   })
 }
+
+test "Ctrl-C goes through the guard even right behind Esc" {
+  after_ann_types("ab", (_, bob) => {
+    press(bob, "\u{1b}{ctrl_c}")
+    press(bob, "\u{1b}{ctrl_c}")
+    expect program_input() == "ab{ctrl_c}\u{1b}{ctrl_c}"
+  })
+}
