@@ -71,6 +71,7 @@ Rules 11 and 12 each have a known limit:
 - Of keys that arrive together at the guard, those ahead of a Ctrl-C are refused, and the rest go
   through. Ctrl-C is still refused while the log can't be written, by rule 6, and in the menu or while
   pointing it types nothing.
+- If the guard refuses the front of a key that a silence has cut, its rest is refused too, by rule 3.
 - The Ctrl-E and Ctrl-U that set a line aside, and a line that's brought back, put off a handover as
   any typing inside a line does. Continuing a line doesn't.
 - A line that had a hidden part stays unfit to keep until it closes, even if that part is erased or

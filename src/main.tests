@@ -1589,3 +1589,18 @@ test "Ctrl-C goes through the guard even right behind Esc" {
     expect program_input() == "ab{ctrl_c}\u{1b}{ctrl_c}"
   })
 }
+
+test "the rest of a key isn't typed if its front was refused, even once the guard has gone" {
+  with_session([:sleep(5s), :stdout("\u{1b}[?1049h"), :read_to_end], _ => {
+    ann = attach_as("ann")
+    bob = attach_as("bob")
+    for client in [ann, bob] { press(client, "{menu}r") }
+    type_and_pass(ann, "ab")
+    press(bob, "\u{1b}")
+    wait(5s)
+    press(bob, "[Ax")
+    press(bob, "\u{1b}")
+    press(bob, "[B")
+    expect program_input() == "abx\u{1b}[B" and times_logged("refused bob ann") == 2
+  })
+}

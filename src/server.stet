@@ -64,6 +64,7 @@ type Server {
   marks: Map<Text, Mark> = Map(),  // Where each person is pointing.
   links: Map<Text, Link> = Map(),  // This has the people whose terminals have answered.
   fates: Map<Text, Fate> = Map(),  // These are of lines whose owners have yet to be told.
+  refused_for: Text? = none,       // Whose line the last key was refused for, if it was.
   next_id: Int = 0,
   was_terminal_closed: Bool = false,  // The program closed it, so `peers` no longer reads it.
   is_stopping: Bool = false,

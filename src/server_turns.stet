@@ -59,12 +59,14 @@ fn Server.type_keys(edit self, id: Int, name: Str, turn: Int, events: [tui.Event
 
   refused = @count_refused(name, events)
   if refused > 0 {
-    @journal.note(:refused, name, turn, owner: @lines.owner())
+    @refused_for = @lines.guarded_owner(name) else @refused_for
+    @journal.note(:refused, name, turn, owner: @refused_for)
     @tell(id, :refused(:guarded))
   }
 
   typed = events[refused..]
   last = typed.last() else return
+  @refused_for = none
   keys = typed.flat_map(event => @encode(event))
   if keys.is_empty() { return }
 
@@ -79,8 +81,13 @@ fn Server.type_keys(edit self, id: Int, name: Str, turn: Int, events: [tui.Event
 
 // Returns how many of the first events the guard refuses.
 fn Server.count_refused(self, name: Str, events: [tui.Event]) -> Size {
-  if @lines.guarded_owner(name) is none { return 0 }
-  events.find_where(event => @stroke_of(event) is some(:interrupt)) else events.size
+  if @lines.guarded_owner(name) is not none {
+    return events.find_where(event => @stroke_of(event) is some(:interrupt)) else events.size
+  }
+
+  // A switch of screens can lift the guard in a silence inside a key, whose rest mustn't be typed.
+  is_rest_of_key = events is [:unknown(bytes), ..] and bytes is not [0x1b, ..]
+  if is_rest_of_key and @refused_for is not none { 1 } else { 0 }
 }
 
 // Logs the holder's keys and queues them, or fails and changes nothing. The only keys that get
