@@ -80,3 +80,11 @@ test "a line can't be brought back on the alternate screen, and is still there a
   lines.note_output("\u{1b}[?1049l")
   expect lines.kept_text("ann") == "ls"
 }
+
+test "a line that's brought back at a password prompt isn't kept again" {
+  var lines = Lines.new(has_guard: true)
+  lines.type_in("ann", "ls")
+  _ = lines.set_aside()
+  lines.note_brought_back("ann", is_hidden: true)
+  expect lines.set_aside() is :not_kept
+}
