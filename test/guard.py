@@ -1,0 +1,136 @@
+#!/usr/bin/env python3
+"""The guard with a real bash, with the longest lines, and with three people typing at once."""
+import os
+import random
+import signal
+import sys
+import threading
+import time
+
+sys.dont_write_bytecode = True
+from terminals import (
+    MENU, PASTE_END, PASTE_START, RECORDER, Terminal, cleaning_up, log_of, recorded, wait_for,
+)
+
+BASH = ["env", "PS1=ready$ ", "HISTFILE=", "INPUTRC=/dev/null", "bash", "--norc"]
+CTRL_C, CLEAR_LINE = b"\x03", b"\x05\x15"
+
+
+def start(folder, names, greeting, *arguments):
+    """Returns a terminal for each name. The first has the keyboard, and the others are waiting."""
+    terminals = [Terminal("host", folder, names[0], *arguments)]
+    terminals[0].wait_to_show("\a")
+    terminals[0].wait_to_show(greeting)
+    for name in names[1:]:
+        terminals.append(Terminal("attach", folder, name))
+        terminals[-1].wait_to_show(greeting)
+        terminals[-1].type(MENU + b"r")
+    wait_for("the requests", lambda: len(entries(folder, "requested")) == len(names))
+    return terminals
+
+
+def entries(folder, event):
+    return [entry for entry in log_of(folder) if entry["event"] == event]
+
+
+def wait_for_turn(terminal, count):
+    wait_for("a turn's bell", lambda: terminal.output.count(b"\a") >= count)
+
+
+def wait_on_screen(terminal, text):
+    """Only the cells that change are drawn, so this has the whole screen drawn again."""
+
+    def is_shown():
+        terminal.process.send_signal(signal.SIGWINCH)
+        return text.encode() in terminal.output
+
+    wait_for(f"{text!r} on the screen", is_shown)
+
+
+def contents(path):
+    if not os.path.exists(path):
+        return None
+    with open(path) as file:
+        return file.read()
+
+
+with cleaning_up("splice"):
+    options = ["--turn", "5s", "--overtime", "0s"]
+    ann, bob = start("splice", ["ann", "bob"], "ready$", *options, "--", *BASH)
+    ann.type(b"echo rm -rf build/ > ran")
+    wait_for_turn(bob, 1)
+    bob.type(b"ls keep\r")
+    wait_on_screen(bob, "Keys refused")
+    bob.type(MENU + b"secho hel''lo\r" + MENU + b"p")
+    wait_on_screen(bob, "hello")
+    wait_for_turn(ann, 2)
+    wait_on_screen(ann, "set aside, and kept")
+    ann.type(MENU + b"b")
+    wait_for("the line", lambda: log_of("splice")[-1].get("text") == "echo rm -rf build/ > ran")
+    time.sleep(0.5)
+    assert contents("ran") is None and "ls keep" not in contents("splice/log.jsonl")
+    ann.type(b"\r")
+    wait_for("ann's own command", lambda: contents("ran") == "rm -rf build/\n")
+
+with cleaning_up("secret"):
+    ann, bob = start("secret", ["ann", "bob"], "ready$", "--", *BASH)
+    ann.type(b"""read -s -p Pass''word pw; echo "got $pw" > answer\r""")
+    wait_on_screen(ann, "Password")
+    time.sleep(0.5)
+    ann.type(b"hunt" + MENU + b"p")
+    wait_for_turn(bob, 1)
+    bob.type(b"x")
+    wait_on_screen(bob, "Keys refused")
+    bob.type(MENU + b"sabc\r" + MENU + b"p")
+    wait_for("the password", lambda: contents("answer") == "got abc\n")
+    wait_for_turn(ann, 2)
+    ann.type(MENU + b"becho end > answer\r")
+    wait_for("ann's next command", lambda: contents("answer") == "end\n")
+    assert b"hunt" not in ann.output + bob.output and "hunt" not in contents("secret/log.jsonl")
+
+with cleaning_up("long"):
+    ann, bob = start("long", ["ann", "bob"], "recording", "--", *RECORDER)
+    longest = "𝄞".encode() * 4000
+    huge = PASTE_START + "é".encode() * 8_000_000 + PASTE_END
+    started = time.monotonic()
+    ann.type(longest + MENU + b"p")
+    wait_for_turn(bob, 1)
+    bob.type(huge + MENU + b"s" + huge + MENU + b"p")
+    wait_for_turn(ann, 2)
+    ann.type(MENU + b"s" + MENU + b"b" + MENU + b"p")
+    wait_for_turn(bob, 2)
+    bob.type(CTRL_C + MENU + b"b!")
+    expected = longest + CLEAR_LINE + huge + CLEAR_LINE + longest + CTRL_C + b"!"
+    wait_for("the last key", lambda: os.path.getsize("got") >= len(expected))
+    assert recorded() == expected
+    print(f"refused, typed and set aside {len(huge)} bytes in {time.monotonic() - started:.1f} s")
+
+with cleaning_up("crowd"):
+    names = ["ann", "bob", "cy"]
+    options = ["--turn", "1s", "--overtime", "0s"]
+    terminals = start("crowd", names, "recording", *options, "--", *RECORDER)
+    done = threading.Event()
+
+    def hammer(terminal, name):
+        choices = random.Random(name)
+        letter = name[0].encode()
+        starts = [b""] * 20 + [b"\r", CTRL_C, MENU + b"s", b"\r" + MENU + b"b"]
+        while not done.is_set():
+            terminal.type(choices.choice(starts) + letter)
+            time.sleep(0.01)
+
+    typists = [
+        threading.Thread(target=hammer, args=pair, daemon=True) for pair in zip(terminals, names)
+    ]
+    for typist in typists:
+        typist.start()
+    wait_for("two rounds", lambda: len(entries("crowd", "turn_began")) > 7)
+    done.set()
+    for typist in typists:
+        typist.join()
+
+    # Nobody chose to continue a line, so none has two people's letters in it.
+    lines = recorded().replace(CTRL_C, b"\r").replace(CLEAR_LINE, b"\r").split(b"\r")
+    assert all(len(set(line)) <= 1 for line in lines), lines
+    assert {line[0] for line in lines if line} == set(b"abc")
+    assert entries("crowd", "refused") and entries("crowd", "set_aside")
