@@ -1,6 +1,8 @@
 // How the server applies the rotation: whose keys go through, and when the keyboard moves on.
 part of server
 
+const ctrl_c: u8 = 0x03
+
 fn Server.keep_time(edit self) {
   now = Clock.monotonic()
   @marks.retain((_, mark) => now < mark.until)
@@ -67,22 +69,25 @@ fn Server.type_keys(edit self, id: Int, name: Str, turn: Int, events: [tui.Event
   typed = events[refused..]
   last = typed.last() else return
   @refused_for = none
-  keys = typed.flat_map(event => @encode(event))
+  encoded = typed.map(event => @encode(event))
+  keys = encoded.flat_map(bytes => bytes)
   if keys.is_empty() { return }
 
   is_hidden = @deliver(name, turn, keys, ends_line(last)) catch _ {
     return @tell(id, :refused(:log_failed))
   }
 
-  for event in typed {
-    if @stroke_of(event) is some(stroke) { @lines.note_input(name, stroke, is_hidden) }
+  for at, bytes in encoded {
+    if not bytes.is_empty() {
+      @lines.note_input(name, lines.stroke_of(typed[at], bytes), is_hidden)
+    }
   }
 }
 
 // Returns how many of the first events the guard refuses.
 fn Server.count_refused(self, name: Str, events: [tui.Event]) -> Size {
   if @lines.guarded_owner(name) is not none {
-    return events.find_where(event => @stroke_of(event) is some(:interrupt)) else events.size
+    return events.find_where(event => @encode(event) == [ctrl_c]) else events.size
   }
 
   // A switch of screens can lift the guard in a silence inside a key, whose rest mustn't be typed.
@@ -100,12 +105,6 @@ fn Server.deliver(edit self, name: Str, turn: Int, keys: [u8], is_line_ended: Bo
   @write_keys(keys)
   @rotation.note_input(is_line_ended, Clock.monotonic())
   is_password
-}
-
-// It's none for an event that sends the program nothing.
-fn Server.stroke_of(self, event: tui.Event) -> lines.Stroke? {
-  keys = @encode(event)
-  if keys.is_empty() { none } else { lines.stroke_of(event, keys) }
 }
 
 // Returns what the program is sent for an event. Bytes that aren't text couldn't be logged.
