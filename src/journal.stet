@@ -83,13 +83,22 @@ pub fn Journal.record_input(
       and entry.event == (if is_hidden { :typed_hidden } else { :typed })
       and entry.text == (if is_hidden { none } else { keys.utf8_lossy() })
       and last io.Appender.add(_, added) returned _
-      and added == (old @unwritten + line + "\n").bytes
+      and if owner is some(whose) {
+        last choice_line(event, chooser, chosen_in, named) returned choice
+          and event is :set_aside
+          and chooser == name
+          and chosen_in == turn
+          and named == whose
+          and added == (old @unwritten + choice + line + "\n").bytes
+      } else {
+        added == (old @unwritten + line + "\n").bytes
+      }
   }
 
   // Keys that weren't typed are never logged later, and no other entry is lost or repeated.
   claim @unwritten == if succeeds { "" } else { old @unwritten }
 
-  choice = owner.map(whose => choice_line(:set_aside, name, turn, whose)) else ""
+  choice: Text = if owner is some(whose) { choice_line(:set_aside, name, turn, whose) } else { "" }
   entry = Entry {
     at: Clock.now(),
     event: if is_hidden { :typed_hidden } else { :typed },

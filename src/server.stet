@@ -151,6 +151,8 @@ pub fn run(
 
   // Keys and names have no other way in than the one that `handle_event` has claims about.
   claim never uses Journal.record_input except [Server.type_keys, Server.choose]
+  claim never uses Journal.record_input except [Server.deliver]
+  claim never uses Lines.hand_to except [Server.carry_out]
   claim never uses Server.type_keys except [Server.handle_event]
   claim never uses Server.choose except [Server.handle_event]
   claim never uses Server.welcome except [Server.handle_event]

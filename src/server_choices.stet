@@ -14,6 +14,28 @@ fn Server.choose(edit self, id: Int, name: Str, turn: Int, choice: Choice) {
 }
 
 fn Server.carry_out(edit self, name: Str, turn: Int, choice: Choice) {
+  claim if succeeds { (old @rotation).admits(name, turn) }
+  claim if fails {
+    identical(@lines, old @lines) and Conns<Peer>.send never called
+  }
+
+  // A line only becomes mine if I choose that, and it's logged.
+  claim before Lines.hand_to(_, heir) {
+    choice is :continue_line and heir == name and Journal.record_continuing returned _
+  }
+
+  // Continuing types nothing, and a line comes back just as it was kept for this person, once.
+  claim Conns<Peer>.send.calls.size <= 1
+  claim before Journal.record_input(_, logged_name, logged_turn, keys, _, _) {
+    logged_name == name and logged_turn == turn and match choice {
+      :continue_line => false
+      :set_aside => keys == [0x05, 0x15]
+      :bring_back => (old @lines).kept.get(name) is some(text) and keys == text.bytes
+    }
+  }
+
+  claim if succeeds and choice is :bring_back { not @lines.kept.has(name) }
+
   if not @rotation.admits(name, turn) { fail Refusal.choice_out_of_turn }
   match choice {
     :continue_line => {

@@ -52,7 +52,22 @@ fn Server.type_keys(edit self, id: Int, name: Str, turn: Int, events: [tui.Event
       )
   }
 
-  claim Conns<Peer>.send.calls.size <= 1
+  claim Conns<Peer>.send(key: :program).calls.size <= 1
+
+  // If anything but Ctrl-C meets the guard, its sender is told.
+  claim if (old @rotation).admits(name, turn)
+      and (old @lines).guarded_owner(name) is not none
+      and events is [first, ..]
+      and (old self).encode(first) != [0x03] {
+    Server.tell(id: id, message: :refused(:guarded)) called
+  }
+
+  // What the log hid is noted as hidden.
+  claim before Lines.note_input(_, typist, _, is_noted_hidden) {
+    last Journal.record_input(_, _, _, _, is_logged_hidden, _) returned _
+      and is_noted_hidden == is_logged_hidden
+      and typist == name
+  }
 
   if not @rotation.admits(name, turn) {
     @journal.note(:discarded, name, turn)
@@ -71,6 +86,10 @@ fn Server.type_keys(edit self, id: Int, name: Str, turn: Int, events: [tui.Event
   @refused_for = none
   encoded = typed.map(event => @encode(event))
   keys = encoded.flat_map(bytes => bytes)
+  proof flat_map_same(encoded, bytes => bytes, typed, event => (old self).encode(event))
+  prove keys == typed.flat_map(event => (old self).encode(event))
+  prove if @lines.guarded_owner(name) is not none { encoded[0] == [0x03] }
+  prove keys.starts_with(encoded[0])
   if keys.is_empty() { return }
 
   is_hidden = @deliver(name, turn, keys, ends_line(last)) catch _ {
@@ -86,6 +105,14 @@ fn Server.type_keys(edit self, id: Int, name: Str, turn: Int, events: [tui.Event
 
 // Returns how many of the first events the guard refuses.
 fn Server.count_refused(self, name: Str, events: [tui.Event]) -> Size {
+  claim result <= events.size
+  claim if @lines.guarded_owner(name) is not none {
+    (every event in events[..result] { @encode(event) != [0x03] })
+      and if result < events.size { @encode(events[result]) == [0x03] }
+  } else {
+    result == 0 or (result == 1 and @refused_for is not none and events[0] is :unknown(_))
+  }
+
   if @lines.guarded_owner(name) is not none {
     return events.find_where(event => @encode(event) == [ctrl_c]) else events.size
   }
@@ -98,6 +125,15 @@ fn Server.count_refused(self, name: Str, events: [tui.Event]) -> Size {
 // Logs the holder's keys and queues them, or fails and changes nothing. The only keys that get
 // past the guard are ones that set its line aside. Returns whether the log hid them.
 fn Server.deliver(edit self, name: Str, turn: Int, keys: [u8], is_line_ended: Bool) -> Bool {
+  proved require @lines.guarded_owner(name) is none or keys is [0x03, ..] or keys == [0x05, 0x15]
+
+  claim Conns<Peer>.send.calls.size <= 1
+  claim if fails {
+    identical(@lines, old @lines) and Conns<Peer>.send never called
+  } else {
+    @lines.guarded_owner(name) is none
+  }
+
   owner = @lines.guarded_owner(name)
   is_password = Exec.modes(@terminal) is :ok(modes) and modes.hides_lines()
   @journal.record_input(name, turn, keys, is_password, owner)
