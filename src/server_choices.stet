@@ -35,6 +35,10 @@ fn Server.carry_out(edit self, name: Str, turn: Int, choice: Choice) {
   }
 
   claim if succeeds and choice is :bring_back { not @lines.kept.has(name) }
+  claim before Lines.note_brought_back(_, _, is_noted_hidden) {
+    last Journal.record_input(_, _, _, _, is_logged_hidden, _) returned _
+      and is_noted_hidden == is_logged_hidden
+  }
 
   if not @rotation.admits(name, turn) { fail Refusal.choice_out_of_turn }
   match choice {

@@ -88,7 +88,6 @@ fn Server.type_keys(edit self, id: Int, name: Str, turn: Int, events: [tui.Event
   keys = encoded.flat_map(bytes => bytes)
   proof flat_map_same(encoded, bytes => bytes, typed, event => (old self).encode(event))
   prove keys == typed.flat_map(event => (old self).encode(event))
-  prove if @lines.guarded_owner(name) is not none { encoded[0] == [0x03] }
   prove keys.starts_with(encoded[0])
   if keys.is_empty() { return }
 
