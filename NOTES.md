@@ -2,9 +2,9 @@
 
 ## Open questions
 
-- **Is it a password if the log doesn't hide it?** One that's typed ahead of its prompt, inside `ssh`
-  or at a prompt that shows stars looks like any other text. So it's logged, and it can be kept for
-  its owner, against rule 14. The ticket's test, "hidden from the log", decides.
+- **Should `--idle` move on from a holder whose link is down?** They haven't "chosen" to leave the
+  keyboard unused, and rule 5 promises them their turn, so it doesn't. The others then wait as long as
+  rule 10 allows, even if that's longer than `--idle`.
 
 ## Rules that must always hold
 
@@ -29,16 +29,21 @@
 13. Where the guard applies, nothing that I type is added to somebody else's open line, or runs it,
     unless I chose to continue it.
 14. A kept line comes back only to its owner, exactly, at most once, and never runs by itself. No
-    password is ever kept.
+    password that the log hides is ever kept.
 15. If the guard refuses my keys, I'm told.
+16. I never lose a turn for being idle while nobody is waiting, or sooner than `--idle` after my last
+    key.
+17. `--idle` never makes a turn longer, and without it no turn ends for idleness.
 
-Rules 11 and 12 each have a known limit:
+Rules 11, 12 and 14 each have a known limit:
 
 - Rule 11 holds for a round trip and a stall of 4 s each. A link that takes over about 10 s to carry
   one screen, or a terminal that stops in the middle of a paste for that long and doesn't answer
   meanwhile, looks dead, so rule 10 wins.
 - While a check's reply is owed, the bytes `Esc [1;1R` in a paste can't be told apart from it, and
   are taken out. Leaving them in would type the real reply whenever a terminal puts that in a paste.
+- A password that's typed ahead of its prompt, inside `ssh` or at a prompt that shows stars looks like
+  any other text. So it's logged, and it can be kept for its owner.
 
 ## Other rules
 
@@ -91,6 +96,12 @@ Rules 11 and 12 each have a known limit:
 - Passing keeps you in the rotation, and is refused if no connected person is waiting.
 - Somebody who's away ends nobody's turn, but still gets their own if it comes up. Detaching on
   purpose has no grace period.
+- The idle count stops while the holder is away, or everyone who's waiting is, and then starts from
+  nothing. It also starts again when the holder's link is back from a silence of over 7 s.
+- When the idle count runs out, a terminal that has answered a query is asked another, and the turn
+  only ends once it has replied with no key ahead of that. So a slow link adds its round trip.
+- Each part of a slow paste starts the idle count again. One that has stalled, or an unfinished key,
+  holds the countdown at 0 for as long as it would hold up any other handover.
 - A connection counts as dropped when its `ptk` ends, or when somebody in the rotation has sent
   nothing for 12 s from a terminal that has answered a query. Such a terminal is asked where its
   cursor is after every 2 s of silence, and any terminal is after every 4 KB that's drawn. A
