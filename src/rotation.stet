@@ -9,8 +9,9 @@ const pause_inside_line = 5s
 const handover_gap = 500ms
 
 // `overtime` is how long a turn that's due to end may wait for a pause in the typing, and
-// `grace` is how long a dropped connection keeps its turn or its place.
-pub data Timing { turn: Duration, overtime: Duration, grace: Duration }
+// `grace` is how long a dropped connection keeps its turn or its place. `idle` is how long the
+// holder may leave the keyboard unused while somebody is waiting, if that's limited.
+pub data Timing { turn: Duration, overtime: Duration, grace: Duration, idle: Duration? = none }
 
 // `away_until` is the end of the grace period, if their connection has dropped.
 pub data Member { name: Text, away_until: MonotonicTime? = none }
@@ -32,6 +33,7 @@ pub type Rotation {
   pub readonly holders: List<Text> = [],
   pub readonly turn: Turn? = none,
   pub readonly last_input_at: MonotonicTime = MonotonicTime.distant_past(),
+  pub readonly idle_since: MonotonicTime? = none,  // When the idle count began, if it's running.
 }
   // The current turn is the latest one, and its holder wants it.
   claim if @turn is some(turn) {
@@ -130,6 +132,7 @@ pub fn Rotation.withdraw(edit self, name: Str) {
 
   if @is_held_by(name) { @turn = none }
   @members.retain(member => member.name != name)
+  if not can_be_idle(@turn, @members) { @idle_since = none }
 }
 
 // Starts the grace period of `name`. Whatever they were partway through sending is gone.
@@ -157,6 +160,8 @@ fn Rotation.set_away_until(edit self, name: Str, away_until: MonotonicTime?) {
   @members = @members.map(member => {
     if member.name == name { Member { name, away_until } } else { member }
   })
+
+  if not can_be_idle(@turn, @members) { @idle_since = none }
 }
 
 // Returns somebody whose grace period is over, for the caller to withdraw.
@@ -186,8 +191,13 @@ pub fn Rotation.pass(edit self, name: Str, number: Int) -> PassResult {
 
   if not @admits(name, number) { return :not_holder }
   if not @is_anyone_waiting() { return :nobody_waiting }
-  @turn = none
+  _ = @end_turn()
   :passed
+}
+
+fn Rotation.end_turn(edit self) -> Turn? {
+  @idle_since = none
+  @turn.take()
 }
 
 // Records that the holder's keys have gone to the program.
@@ -200,6 +210,7 @@ pub fn Rotation.note_input(edit self, ends_line: Bool, now: MonotonicTime) {
   edit turn = @turn else panic("somebody holds the keyboard")
   turn.busy_until = now + if ends_line { pause_after_line } else { pause_inside_line }
   @last_input_at = now
+  @idle_since = none
 }
 
 // Records whether `name` is partway through a paste or a special key of turn `number`.
@@ -263,7 +274,39 @@ pub fn Rotation.end_due_turn(edit self, now: MonotonicTime) -> Turn? {
   cutoff = turn.cutoff else now + @timing.overtime
   turn.cutoff = cutoff
   is_typing = turn.is_mid_input or now < turn.busy_until
-  if is_typing and now < cutoff { none } else { @turn.take() }
+  if is_typing and now < cutoff { none } else { @end_turn() }
+}
+
+// Whether the holder is keeping somebody waiting. One who's away hasn't chosen to, and has the
+// grace period instead.
+fn can_be_idle(turn: Turn?, members: [Member]) -> Bool {
+  holder = turn?.holder else return false
+  members.any(member => member.away_until is none and member.name == holder)
+    and members.any(member => member.away_until is none and member.name != holder)
+}
+
+// Starts the idle count, if it should be running and isn't.
+pub fn Rotation.start_idle_count(edit self, now: MonotonicTime) {
+  if can_be_idle(@turn, @members) { @idle_since = @idle_since else now }
+}
+
+// Drops the idle count so far, if `name` is the holder.
+pub fn Rotation.reset_idle_count(edit self, name: Str) {
+  if @is_held_by(name) { @idle_since = none }
+}
+
+// Returns how much longer the holder may be idle, from halfway on.
+pub fn Rotation.idle_countdown(self, now: MonotonicTime) -> Duration? {
+  limit = try @timing.idle
+  idle = now - try @idle_since
+  if idle * 2 >= limit { max(limit - idle, 0s) } else { none }
+}
+
+// Ends the turn of a holder who has been idle for too long, and returns it. Every key that they
+// pressed before `known_until` has to have been noted.
+pub fn Rotation.end_idle_turn(edit self, known_until: MonotonicTime) -> Turn? {
+  is_over = known_until - try @idle_since >= try @timing.idle
+  if is_over and @turn?.is_mid_input == false { @end_turn() } else { none }
 }
 
 // Gives a free keyboard to whoever has gone longest without it, and returns the new turn.

@@ -136,6 +136,68 @@ test "somebody who has dropped keeps their place, but ends nobody's turn" {
   expect rotation.next_holder() == "bob"
 }
 
+// Returns a rotation with an idle limit of 6s, in which ann's turn began at 0s and bob is waiting.
+fn idle_ann_then_bob() -> Rotation {
+  var rotation = Rotation.new(Timing { ..timing, idle: 6s })
+  for name in ["ann", "bob"] { rotation.request(name) }
+  _ = rotation.start_turn(at(0s))
+  rotation.start_idle_count(at(0s))
+  rotation
+}
+
+// Expects the current turn to end for idleness at exactly this time.
+fn Rotation.expect_idle_end(edit self, time: Duration) {
+  expect @end_idle_turn(at(time - 1ms)) is none
+  expect @end_idle_turn(at(time)) is not none
+}
+
+test "an idle holder is counted down from halfway, and then goes to the back of the line" {
+  var rotation = idle_ann_then_bob()
+  expect [2.999s, 3s, 7s].map(time => rotation.idle_countdown(at(time))) == [none, 3s, 0s]
+  rotation.expect_idle_end(6s)
+  expect rotation.waiting() == ["bob", "ann"]
+  _ = rotation.start_turn(at(6s))
+  rotation.start_idle_count(at(6s))
+  rotation.expect_idle_end(12s)
+}
+
+test "the idle count starts again at the holder's key, and at nobody else's key or request" {
+  (name, end) = each(("ann", 11s), ("bob", 6s))
+  var rotation = idle_ann_then_bob()
+  rotation.reset_idle_count(name)
+  rotation.request("cy")
+  rotation.withdraw("bob")
+  rotation.start_idle_count(at(5s))
+  rotation.expect_idle_end(end)
+}
+
+test "the idle count starts again if nobody was waiting, even for an instant" {
+  var rotation = idle_ann_then_bob()
+  rotation.withdraw("bob")
+  rotation.request("bob")
+  rotation.start_idle_count(at(5s))
+  rotation.expect_idle_end(11s)
+}
+
+test "the idle count stops while the holder is away, or everyone who's waiting is" {
+  name = each("ann", "bob")
+  var rotation = idle_ann_then_bob()
+  rotation.disconnect(name, at(5s))
+  rotation.start_idle_count(at(5s))
+  expect rotation.idle_countdown(at(19s)) is none and rotation.end_idle_turn(at(19s)) is none
+  rotation.reconnect(name)
+  rotation.start_idle_count(at(19s))
+  rotation.expect_idle_end(25s)
+}
+
+test "a turn doesn't end for idleness in the middle of a paste, or with no limit" {
+  var pasting = idle_ann_then_bob(), unlimited = ann_then_bob()
+  pasting.note_mid_input("ann", 1, true)
+  unlimited.start_idle_count(at(0s))
+  expect pasting.end_idle_turn(at(1h)) is none and unlimited.end_idle_turn(at(1h)) is none
+  expect unlimited.idle_countdown(at(1h)) is none
+}
+
 type Person = ann | bob | cy | di | ed
 
 type Step =
