@@ -17,7 +17,9 @@ pub fn start_server(folder: Path, command: [Text], timing: Timing, has_guard: Bo
     "--grace={timing.grace}",
   ]
 
-  flags: List<Text> = if has_guard { [] } else { ["--no-guard"] }
+  var flags = List<Text>()
+  if timing.idle is some(limit) { flags.push("--idle={limit}") }
+  if not has_guard { flags.push("--no-guard") }
   words = ["serve"] + times + flags + ["--", exec.path_argument(folder)] + command
   server = match exec.start_detached(exec.any_program("/proc/self/exe", words), options) {
     :started(child) => child

@@ -129,6 +129,7 @@ fn Client.read_input(edit self, bytes: [u8], now: MonotonicTime) {
   }
 
   if not bursts.is_empty() and @keyboard.has_lost_reply(now) { @needs_receipt = true }
+  if not bursts.is_empty() and @keyboard.is_mid_input() { @seat.report_active() }
   @report_unfinished()
   if @link_check.has_answered { @seat.report_alive() }
 }
@@ -139,6 +140,7 @@ fn Client.report_unfinished(edit self) {
 }
 
 fn Client.press(edit self, take inputs: List<Input>) {
+  if inputs.any(input => input.is_pressed()) { @seat.report_active() }
   for input in take inputs {
     if input.event is :answer(..) { @link_check.note_answer() }
     @seat.press(input)

@@ -20,6 +20,7 @@ pub type Event =
   | refused
   | continued
   | set_aside
+  | went_idle
 
 pub data Entry {
   at: Moment,

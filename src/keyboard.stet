@@ -16,6 +16,9 @@ import ./protocol { TurnClock }
 // If it doesn't begin with Esc, it's the rest of the input before it, which a silence ended.
 pub data Input { event: tui.Event, turn: Int? }
 
+// Whether it's a key or a paste, and not a report from the terminal.
+pub fn Input.is_pressed(self) -> Bool { @event is :key(..) | :paste(_) | :unknown(_) }
+
 // A reply that hasn't come in this long may have been lost, as it is inside a paste.
 const reply_time = 1s
 
@@ -82,6 +85,8 @@ fn Keyboard.check_for_reply(edit self, event: tui.Event) {
   @has_replied = true
   @unconfirmed = none
 }
+
+pub fn Keyboard.is_mid_input(self) -> Bool { @cutter.is_mid_input() }
 
 // Returns the turn that an unfinished key or paste belongs to, if there is one.
 pub fn Keyboard.unfinished_turn(self) -> Int? {

@@ -28,16 +28,20 @@ data Launch {
   turn: TurnLength = 5m,      // how long a turn lasts if somebody is waiting
   overtime: Allowance = 20s,  // how much longer it may last while its holder is typing
   grace: Allowance = 30s,     // how long a dropped connection keeps its turn or its place
+  idle: IdleLimit?,           // end a turn once its holder is idle this long with somebody waiting
   no_guard: Bool,             // only warn of somebody else's half-typed line, and let keys through
 }
 
 type TurnLength = Duration where it >= 1s, "has to be at least 1s"
 type Allowance = Duration where it >= 0s, "can't be negative"
+type IdleLimit = Duration where it >= 5s, "has to be at least 5s"
 
 Action is cli.Cli
 Launch is cli.Cli { command as "PROGRAM" }
 
-fn Launch.timing(self) -> Timing { Timing { turn: @turn, overtime: @overtime, grace: @grace } }
+fn Launch.timing(self) -> Timing {
+  Timing { turn: @turn, overtime: @overtime, grace: @grace, idle: @idle }
+}
 
 fn check_terminal() {
   if not Terminal.is_terminal(:input) or not Terminal.is_terminal(:output) {

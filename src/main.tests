@@ -1787,3 +1787,165 @@ test "the server treats lines as a plain model does" {
     expect program_input() == model.sent
   })
 }
+
+const idle_options = "--turn 1h --idle 6s"
+
+// Expects the current turn to end `time` from now, give or take half a second, with this entry.
+fn expect_turn_end(time: Duration, entry: Str) {
+  before = turns_logged().size
+  wait(time - 300ms)
+  expect turns_logged().size == before
+  wait(800ms)
+  expect turns_logged().get(before) == entry
+}
+
+fn turns_logged() -> List<Text> {
+  logged().filter(entry => entry.starts_with("turn_") or entry.starts_with("went_idle"))
+}
+
+test "an idle holder loses the keyboard and stays in the rotation, and the log says why" {
+  with_pair(idle_options, (_, bob) => {
+    expect_turn_end(6s, "went_idle ann")
+    expect screen_of(bob).contains("YOUR TURN") and screen_of(bob).contains("next: ann")
+    expect run_command("log s").stdout.contains("ann (turn 1) was idle for too long\n")
+  })
+}
+
+test "I'm only idle from when somebody starts waiting, and until they leave" {
+  does_leave = each(false, true)
+  with_options(idle_options, [:read_to_end], _ => {
+    ann = attach_as("ann")
+    bob = attach_as("bob")
+    press(ann, "{menu}r")
+    wait(10s)
+    press(bob, "{menu}r")
+    if not does_leave { return expect_turn_end(6s, "went_idle ann") }
+    wait(4s)
+    press(bob, "{menu}w")
+    wait(1m)
+    expect turns_logged() == ["turn_began ann"]
+  })
+}
+
+test "typing and pointing each start the idle count again" {
+  with_pair(idle_options, (ann, _) => {
+    for keys in ["a", "b", "c", "{menu}l", "\u{1b}[A", "\u{1b}[A", "\u{1b}[A"] {
+      wait(3.8s)
+      press(ann, keys)
+    }
+
+    expect_turn_end(6s, "went_idle ann")
+    expect program_input() == "abc" and times_logged("went_idle ann") == 1
+  })
+}
+
+test "so does a key that does nothing, or that can't be logged" {
+  (lead_in, key) = each(("", menu), (menu, "z"), ("{menu}l", "z"), ("", pasted("")), ("", "a"))
+  with_pair(idle_options, (ann, _) => {
+    press(ann, lead_in)
+    wait(4s)
+    if key == "a" { set_disk_fault(:full) }
+    press(ann, key)
+    set_disk_fault(:ok)
+    expect_turn_end(6s, "went_idle ann")
+  })
+}
+
+test "the program's output and other people's keys don't keep an idle holder's turn" {
+  var steps = List<ScriptStep>()
+  for line in 0..100 {
+    steps.extend([numbered_lines(line, line + 1), :sleep(100ms)])
+  }
+
+  with_options(idle_options, steps, _ => {
+    ann = attach_as("ann")
+    bob = attach_as("bob")
+    for client in [ann, bob] { press(client, "{menu}r") }
+    for _ in 0..28 { press(bob, "x{menu}lk\r{menu}r") }
+    expect turns_logged() == ["turn_began ann"]
+    for _ in 0..3 { press(bob, "x{menu}lk\r{menu}r") }
+    expect turns_logged() == ["turn_began ann", "went_idle ann", "turn_began bob"]
+  })
+}
+
+test "keys that the guard refuses start the idle count again" {
+  with_pair(idle_options, (ann, bob) => {
+    press(ann, "ab")
+    expect_turn_end(6s, "went_idle ann")
+    for _ in 0..3 {
+      wait(3.8s)
+      press(bob, "x")
+    }
+
+    expect_turn_end(6s, "went_idle bob")
+    press(ann, "c")
+    expect program_input() == "abc" and times_logged("refused bob ann") == 3
+  })
+}
+
+test "I'm not idle while my paste is arriving, even if the guard will refuse it" {
+  (line, pause) = each(("ab", 4s), ("ab\r", 4s), ("ab\r", 20s))
+  with_pair(idle_options, (ann, bob) => {
+    type_and_pass(ann, line)
+    for piece in [paste_start, "one ", "two"] {
+      press(bob, piece)
+      wait(pause)
+    }
+
+    press(bob, paste_end)
+    expect_turn_end(6s, "went_idle bob")
+    expect program_input() == line + if line == "ab" { "" } else { pasted("one two") }
+  })
+}
+
+test "if everyone is idle, the keyboard goes round in order" {
+  with_pair(idle_options, (_, _) => {
+    began_at = Clock.monotonic()
+    press(attach_as("cat"), "{menu}r")
+    for round, name in ["ann", "bob", "cat"] {
+      expect_turn_end(began_at + (round + 1) * 6s - Clock.monotonic(), "went_idle {name}")
+    }
+
+    expect turns_logged().last() == "turn_began ann"
+  })
+}
+
+test "--idle never makes a turn longer" {
+  with_pair("--turn 2s --idle 1m", (ann, _) => {
+    wait(1s)
+    press(ann, "{menu}lk")
+    expect_turn_end(400ms, "turn_expired ann")
+  })
+}
+
+test "without --idle, I keep the keyboard however long I leave it" {
+  with_pair("--turn 1h", (ann, _) => {
+    wait(20s)
+    expect turns_logged() == ["turn_began ann"] and not ann.terminal_output().contains("idle")
+  })
+}
+
+test "a holder whose connection drops isn't idle, and has the whole grace period" {
+  with_pair(idle_options, (ann, _) => {
+    wait(4s)
+    ann.signal(:hup)
+    wait(29s)
+    _back = attach_as("ann")
+    expect turns_logged() == ["turn_began ann"]
+    expect_turn_end(6s, "went_idle ann")
+  })
+}
+
+test "an idle limit under 5 seconds is a wrong command line" {
+  command = each("serve s", "host s ann")
+  (time, reason) = each(("4s", "at least 5s"), ("0s", "at least 5s"), ("soon", "a length of time"))
+  scenarios.run(main, autostart: false, () => {
+    result = run_command("{command} --idle {time}")
+    expect result.exit_code == 2 and result.stderr.contains("--idle")
+    expect result.stderr.contains(reason) and logged() == []
+  })
+}
+
+test "an idle limit can be as short as 5 seconds" {
+  with_pair("--idle 5s", (_, _) => expect_turn_end(5s, "went_idle ann"))
+}

@@ -28,7 +28,8 @@ pub fn ScreenSize.nearest(columns: Int, rows: Int) -> ScreenSize {
 pub type ToServer =
   | hello(name: Name, room: ScreenSize)
   | resize(room: ScreenSize)
-  | alive  // The terminal has sent something, and is one that answers queries.
+  | alive   // The terminal has sent something, and is one that answers queries.
+  | active  // A key or a paste has come, or part of one, whatever it's for.
   | request
   | pass(turn: Int)
   | withdraw
@@ -62,6 +63,7 @@ pub data Status {
   is_guarded: Bool = false,  // That line is guarded against the holder's keys.
   set_aside: Fate? = none,   // What became of the holder's own line, if that was set aside.
   pointers: List<Pointer> = [],
+  has_idle_limit: Bool = false,
 }
 
 pub type Fate = kept | not_kept

@@ -158,8 +158,8 @@ pub fn Seat.press(edit self, take input: Input) {
     every message in @outbox { message is :point(_) or (old @outbox).has(message) }
   }
 
+  if not input.is_pressed() { return }
   event = input.event
-  if event is not :key(..) | :paste(_) | :unknown(_) { return }
 
   // A silence can cut an arrow so that its Esc ends the pointing. The rest of it isn't typing.
   if @was_command and event is :unknown(bytes) and bytes is not [0x1b, ..] { return }
@@ -202,6 +202,12 @@ pub fn Seat.report_unfinished(edit self, turn: Int?) {
 pub fn Seat.report_alive(edit self) {
   @outbox.push(:alive)
   if @unfinished_turn is some(turn) { @outbox.push(:mid_input(turn, true)) }
+}
+
+// Tells the server that this person isn't idle. It may be their turn even if no status has said so
+// yet, so that's left to the server.
+pub fn Seat.report_active(edit self) {
+  if @status.has_idle_limit { @outbox.push(:active) }
 }
 
 fn Seat.choose(edit self, input: Input) {

@@ -93,6 +93,7 @@ type Server {
   // Only the clocks, a pass or leaving the rotation ends a turn. These methods lead to those.
   claim every method except [
     keep_time,
+    end_idle_turn,
     pass,
     withdraw,
     handle_message,
@@ -186,6 +187,7 @@ pub fn run(
     server.keep_time()
     server.handle_events()
     server.drop_silent_links(read_at)
+    server.end_idle_turn(read_at)
     server.keep_time()
     server.publish_status()
     reason = program.describe_end(end)
@@ -402,6 +404,7 @@ fn Server.handle_message(edit self, id: Int, message: ToServer) {
     (some(name), :alive) => if not @links.has(name) {
       @links[name] = Link { heard_at: Clock.monotonic() }
     }
+    (some(name), :active) => @rotation.reset_idle_count(name)
     (some(name), :request) => @request(name)
     (some(name), :pass(turn)) => @pass(id, name, turn)
     (some(name), :withdraw) => @withdraw(name)

@@ -19,6 +19,14 @@ fn Server.keep_time(edit self) {
   if @rotation.start_turn(now) is some(turn) {
     @journal.note(:turn_began, turn.holder, turn.number)
   }
+
+  @rotation.start_idle_count(now)
+}
+
+// This goes by `read_at`, and not the clock, so that a key which has yet to be read still counts.
+fn Server.end_idle_turn(edit self, read_at: MonotonicTime) {
+  turn = @rotation.end_idle_turn(read_at) else return
+  @journal.note(:went_idle, turn.holder, turn.number)
 }
 
 fn Server.request(edit self, name: Str) {
@@ -185,6 +193,7 @@ fn Server.publish_status(edit self) {
     is_guarded: @rotation.turn is some(turn) and @lines.guarded_owner(turn.holder) is not none,
     set_aside: if @rotation.turn is some(turn) { @fates.get(turn.holder) } else { none },
     pointers: @marks.map((name, mark) => protocol.Pointer { name, line: mark.line }),
+    has_idle_limit: @rotation.timing.idle is not none,
   }
 
   if status == @status { return }

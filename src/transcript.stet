@@ -51,6 +51,7 @@ table phrase(event: Event) -> Str {
   :refused       => "had keys refused, to guard"
   :continued     => "continued"
   :set_aside     => "set aside"
+  :went_idle     => "was idle for too long"
 }
 
 fn describe(entry: Entry) -> Text {
