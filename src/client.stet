@@ -32,6 +32,7 @@ type Client {
   display: tui.Display,
   cursor: (Int, Int)? = none,  // Where the last frame left it.
   drawn_turn: Int? = none,     // This person's turn, if the last frame showed one.
+  was_idle: Bool = false,      // The last frame showed the idle countdown.
   needs_receipt: Bool = true,
   drawn_at: MonotonicTime = MonotonicTime.distant_past(),
   changed_at: MonotonicTime? = none,  // When the first change came that hasn't been drawn.
@@ -171,7 +172,9 @@ fn Client.draw(edit self, size: (Int, Int)) {
   @cursor = frame.cursor
   var output = @display.draw(frame)
   turn = @seat.own_turn()
-  if turn != @drawn_turn and turn is not none { output.add(bell) }
+  is_idle = @seat.idle_countdown() is not none
+  if (turn != @drawn_turn and turn is not none) or (is_idle and not @was_idle) { output.add(bell) }
+  @was_idle = is_idle
   if turn != @drawn_turn or @needs_receipt {
     receipt = @display.request_receipt()
     output.add(receipt?.request else "")

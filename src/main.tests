@@ -71,6 +71,7 @@ fn Probe.listen(edit self) {
       :output(output) => _ = @pane.push(output)
       :status(status) => @status = status
       :refused(refusal) => @refusals.push(refusal)
+      :went_idle => {}
       :goodbye(reason) => @goodbye = reason
     }
   }
@@ -1818,10 +1819,13 @@ test "I'm only idle from when somebody starts waiting, and until they leave" {
     bob = attach_as("bob")
     press(ann, "{menu}r")
     wait(10s)
+    expect bells_of(ann) == 1 and not screen_of(ann).contains("idle")
     press(bob, "{menu}r")
     if not does_leave { return expect_turn_end(6s, "went_idle ann") }
     wait(4s)
+    expect screen_of(ann).contains("idle: 2s left")
     press(bob, "{menu}w")
+    expect not screen_of(ann).contains("idle")
     wait(1m)
     expect turns_logged() == ["turn_began ann"]
   })
@@ -1831,11 +1835,14 @@ test "typing and pointing each start the idle count again" {
   with_pair(idle_options, (ann, _) => {
     for keys in ["a", "b", "c", "{menu}l", "\u{1b}[A", "\u{1b}[A", "\u{1b}[A"] {
       wait(3.8s)
+      expect screen_of(ann).contains("idle: ")
       press(ann, keys)
+      expect not screen_of(ann).contains("idle")
     }
 
     expect_turn_end(6s, "went_idle ann")
     expect program_input() == "abc" and times_logged("went_idle ann") == 1
+    expect bells_of(ann) == 1 + 8  // One is for her turn, and the rest are for each countdown.
   })
 }
 
@@ -1921,7 +1928,8 @@ test "--idle never makes a turn longer" {
 test "without --idle, I keep the keyboard however long I leave it" {
   with_pair("--turn 1h", (ann, _) => {
     wait(20s)
-    expect turns_logged() == ["turn_began ann"] and not ann.terminal_output().contains("idle")
+    expect turns_logged() == ["turn_began ann"] and not screen_of(ann).contains("idle")
+    expect bells_of(ann) == 1
   })
 }
 
@@ -1948,4 +1956,68 @@ test "an idle limit under 5 seconds is a wrong command line" {
 
 test "an idle limit can be as short as 5 seconds" {
   with_pair("--idle 5s", (_, _) => expect_turn_end(5s, "went_idle ann"))
+}
+
+fn bells_of(client: HostProcess) -> Int { client.terminal_output().count("\u{7}") }
+
+test "from halfway, an idle holder gets one bell and a countdown, and nobody else does" {
+  with_pair(idle_options, (ann, bob) => {
+    wait(2.7s)
+    expect bells_of(ann) == 1 and not screen_of(ann).contains("idle")
+    wait(500ms)
+    for seconds in [3, 2, 1] {
+      expect screen_of(ann).contains("idle: {seconds}s left") and bells_of(ann) == 2
+      expect screen_of(ann).contains("You're idle, and somebody is waiting.")
+      expect not screen_of(bob).contains("idle") and bells_of(bob) == 0
+      wait(1s)
+    }
+
+    expect bells_of(ann) == 2 and bells_of(bob) == 1
+  })
+}
+
+test "I'm told that I was idle until my next key or turn, whoever has turns meanwhile" {
+  does_press = each(false, true)
+  reason = "You were idle while somebody was waiting, so the keyboard moved on."
+  with_pair(idle_options, (ann, bob) => {
+    press(attach_as("cat"), "{menu}r")
+    wait(6s)
+    expect screen_of(ann).contains(reason) and not screen_of(bob).contains("idle")
+    wait(7s)
+    expect screen_of(ann).contains(reason) and screen_of(ann).contains("Keyboard: cat")
+    if does_press { press(ann, menu) } else { wait(6s) }
+    expect not screen_of(ann).contains("idle")
+    expect screen_of(ann).contains("YOUR TURN") == not does_press
+  })
+}
+
+test "whatever else I'm told, the idle countdown is within 80 columns" {
+  clock: protocol.TurnClock = each(:running(86_400), :overtime(20))
+  keys = each("", menu, "{menu}l")
+  var seat = Seat.new("bob")
+  seat.receive(:status(Status {
+    turn: protocol.TurnStatus { number: 2, holder: "bob", clock, idle_countdown: 1800 },
+    waiting: ["cy", "di", "ed", "ann"],
+    open_line_by: "日".repeat(20),
+    is_guarded: each(false, true),
+    set_aside: :kept,
+  }))
+
+  var reader = Keyboard.new()
+  for input in take reader.read(keys, Clock.monotonic()) { seat.press(input) }
+  expect seat.frame((80, 24)).text().contains("idle: 1800s left")
+  seat.receive(:refused(each(:guarded, :no_guard)))
+  expect seat.frame((80, 24)).text().contains("idle: 1800s left")
+}
+
+test "the idle countdown leaves room for whose line is guarded, and for word of a refusal" {
+  with_pair(idle_options, (ann, bob) => {
+    type_and_pass(ann, "ab")
+    press(bob, "x")
+    wait(4s)
+    expect screen_of(bob).contains("idle: 2s left  |  ann left a line open")
+    expect screen_of(bob).contains("Keys refused")
+    wait(3s)
+    expect screen_of(bob).contains("You were idle") and screen_of(bob).contains("keys refused")
+  })
 }

@@ -48,6 +48,7 @@ pub type ToViewer =
   | output(List<u8>)
   | status(Status)
   | refused(Refusal)
+  | went_idle  // That's why this person's turn has just ended.
   | goodbye(reason: Text)
 
 // `top_line` is the number of the screen's top row among all the lines that the program has shown.
@@ -71,7 +72,8 @@ pub type Fate = kept | not_kept
 // Lines are numbered as a Snapshot's `top_line` is.
 pub data Pointer { name: Text, line: Size }
 
-pub data TurnStatus { number: Int, holder: Text, clock: TurnClock }
+// `idle_countdown` is the seconds that an idle holder has left, from halfway on.
+pub data TurnStatus { number: Int, holder: Text, clock: TurnClock, idle_countdown: Int? = none }
 
 // A turn is unlimited while nobody is waiting. The numbers are the seconds that are left.
 pub type TurnClock = unlimited | running(Int) | overtime(Int)

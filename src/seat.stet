@@ -60,6 +60,11 @@ pub fn Seat.own_clock(self) -> TurnClock {
   if @status.turn is some(turn) and turn.holder == @name { turn.clock } else { :unlimited }
 }
 
+// Returns the seconds that this person has left, if they're the holder and are idle.
+pub fn Seat.idle_countdown(self) -> Int? {
+  if @own_turn() is none { none } else { @status.turn?.idle_countdown }
+}
+
 pub fn Seat.receive(edit self, take message: ToViewer) {
   claim @status == if old message is :status(status) { status } else { old @status }
   claim @outbox == old @outbox
@@ -81,6 +86,10 @@ pub fn Seat.receive(edit self, take message: ToViewer) {
     }
     :refused(:guarded) => @rebuff = :undrawn
     :refused(refusal) => @notice = notice_of(refusal)
+    :went_idle => @notice = Notice {
+      text: "You were idle while somebody was waiting, so the keyboard moved on.",
+      outlasts_turn: true,
+    }
     :goodbye(reason) => @goodbye = if @rebuff is none {
       reason
     } else {

@@ -29,6 +29,7 @@ pub fn Seat.frame(self, terminal: (Int, Int)) -> tui.Frame {
   is_quiet = not (@is_hint_hidden() or @is_guarded() or @has_lost_place())
     and @open_line_by() is none
     and @own_fate() is none
+    and @idle_countdown() is none
   frame.put(1, rows - 1, @last_row(), tui.Style { dim: is_quiet, bold: not is_quiet })
   frame
 }
@@ -37,6 +38,7 @@ fn Seat.last_row(self) -> Text { @notice?.text else @hint() }
 
 fn Seat.bar_style(self) -> tui.Style {
   if @own_turn() is none { return watching_style }
+  if @idle_countdown() is not none { return ending_style }
   match @status.turn?.clock {
     some(:overtime(_)) => ending_style
     some(:running(seconds)) if seconds <= warning_seconds => ending_style
@@ -46,6 +48,7 @@ fn Seat.bar_style(self) -> tui.Style {
 
 fn Seat.bar_text(self) -> Text {
   var parts: List<Text> = [@turn_text()]
+  if @idle_countdown() is some(seconds) { parts.push("idle: {seconds}s left") }
 
   // These move up here while their own row has something else to say.
   if @is_hint_hidden() {
@@ -131,6 +134,8 @@ fn Seat.hint(self) -> Text {
     :normal if @own_fate() is some(fate) => describe_fate(fate)
     :normal if @guarded_owner() is some(name) =>
       "{name}'s line is holding things up. Ctrl-] shows the menu."
+    :normal if @idle_countdown() is not none =>
+      "You're idle, and somebody is waiting. Any key keeps your turn."
     :normal if @own_turn() is not none => "Ctrl-] p passes the keyboard. Ctrl-] shows the menu."
     :normal if @status.waiting.has(@name) => "You're in line. Ctrl-] shows the menu."
     :normal => "Ctrl-] r requests a turn. Ctrl-] shows the menu."

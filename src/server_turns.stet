@@ -27,6 +27,9 @@ fn Server.keep_time(edit self) {
 fn Server.end_idle_turn(edit self, read_at: MonotonicTime) {
   turn = @rotation.end_idle_turn(read_at) else return
   @journal.note(:went_idle, turn.holder, turn.number)
+  for id in @viewers.keys() {
+    if @viewers[id].person?.name == turn.holder { @tell(id, :went_idle) }
+  }
 }
 
 fn Server.request(edit self, name: Str) {
@@ -179,6 +182,8 @@ fn Server.publish_status(edit self) {
       number: turn.number,
       holder: turn.holder,
       clock: @turn_clock(turn, Clock.monotonic()),
+      idle_countdown: @rotation.idle_countdown(Clock.monotonic())
+        .map(left => left.round_up(1s).seconds()),
     }),
     waiting: @rotation.waiting(),
     watching: @present()
