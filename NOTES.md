@@ -99,7 +99,8 @@ Rules 11, 12 and 14 each have a known limit:
 - The idle count stops while the holder is away, or everyone who's waiting is, and then starts from
   nothing. It also starts again when the holder's link is back from a silence of over 7 s.
 - When the idle count runs out, a terminal that has answered a query is asked another, and the turn
-  only ends once it has replied with no key ahead of that. So a slow link adds its round trip.
+  only ends once it has replied with no key ahead of that. So a slow link adds its round trip, and
+  one more for each reply that it has ever lost.
 - Each part of a slow paste starts the idle count again. One that has stalled, or an unfinished key,
   holds the countdown at 0 for as long as it would hold up any other handover.
 - A connection counts as dropped when its `ptk` ends, or when somebody in the rotation has sent

@@ -84,6 +84,7 @@ fn Client.run_round(edit self, screen: terminal.Screen) {
   now = Clock.monotonic()
   @changed_at = @changed_at else now
   @read_messages()
+  if @seat.idle_countdown() == 0 { @link_check.catch_up() } else { @link_check.stop_catching_up() }
   match read {
     :ok(bytes) => @read_input(bytes, now)
     :timed_out | :canceled => {
@@ -130,9 +131,15 @@ fn Client.read_input(edit self, bytes: [u8], now: MonotonicTime) {
   }
 
   if not bursts.is_empty() and @keyboard.has_lost_reply(now) { @needs_receipt = true }
-  if not bursts.is_empty() and @keyboard.is_mid_input() { @seat.report_active() }
+  if not bursts.is_empty() and @keyboard.is_mid_input() { @report_active() }
   @report_unfinished()
   if @link_check.has_answered { @seat.report_alive() }
+  if @link_check.is_caught_up() { @seat.report_caught_up() }
+}
+
+fn Client.report_active(edit self) {
+  @link_check.stop_catching_up()
+  @seat.report_active()
 }
 
 fn Client.report_unfinished(edit self) {
@@ -141,7 +148,7 @@ fn Client.report_unfinished(edit self) {
 }
 
 fn Client.press(edit self, take inputs: List<Input>) {
-  if inputs.any(input => input.is_pressed()) { @seat.report_active() }
+  if inputs.any(input => input.is_pressed()) { @report_active() }
   for input in take inputs {
     if input.event is :answer(..) { @link_check.note_answer() }
     @seat.press(input)

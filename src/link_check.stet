@@ -23,7 +23,8 @@ data Arrival { byte: u8, at: MonotonicTime }
 pub type LinkCheck {
   pub readonly has_answered: Bool = false,
   owed_replies: Size = 0,
-  held: List<Arrival> = [],  // These may be the front of a reply, or of a key such as Esc.
+  replies_behind: Size? = none,  // While it's catching up, how many more replies that takes.
+  held: List<Arrival> = [],      // These may be the front of a reply, or of a key such as Esc.
   unchecked_bytes: Size = 0,
   heard_at: MonotonicTime = MonotonicTime.distant_past(),
   asked_at: MonotonicTime = MonotonicTime.distant_past(),
@@ -40,6 +41,14 @@ pub fn LinkCheck.note_drawn(edit self, size: Size) { @unchecked_bytes += size }
 
 pub fn LinkCheck.is_holding(self) -> Bool { not @held.is_empty() }
 
+// Starts to wait for the reply to a question that has yet to be asked. Every key that has been
+// pressed so far is ahead of that reply, however slow the link is.
+pub fn LinkCheck.catch_up(edit self) { @replies_behind = @replies_behind else @owed_replies + 1 }
+
+pub fn LinkCheck.stop_catching_up(edit self) { @replies_behind = none }
+
+pub fn LinkCheck.is_caught_up(self) -> Bool { @replies_behind == 0 }
+
 // Returns when to ask next. A reply may have been lost, so asking goes on while one is owed, and
 // is quicker while a key may be waiting for it.
 pub fn LinkCheck.ask_at(self) -> MonotonicTime? {
@@ -50,6 +59,12 @@ pub fn LinkCheck.ask_at(self) -> MonotonicTime? {
 
   if @unchecked_bytes >= max_unchecked_bytes { return @asked_at }
   if not @has_answered { return none }
+
+  // It takes an extra reply to make up for each that was lost, so each one prompts a question.
+  if @replies_behind is some(behind) and behind > 0 {
+    if behind > @owed_replies or @heard_at > @asked_at { return @asked_at }
+  }
+
   if @is_holding() { return max(@heard_at + 50ms, @asked_at + 1s) }
   max(@heard_at, @asked_at) + quiet_time
 }
@@ -114,6 +129,7 @@ fn LinkCheck.push(edit self, arrival: Arrival) -> List<Arrival> {
   } else {
     @held.clear()
     @owed_replies -= 1
+    if @replies_behind is some(behind) and behind > 0 { @replies_behind = behind - 1 }
   }
 
   typed

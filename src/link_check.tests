@@ -48,3 +48,20 @@ test "a terminal is asked after much output, and once it has answered, after a s
   expect check.ask((4, 2), now + 1s) == "\u{1b}[1;1H\u{1b}[6n\u{1b}[3;5H"
   expect check.ask_at() == now + 3s
 }
+
+test "catching up takes the reply to a new question, whether earlier ones were late or lost" {
+  var check = LinkCheck.new(), now = Clock.monotonic()
+  earlier = each(0..4)
+  check.note_answer()
+  for _ in 0..earlier { _ = check.ask(none, now) }
+  for _ in 0..=earlier {
+    check.catch_up()
+    expect not check.is_caught_up() and check.ask_at() is some(time) and time <= now
+    _ = check.ask(none, now)
+    expect check.ask_at() == now + 2s
+    now += 10ms
+    _ = check.sift(reply, now)
+  }
+
+  expect check.is_caught_up() and check.ask_at() == now + 2s
+}

@@ -2021,3 +2021,89 @@ test "the idle countdown leaves room for whose line is guarded, and for word of 
     expect screen_of(bob).contains("You were idle") and screen_of(bob).contains("keys refused")
   })
 }
+
+// Lets time pass as `let_pass` does, but with links that take no more than 10ms longer to answer.
+fn let_pass_finely(time: Duration, edit first: Remote, edit second: Remote) {
+  for _ in 0..time.ms() / 10 {
+    first.carry()
+    second.carry()
+    wait(10ms)
+  }
+}
+
+test "my terminal's replies aren't keys, so I'm idle on time, even after some were lost" {
+  set_time_limit(120s)
+  lead_in = each(0s, 750ms, 1.5s)
+  lost = each(0, 2)
+  with_remotes("--idle 20s", (edit bob, edit ann) => {
+    let_pass(lead_in, edit bob, edit ann)
+    bob.type_text(menu)
+    bob.carry()
+    for _ in 0..lost {
+      wait(2.1s)
+      expect not bob.link.catch_up().is_empty()
+    }
+
+    let_pass(15s, edit bob, edit ann)
+    let_pass_finely(4.9s - lost * 2.1s, edit bob, edit ann)
+    expect turns_logged() == ["turn_began bob"]
+    let_pass_finely(500ms, edit bob, edit ann)
+    expect times_logged("went_idle bob") == 1 and bob.screen().contains("You were idle")
+    expect program_input() == ""
+  })
+}
+
+test "nor is a reply that a silence cuts in two" {
+  with_pair(idle_options, (ann, _) => {
+    var link = Link { client: ann }
+    press(ann, link.catch_up())
+    for _ in 0..18 {
+      replies = link.catch_up()
+      press(ann, replies.first_bytes(3))
+      press(ann, replies.trim_prefix(replies.first_bytes(3)))
+    }
+
+    expect times_logged("went_idle ann") == 1 and program_input() == ""
+  })
+}
+
+test "a key that I press in time keeps my turn, however long a slow or stalled link holds it up" {
+  set_time_limit(120s)
+  (round_trip, stall) = each((4s, 0s), (0s, 4s), (4s, 4s), (0s, 9s))
+  lead_in = each(2.5s, 4.25s, 5.25s)
+  with_remotes(idle_options, (edit bob, edit ann) => {
+    bob.round_trip = round_trip
+    let_pass(lead_in, edit bob, edit ann)
+    bob.type_text("a")
+    bob.is_silent = true
+    let_pass(stall, edit bob, edit ann)
+    bob.is_silent = false
+    let_pass(round_trip + 1s, edit bob, edit ann)
+    expect program_input() == "a" and turns_logged() == ["turn_began bob"]
+    let_pass(round_trip + 6s, edit bob, edit ann)
+    expect times_logged("went_idle bob") == 1
+  })
+}
+
+test "I'm not idle while my link is silent, and the count starts again when it's back" {
+  silence = each(8s, 20s, 38s)
+  with_remotes(idle_options, (edit bob, edit ann) => {
+    bob.is_silent = true
+    let_pass(silence, edit bob, edit ann)
+    bob.is_silent = false
+    let_pass(5.75s, edit bob, edit ann)
+    expect turns_logged() == ["turn_began bob"]
+    let_pass(1.25s, edit bob, edit ann)
+    expect times_logged("went_idle bob") == 1
+  })
+}
+
+test "with --idle, a dead link still holds nobody up beyond 15s and the grace" {
+  lead_in = each(0s, 5.5s)
+  with_remotes("{idle_options} --grace 1s", (edit bob, edit ann) => {
+    let_pass(lead_in, edit bob, edit ann)
+    bob.is_silent = true
+    let_pass(16s, edit bob, edit ann)
+    expect ann.screen().contains("YOUR TURN") and times_logged("went_idle bob") == 0
+  })
+}

@@ -28,8 +28,9 @@ pub fn ScreenSize.nearest(columns: Int, rows: Int) -> ScreenSize {
 pub type ToServer =
   | hello(name: Name, room: ScreenSize)
   | resize(room: ScreenSize)
-  | alive   // The terminal has sent something, and is one that answers queries.
-  | active  // A key or a paste has come, or part of one, whatever it's for.
+  | alive      // The terminal has sent something, and is one that answers queries.
+  | active     // A key or a paste has come, or part of one, whatever it's for.
+  | caught_up  // No key that was pressed before the idle countdown reached 0 is still on its way.
   | request
   | pass(turn: Int)
   | withdraw

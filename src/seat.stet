@@ -219,6 +219,8 @@ pub fn Seat.report_active(edit self) {
   if @status.has_idle_limit { @outbox.push(:active) }
 }
 
+pub fn Seat.report_caught_up(edit self) { @outbox.push(:caught_up) }
+
 fn Seat.choose(edit self, input: Input) {
   :key(:char(letter), :plain) = input.event else return
   match letter {

@@ -405,6 +405,7 @@ fn Server.handle_message(edit self, id: Int, message: ToServer) {
       @links[name] = Link { heard_at: Clock.monotonic() }
     }
     (some(name), :active) => @rotation.reset_idle_count(name)
+    (some(name), :caught_up) => @note_caught_up(name)
     (some(name), :request) => @request(name)
     (some(name), :pass(turn)) => @pass(id, name, turn)
     (some(name), :withdraw) => @withdraw(name)

@@ -6,8 +6,12 @@ part of server
 // stall. A dead one has to be noticed within 15s, though what was on its way may still arrive.
 const silence_limit = 12s
 
+// Without a stall, it's silent for 6s at most.
+const stalled_silence = 7s
+
 data Link {
   heard_at: MonotonicTime,
+  caught_up_at: MonotonicTime = MonotonicTime.distant_past(),
   is_silent: Bool = false,       // They count as dropped, though they're still connected.
   has_lost_place: Bool = false,  // Their grace period ran out, and they haven't asked again.
 }
@@ -24,8 +28,16 @@ fn Server.hear_from(edit self, name: Str) {
   claim not @is_silent(name)
 
   edit link = @links.get(name) else return
-  link.heard_at = Clock.monotonic()
+  now = Clock.monotonic()
+
+  // Nobody chooses to leave the keyboard unused while their screen is frozen.
+  if now - link.heard_at > stalled_silence { @rotation.reset_idle_count(name) }
+  link.heard_at = now
   if replace(edit link.is_silent, false) { @note_arrival(name) }
+}
+
+fn Server.note_caught_up(edit self, name: Str) {
+  if edit @links.get(name) is some(link) { link.caught_up_at = Clock.monotonic() }
 }
 
 // `read_at` is a time by which all that had been sent has been read, so that a server which was

@@ -23,9 +23,12 @@ fn Server.keep_time(edit self) {
   @rotation.start_idle_count(now)
 }
 
-// This goes by `read_at`, and not the clock, so that a key which has yet to be read still counts.
+// This doesn't go by the clock, since a key may be unread, or held up by a slow or dead link. If
+// the holder's terminal answers queries, it has to show that none is.
 fn Server.end_idle_turn(edit self, read_at: MonotonicTime) {
-  turn = @rotation.end_idle_turn(read_at) else return
+  holder = @rotation.turn?.holder else return
+  known_until = @links.get(holder)?.caught_up_at else read_at
+  turn = @rotation.end_idle_turn(known_until) else return
   @journal.note(:went_idle, turn.holder, turn.number)
   for id in @viewers.keys() {
     if @viewers[id].person?.name == turn.holder { @tell(id, :went_idle) }
