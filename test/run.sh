@@ -36,6 +36,9 @@ expect_text err 'one word'
 expect_exit 2 "$PROGRAM" serve session --turn 0s
 expect_text err 'at least 1s'
 
+expect_exit 0 "$PROGRAM" host --help
+expect_text out '--idle TIME'
+
 mkdir -m 755 open
 expect_exit 1 "$PROGRAM" serve open true
 expect_text err 'other users have access'
