@@ -65,6 +65,16 @@ pub type Rotation {
       turn.due_at == before.due_at and turn.cutoff == before.cutoff
     }
   }
+  // The idle count only runs while the holder is connected, and so is somebody who's waiting.
+  claim if @idle_since is not none {
+    @turn is some(turn)
+      and @members.any(member => member.name == turn.holder and member.away_until is none)
+      and @members.any(member => member.name != turn.holder and member.away_until is none)
+  }
+  // Nothing moves its start, so one that has stopped begins from nothing.
+  claim every pub method except [start_idle_count] {
+    @idle_since is none or @idle_since == old @idle_since
+  }
 
 pub fn Rotation.new(timing: Timing) -> Rotation { Rotation { timing } }
 
@@ -204,7 +214,7 @@ fn Rotation.end_turn(edit self) -> Turn? {
 pub fn Rotation.note_input(edit self, ends_line: Bool, now: MonotonicTime) {
   require @turn is not none
 
-  claim @members == old @members and @last_input_at == now
+  claim @members == old @members and @last_input_at == now and @idle_since is none
   claim @turn is some(turn) and turn.busy_until == now + if ends_line { 1s } else { 5s }
 
   edit turn = @turn else panic("somebody holds the keyboard")
@@ -287,11 +297,22 @@ fn can_be_idle(turn: Turn?, members: [Member]) -> Bool {
 
 // Starts the idle count, if it should be running and isn't.
 pub fn Rotation.start_idle_count(edit self, now: MonotonicTime) {
+  claim @members == old @members and @turn == old @turn
+  claim if @idle_since is not none {
+    @idle_since == (old @idle_since else now)
+  } else {
+    not @is_anyone_waiting()
+      or not @members.any(member => @is_held_by(member.name) and member.away_until is none)
+  }
+
   if can_be_idle(@turn, @members) { @idle_since = @idle_since else now }
 }
 
 // Drops the idle count so far, if `name` is the holder.
 pub fn Rotation.reset_idle_count(edit self, name: Str) {
+  claim @members == old @members and @turn == old @turn
+  claim @idle_since == if @is_held_by(name) { none } else { old @idle_since }
+
   if @is_held_by(name) { @idle_since = none }
 }
 
@@ -305,6 +326,21 @@ pub fn Rotation.idle_countdown(self, now: MonotonicTime) -> Duration? {
 // Ends the turn of a holder who has been idle for too long, and returns it. Every key that they
 // pressed before `known_until` has to have been noted.
 pub fn Rotation.end_idle_turn(edit self, known_until: MonotonicTime) -> Turn? {
+  claim @members == old @members
+  claim if result is none { @turn == old @turn } else { result == old @turn and @turn is none }
+  claim (result is not none)
+    == (@timing.idle is some(limit)
+      and old @idle_since is some(since)
+      and known_until - since >= limit
+      and old @turn is some(turn)
+      and not turn.is_mid_input)
+
+  // Nobody loses the keyboard to nobody, or while they're away.
+  claim if result is some(turn) {
+    (old self).is_anyone_waiting()
+      and every member in @members { member.name != turn.holder or member.away_until is none }
+  }
+
   is_over = known_until - try @idle_since >= try @timing.idle
   if is_over and @turn?.is_mid_input == false { @end_turn() } else { none }
 }

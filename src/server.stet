@@ -372,6 +372,7 @@ fn Server.handle_message(edit self, id: Int, message: ToServer) {
   claim before Rotation.request(_, name) { sender is some(own) and own == name }
   claim before Rotation.pass(_, name, _) { sender is some(own) and own == name }
   claim before Rotation.withdraw(_, name) { sender is some(own) and own == name }
+  claim before Rotation.reset_idle_count(_, name) { sender is some(own) and own == name }
   claim before Rotation.note_mid_input(_, name, _, is_mid_input) {
     if is_mid_input { sender is some(own) and own == name }
   }

@@ -26,6 +26,8 @@ fn Server.keep_time(edit self) {
 // This doesn't go by the clock, since a key may be unread, or held up by a slow or dead link. If
 // the holder's terminal answers queries, it has to show that none is.
 fn Server.end_idle_turn(edit self, read_at: MonotonicTime) {
+  claim if @rotation.timing.idle is none { @keeps_turn_of(old self) }
+
   holder = @rotation.turn?.holder else return
   known_until = @links.get(holder)?.caught_up_at else read_at
   turn = @rotation.end_idle_turn(known_until) else return
