@@ -102,7 +102,7 @@ Rules 11, 12 and 14 each have a known limit:
   only ends once it has replied with no key ahead of that. So a slow link adds its round trip, and
   one more for each reply that it has ever lost.
 - Each part of a slow paste starts the idle count again. One that has stalled, or an unfinished key,
-  holds the countdown at 0 for as long as it would hold up any other handover.
+  holds the countdown at 0 for `--overtime`, and up to 2 s more. It's then discarded whole.
 - A connection counts as dropped when its `ptk` ends, or when somebody in the rotation has sent
   nothing for 12 s from a terminal that has answered a query. Such a terminal is asked where its
   cursor is after every 2 s of silence, and any terminal is after every 4 KB that's drawn. A

@@ -2107,3 +2107,16 @@ test "with --idle, a dead link still holds nobody up beyond 15s and the grace" {
     expect ann.screen().contains("YOUR TURN") and times_logged("went_idle bob") == 0
   })
 }
+
+test "if I wander off in the middle of a key or a paste, the others only wait for overtime too" {
+  (front, rest) = each(("{paste_start}rm -rf ", "/{paste_end}"), ("\u{1b}[1;", "5A"))
+  with_remotes("{idle_options} --overtime 4s", (edit bob, edit ann) => {
+    bob.type_text(front)
+    let_pass(9.75s, edit bob, edit ann)
+    expect turns_logged() == ["turn_began bob"] and bob.screen().contains("idle: 0s left")
+    let_pass(3s, edit bob, edit ann)
+    bob.type_text(rest)
+    let_pass(500ms, edit bob, edit ann)
+    expect times_logged("went_idle bob") == 1 and program_input() == ""
+  })
+}

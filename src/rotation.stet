@@ -333,7 +333,7 @@ pub fn Rotation.end_idle_turn(edit self, known_until: MonotonicTime) -> Turn? {
       and old @idle_since is some(since)
       and known_until - since >= limit
       and old @turn is some(turn)
-      and not turn.is_mid_input)
+      and (not turn.is_mid_input or known_until - since >= limit + @timing.overtime))
 
   // Nobody loses the keyboard to nobody, or while they're away.
   claim if result is some(turn) {
@@ -341,8 +341,10 @@ pub fn Rotation.end_idle_turn(edit self, known_until: MonotonicTime) -> Turn? {
       and every member in @members { member.name != turn.holder or member.away_until is none }
   }
 
-  is_over = known_until - try @idle_since >= try @timing.idle
-  if is_over and @turn?.is_mid_input == false { @end_turn() } else { none }
+  limit = try @timing.idle
+  idle = known_until - try @idle_since
+  is_waiting_for_rest = @turn?.is_mid_input == true and idle < limit + @timing.overtime
+  if idle < limit or is_waiting_for_rest { none } else { @end_turn() }
 }
 
 // Gives a free keyboard to whoever has gone longest without it, and returns the new turn.

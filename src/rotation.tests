@@ -190,12 +190,16 @@ test "the idle count stops while the holder is away, or everyone who's waiting i
   rotation.expect_idle_end(25s)
 }
 
-test "a turn doesn't end for idleness in the middle of a paste, or with no limit" {
-  var pasting = idle_ann_then_bob(), unlimited = ann_then_bob()
-  pasting.note_mid_input("ann", 1, true)
-  unlimited.start_idle_count(at(0s))
-  expect pasting.end_idle_turn(at(1h)) is none and unlimited.end_idle_turn(at(1h)) is none
-  expect unlimited.idle_countdown(at(1h)) is none
+test "a paste that has stalled holds up an idle holder's handover for no longer than overtime" {
+  var rotation = idle_ann_then_bob()
+  rotation.note_mid_input("ann", 1, true)
+  rotation.expect_idle_end(26s)
+}
+
+test "with no limit, nobody is idle" {
+  var rotation = ann_then_bob()
+  rotation.start_idle_count(at(0s))
+  expect rotation.idle_countdown(at(1h)) is none and rotation.end_idle_turn(at(1h)) is none
 }
 
 type Person = ann | bob | cy | di | ed
