@@ -1,11 +1,5 @@
 # Notes
 
-## Open questions
-
-- **Should `--idle` move on from a holder whose link is down?** They haven't "chosen" to leave the
-  keyboard unused, and rule 5 promises them their turn, so it doesn't. The others then wait as long as
-  rule 10 allows, even if that's longer than `--idle`.
-
 ## Rules that must always hold
 
 1. Only the keys of the person who holds the keyboard reach the program.
@@ -98,6 +92,8 @@ Rules 11, 12 and 14 each have a known limit:
   purpose has no grace period.
 - The idle count stops while the holder is away, or everyone who's waiting is, and then starts from
   nothing. It also starts again when the holder's link is back from a silence of over 7 s.
+- A holder whose link is down isn't idle. Rules 5 and 10 decide how long the others wait, even if
+  that's longer than `--idle`.
 - When the idle count runs out, a terminal that has answered a query is asked another, and the turn
   only ends once it has replied with no key ahead of that. So a slow link adds its round trip, and
   one more for each reply that it has ever lost.
