@@ -1367,6 +1367,29 @@ test "I can set a line aside, and what was refused before that is never sent" {
   })
 }
 
+test "a line whose text isn't known can't be set aside, and stays guarded" {
+  keys = each(
+    "echo $(touch ran)\u{1b}",
+    "touch ran\u{18}",
+    "echo one two\u{1}\u{1b}",
+    "echo ANN /usr/bin/\t\t",
+    "echo ann \u{4}",
+    "echo hi\u{1b}[D",
+  )
+
+  way_out = each(ctrl_c, "{menu}c")
+  after_ann_types(keys, (_, bob) => {
+    expect screen_of(bob).contains("Choose first: Ctrl-] c continues it, Ctrl-C cancels.")
+    press(bob, "{menu}s")
+    expect program_input() == keys and logged().last() == "turn_began bob"
+    expect screen_of(bob).contains("That line's text isn't known")
+    press(bob, "x")
+    expect screen_of(bob).contains("Keys refused: Ctrl-] c continues it, Ctrl-C cancels.")
+    press(bob, "{way_out}y")
+    expect program_input() == keys + if way_out == ctrl_c { "{ctrl_c}y" } else { "y" }
+  })
+}
+
 test "a choice changes nothing if it's a watcher's, or has no guard to answer" {
   choice = menu + each("c", "s")
   with_ann_and_bob((ann, bob) => {

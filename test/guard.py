@@ -12,7 +12,8 @@ from terminals import (
     MENU, PASTE_END, PASTE_START, RECORDER, Terminal, cleaning_up, log_of, recorded, wait_for,
 )
 
-BASH = ["env", "PS1=ready$ ", "HISTFILE=", "INPUTRC=/dev/null", "bash", "--norc"]
+BASH = ["env", "PS1=ready$ ", "HISTFILE=", "INPUTRC=/dev/null", "EDITOR=true", "bash", "--norc"]
+DASH = ["env", "PS1=ready$ ", "dash"]
 CTRL_C, CLEAR_LINE = b"\x03", b"\x05\x15"
 
 
@@ -71,6 +72,29 @@ with cleaning_up("splice"):
     assert contents("ran") is None and "ls keep" not in contents("splice/log.jsonl")
     ann.type(b"\r")
     wait_for("ann's own command", lambda: contents("ran") == "rm -rf build/\n")
+
+UNKNOWN_LINES = [
+    (BASH, b"echo $(touch made)\x1b"),
+    (BASH, b"touch made\x18"),
+    (BASH, b"echo one two\x01\x1b"),
+    (BASH, b"echo ANN /usr/bin/\t\t"),
+    (DASH, b"echo ann \x04"),
+]
+
+for number, (shell, line) in enumerate(UNKNOWN_LINES):
+    folder = f"unknown{number}"
+    with cleaning_up(folder):
+        ann, bob = start(folder, ["ann", "bob"], "ready$", "--", *shell)
+        ann.type(line + MENU + b"p")
+        wait_for_turn(bob, 1)
+        bob.type(MENU + b"sx")
+        wait_for("bob's keys", lambda: log_of(folder)[-1]["event"] in ("refused", "typed"))
+        assert not entries(folder, "set_aside"), line
+        bob.type(CTRL_C)
+        time.sleep(1)
+        bob.type(f"echo bob > {folder}.out\r".encode())
+        wait_for(f"bob's own command after {line}", lambda: contents(f"{folder}.out") == "bob\n")
+        assert contents("made") is None, line
 
 with cleaning_up("secret"):
     ann, bob = start("secret", ["ann", "bob"], "ready$", "--", *BASH)
