@@ -62,6 +62,13 @@ pub fn Lines.new(has_guard: Bool) -> Lines { Lines { has_guard, screen: ScreenWa
 // Returns whose line is open, if one is.
 pub fn Lines.owner(self) -> Text? { @open?.owner }
 
+// Whether a line is open that has had a key whose effect on its text can't be known.
+pub fn Lines.is_unknown(self) -> Bool {
+  claim result == (@open is some(line) and line.text is none)
+
+  @open is not none and @open?.text is none
+}
+
 // Returns whose line is guarded against the keys of `name`, if one is.
 pub fn Lines.guarded_owner(self, name: Str) -> Text? {
   claim (result is not none)

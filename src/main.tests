@@ -1706,7 +1706,7 @@ fn LineModel.type_in(edit self, name: Str, typing: Typing) -> Bool {
 fn LineModel.choose(edit self, name: Str, choice: protocol.Choice) -> Bool {
   match choice {
     :continue_line if @is_guarded(name) => @owner = name
-    :set_aside if @is_guarded(name) => {
+    :set_aside if @is_guarded(name) and known_text(@typed) is not none => {
       @sent.add(clear_line)
       @set_aside()
     }

@@ -140,7 +140,10 @@ fn Server.count_refused(self, name: Str, events: [tui.Event]) -> Size {
 // Logs the holder's keys and queues them, or fails and changes nothing. The only keys that get
 // past the guard are ones that set its line aside. Returns whether the log hid them.
 fn Server.deliver(edit self, name: Str, turn: Int, keys: [u8], is_line_ended: Bool) -> Bool {
-  proved require @lines.guarded_owner(name) is none or keys is [0x03, ..] or keys == [0x05, 0x15]
+  // A program may be partway through a command of an unknown line's, which Ctrl-E would finish.
+  proved require @lines.guarded_owner(name) is none
+    or keys is [0x03, ..]
+    or (keys == [0x05, 0x15] and not @lines.is_unknown())
 
   claim Conns<Peer>.send.calls.size <= 1
   claim if fails {
