@@ -28,6 +28,7 @@
 16. I never lose a turn for being idle while nobody is waiting, or sooner than `--idle` after my last
     key.
 17. `--idle` never makes a turn longer, and without it no turn ends for idleness.
+18. Ctrl-] s types only into a line whose text is known.
 
 Rules 11, 12 and 14 each have a known limit:
 

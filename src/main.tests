@@ -1565,15 +1565,16 @@ test "the menu shows every command within 80 columns" {
 }
 
 test "in my next turn, and no later one, I'm told that my line was set aside and if it was kept" {
-  (keys, news) = each(
-    ("ls", "Your line was set aside, and kept. Ctrl-] b brings it back."),
-    ("\u{1b}[A", "Your line was set aside, and wasn't kept."),
-    ("ls\t\u{15}", "Your line was set aside, and wasn't kept."),
+  (keys, choice, news) = each(
+    ("ls", "{menu}s", "Your line was set aside, and kept. Ctrl-] b brings it back."),
+    ("a".repeat(4001), "{menu}s", "Your line was set aside, and wasn't kept."),
+    ("\u{1b}[A", ctrl_c, "Your line was set aside, and wasn't kept."),
+    ("ls\t\u{15}", ctrl_c, "Your line was set aside, and wasn't kept."),
   )
 
   after_ann_types(keys, (ann, bob) => {
-    type_and_pass(bob, "x{menu}s")
-    expect program_input() == keys + clear_line
+    type_and_pass(bob, "x{choice}")
+    expect program_input() == keys + if choice == ctrl_c { ctrl_c } else { clear_line }
     expect screen_of(ann).contains(news) and not screen_of(bob).contains("set aside")
     type_and_pass(ann, "")
     type_and_pass(bob, "")

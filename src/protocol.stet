@@ -63,7 +63,8 @@ pub data Status {
   lost_place: List<Text> = [],  // Their links were silent for longer than the grace period.
   open_line_by: Text? = none,
   is_guarded: Bool = false,  // That line is guarded against the holder's keys.
-  set_aside: Fate? = none,   // What became of the holder's own line, if that was set aside.
+  is_line_unknown: Bool = false,
+  set_aside: Fate? = none,  // What became of the holder's own line, if that was set aside.
   pointers: List<Pointer> = [],
   has_idle_limit: Bool = false,
 }
@@ -88,6 +89,7 @@ pub type Refusal =
   | choice_out_of_turn
   | choice_not_logged
   | no_guard
+  | unknown_line
   | alternate_screen
   | line_open
   | nothing_kept

@@ -122,6 +122,7 @@ table explain(refusal: Refusal) -> Str {
   :choice_out_of_turn => "That wasn't during your turn, so nothing was changed."
   :choice_not_logged  => "The session log can't be written, so nothing was changed."
   :no_guard           => "No line is being guarded, so there's nothing to continue or set aside."
+  :unknown_line       => "That line's text isn't known, so it can't be set aside. Ctrl-C cancels it."
   :alternate_screen   => "A line can't be brought back in a full-screen program."
   :line_open          => "A line can't be brought back while another is open."
   :nothing_kept       => "No line is being kept for you."

@@ -9,7 +9,6 @@ const ending_style = tui.Style { color: :numbered(16), background: :numbered(214
 const warning_seconds = 15
 
 const lost_place_reason = "You lost the connection for too long"
-const guard_choices = "Ctrl-] c continues it, Ctrl-] s sets it aside, Ctrl-C cancels."
 
 // Whether the program has asked for its half-drawn screen not to be shown yet.
 pub fn Seat.is_mid_update(self) -> Bool { @pane.is_updating() }
@@ -103,6 +102,11 @@ fn Seat.guarded_owner(self) -> Text? {
 
 fn Seat.is_guarded(self) -> Bool { @status.is_guarded and @own_turn() is not none }
 
+fn Seat.guard_choices(self) -> Text {
+  set_aside = if @status.is_line_unknown { "" } else { "Ctrl-] s sets it aside, " }
+  "Ctrl-] c continues it, {set_aside}Ctrl-C cancels."
+}
+
 fn Seat.own_fate(self) -> Fate? {
   if @own_turn() is none { none } else { @status.set_aside }
 }
@@ -124,8 +128,8 @@ fn Seat.hint(self) -> Text {
   match @mode {
     :menu => "r request  p pass  l point  w watch  d detach  c continue  s set aside  b back"
     :pointing(_) => "Arrows move, Tab finds others' lines, Enter leaves it lit, Esc clears."
-    :normal if @is_guarded() and @rebuff is none => "Choose first: {guard_choices}"
-    :normal if @is_guarded() => "Keys refused: {guard_choices}"
+    :normal if @is_guarded() and @rebuff is none => "Choose first: {@guard_choices()}"
+    :normal if @is_guarded() => "Keys refused: {@guard_choices()}"
     :normal if @rebuff is not none => explain(:guarded)
     :normal if @open_line_by() is some(name) => "Check the screen: {warn_of_open_line(name)}."
     :normal if @pointer_above() is some(name) =>

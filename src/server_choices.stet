@@ -49,6 +49,7 @@ fn Server.carry_out(edit self, name: Str, turn: Int, choice: Choice) {
     }
     :set_aside => {
       if @lines.guarded_owner(name) is none { fail Refusal.no_guard }
+      if @lines.is_unknown() { fail Refusal.unknown_line }
       _ = @deliver(name, turn, clearing_keys, is_line_ended: false)
     }
     :bring_back => {

@@ -140,7 +140,7 @@ fn Server.count_refused(self, name: Str, events: [tui.Event]) -> Size {
 // Logs the holder's keys and queues them, or fails and changes nothing. The only keys that get
 // past the guard are ones that set its line aside. Returns whether the log hid them.
 fn Server.deliver(edit self, name: Str, turn: Int, keys: [u8], is_line_ended: Bool) -> Bool {
-  // A program may be partway through a command of an unknown line's, which Ctrl-E would finish.
+  // After a key such as Esc or Ctrl-X, Ctrl-E could run the line.
   proved require @lines.guarded_owner(name) is none
     or keys is [0x03, ..]
     or (keys == [0x05, 0x15] and not @lines.is_unknown())
@@ -204,6 +204,7 @@ fn Server.publish_status(edit self) {
     lost_place: @links.keys().filter(name => @links[name].has_lost_place),
     open_line_by: @lines.owner(),
     is_guarded: @rotation.turn is some(turn) and @lines.guarded_owner(turn.holder) is not none,
+    is_line_unknown: @lines.is_unknown(),
     set_aside: if @rotation.turn is some(turn) { @fates.get(turn.holder) } else { none },
     pointers: @marks.map((name, mark) => protocol.Pointer { name, line: mark.line }),
     has_idle_limit: @rotation.timing.idle is not none,
