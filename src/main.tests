@@ -838,6 +838,38 @@ test "however slow my link is, my keys count from my terminal's first reply on, 
   })
 }
 
+// Changes the size of a window, and of its pseudo-terminal.
+fn Link.resize(edit self, columns: Int, rows: Int) {
+  @pane.resize(columns, rows)
+  @client.resize(columns, rows)
+  wait(200ms)
+}
+
+test "if my window shrinks as my turn begins, all that I type once I've seen it arrives" {
+  keys = each("echo hi".char_list().map(char => "{char}"), [pasted("echo pasted")])
+  with_pair("--turn 1h", (ann, bob) => {
+    var link = Link { client: bob }
+    link.resize(100, 30)
+    press(bob, link.catch_up())
+    type_and_pass(ann, "")
+    type_and_pass(bob, link.catch_up())
+    press(bob, link.catch_up())
+
+    link.pane.resize(80, 24)
+    press(ann, "{menu}p")
+    press(bob, "X" + link.catch_up())
+    wait(600ms)
+    link.resize(80, 24)
+    for _ in 0..50 { press(bob, link.catch_up()) }
+    for key in keys {
+      press(bob, key + link.catch_up())
+      expect not screen_of(bob).contains("wasn't typed")
+    }
+
+    expect program_input() == keys.join("")
+  })
+}
+
 fn numbered_lines(from: Int, to: Int) -> ScriptStep {
   var lines = ""
   for number in from..to { lines.add("line {number}\r\n") }
