@@ -870,6 +870,37 @@ test "if my window shrinks as my turn begins, all that I type once I've seen it 
   })
 }
 
+fn random_size(edit rng: random.Rng) -> (Int, Int) {
+  ([5, 20, 79, 80, 100][rng.below(5)], [2, 7, 23, 24, 30][rng.below(5)])
+}
+
+test "whatever sizes my window has and is said to have, keys count just from my seeing my turn" {
+  set_time_limit(120s)
+  var rng = random.new(each(0..4))
+  with_pair("--turn 1h --no-guard", (ann, bob) => {
+    var link = Link { client: bob }, expected = ""
+    press(bob, link.catch_up())
+    for _ in 0..20 {
+      (columns, rows) = random_size(edit rng)
+      link.pane.resize(columns, rows)
+      type_and_pass(ann, "")
+      if rng.below(2) == 0 {
+        (said_columns, said_rows) = random_size(edit rng)
+        bob.resize(said_columns, said_rows)
+        wait(200ms)
+      }
+
+      press(bob, "X" + link.catch_up() + "b")
+      expected.add("b")
+      expect program_input() == expected
+      type_and_pass(bob, link.catch_up())
+
+      // If the end of this turn goes unseen, its confirmation comes along with the next one's.
+      if rng.below(2) == 0 { press(bob, link.catch_up()) }
+    }
+  })
+}
+
 fn numbered_lines(from: Int, to: Int) -> ScriptStep {
   var lines = ""
   for number in from..to { lines.add("line {number}\r\n") }
