@@ -85,8 +85,9 @@ Rules 11, 12 and 14 each have a known limit:
   person's Esc and another's letter aren't read as an Alt key.
 - Keys that a turn has admitted stay queued until the program reads them, even after that turn. If
   it stops reading and its terminal fills up, Ctrl-C waits too, as on any terminal.
-- Keys count for a turn only once the typist's terminal has confirmed showing it. A terminal that
-  has never answered such a query isn't waited for. On one of those, a [ that's the next key after
+- Keys count for a turn only once the typist's terminal has confirmed showing it, which any window
+  of 5 by 2 or more can do, whatever size it's said to have. A terminal that's said to be smaller,
+  or has never answered such a query, isn't waited for. On one of those, a [ that's the next key after
   Esc counts for that Esc's turn, and the rest of an F1 to F4 that's cut after its Esc is typing.
 - Passing keeps you in the rotation, and is refused if no connected person is waiting.
 - Somebody who's away ends nobody's turn, but still gets their own if it comes up. Detaching on

@@ -10,6 +10,7 @@ import extra/tui
 import ./keyboard { Input, Keyboard }
 import ./link_check { LinkCheck }
 import ./protocol { Inbox, Name, ToViewer }
+import ./receipts
 import ./seat { Seat }
 
 const bell = "\u{7}"
@@ -97,6 +98,7 @@ fn Client.run_round(edit self, screen: terminal.Screen) {
   if is_resized {
     @seat.resize(screen.size())
     @display.invalidate()
+    if @keyboard.has_lost_reply(now) { @needs_receipt = true }
   }
 
   if @draw_at() is some(time) and now >= time { @draw(screen.size()) }
@@ -183,9 +185,8 @@ fn Client.draw(edit self, size: (Int, Int)) {
   if (turn != @drawn_turn and turn is not none) or (is_idle and not @was_idle) { output.add(bell) }
   @was_idle = is_idle
   if turn != @drawn_turn or @needs_receipt {
-    receipt = @display.request_receipt()
-    output.add(receipt?.request else "")
-    @keyboard.set_turn(turn, receipt, Clock.monotonic())
+    output.add(@keyboard.set_turn(turn, receipts.fit_in(size), Clock.monotonic()))
+    output.add(link_check.move_to(@cursor))
     @drawn_turn = turn
     @needs_receipt = false
   }

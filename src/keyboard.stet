@@ -10,6 +10,7 @@ import extra/tui
 import ./cutter { Cutter, Piece }
 import ./link_check
 import ./protocol { TurnClock }
+import ./receipts { Receipts }
 
 // `turn` is none if this person didn't hold the keyboard. An `unknown` event is typed as its bytes,
 // which may be a special key that has no name here, or ordinary keys that came right behind Esc.
@@ -22,45 +23,49 @@ pub fn Input.is_pressed(self) -> Bool { @event is :key(..) | :paste(_) | :unknow
 // A reply that hasn't come in this long may have been lost, as it is inside a paste.
 const reply_time = 1s
 
-// A reply that seemed lost may only be late, so each request about this turn keeps its receipt.
-data Unconfirmed { turn: Int?, receipts: List<tui.Receipt>, asked_at: MonotonicTime }
+// A reply that seemed lost may only be late, so every request from `first_receipt` on counts.
+data Unconfirmed { turn: Int?, first_receipt: Size, asked_at: MonotonicTime }
 
 pub type Keyboard {
   cutter: Cutter,
+  receipts: Receipts,
   turn: Int? = none,
   unconfirmed: Unconfirmed? = none,
   has_replied: Bool = false,  // A terminal that has never replied isn't waited for.
   read_at: MonotonicTime = MonotonicTime.distant_past(),
 }
-  claim if @unconfirmed is some(waiting) {
-    every receipt in waiting.receipts { not receipt.is_confirmed() }
-  }
+  claim if @unconfirmed is some(waiting) { not @receipts.confirms(waiting.first_receipt) }
 
-pub fn Keyboard.new() -> Keyboard { Keyboard { cutter: Cutter.new() } }
+pub fn Keyboard.new() -> Keyboard { Keyboard { cutter: Cutter.new(), receipts: Receipts.new() } }
 
 // Call this on drawing a frame that changes whether, or in which turn, this person may type.
-pub fn Keyboard.set_turn(edit self, turn: Int?, take receipt: tui.Receipt?, now: MonotonicTime) {
-  proved require if receipt is some(asked) { not asked.is_confirmed() }
-
+// Returns the request to write after that frame, which moves the cursor.
+pub fn Keyboard.set_turn(edit self, turn: Int?, can_ask: Bool, now: MonotonicTime) -> Text {
   // What has begun to arrive keeps its turn, and a terminal that replies has to confirm a new one.
   claim @cutter == old @cutter
-  claim @turn == if old @has_replied and old receipt is not none { old @turn } else { turn }
+  claim @turn == if old @has_replied and can_ask { old @turn } else { turn }
   claim if @unconfirmed is some(waiting) { waiting.turn == turn }
 
   // A reply about another turn can't confirm this one.
   claim if @unconfirmed is some(waiting) and (old @unconfirmed)?.turn != turn {
-    old receipt is some(asked) and waiting.receipts == [asked]
+    waiting.first_receipt > old @receipts.asked
   }
 
-  if receipt is none or not @has_replied { @turn = turn }
-  earlier: List<tui.Receipt> = if @unconfirmed is some(waiting) and waiting.turn == turn {
-    waiting.receipts
+  if not can_ask or not @has_replied { @turn = turn }
+  if not can_ask {
+    @unconfirmed = none
+    return ""
+  }
+
+  request = @receipts.ask()
+  first_receipt = if @unconfirmed is some(waiting) and waiting.turn == turn {
+    waiting.first_receipt
   } else {
-    []
+    @receipts.asked
   }
 
-  @unconfirmed =
-    receipt.map(asked => Unconfirmed { turn, receipts: earlier + [asked], asked_at: now })
+  @unconfirmed = Unconfirmed { turn, first_receipt, asked_at: now }
+  request
 }
 
 // Returns when the terminal's reply will be overdue, if one is awaited.
@@ -78,9 +83,9 @@ fn Keyboard.check_for_reply(edit self, event: tui.Event) {
     event is :answer(..) and old @unconfirmed is some(waiting) and @turn == waiting.turn
   }
 
-  edit waiting = @unconfirmed else return
-  for edit receipt in waiting.receipts { receipt.handle_event(event) }
-  if not waiting.receipts.any(receipt => receipt.is_confirmed()) { return }
+  @receipts.hear(event)
+  waiting = @unconfirmed else return
+  if not @receipts.confirms(waiting.first_receipt) { return }
   @turn = waiting.turn
   @has_replied = true
   @unconfirmed = none

@@ -34,7 +34,7 @@ test "however reads and turns cut them, inputs are whole and have their first by
   var keyboard = Keyboard.new(), inputs = List<Input>(), turn_of_byte = List<Int?>()
   for (size, turn) in reads + [(255, none)] {
     piece = bytes[turn_of_byte.size..].first_items(if size == 255 { bytes.size } else { size % 8 })
-    keyboard.set_turn(turn, none, Clock.monotonic())
+    _ = keyboard.set_turn(turn, false, Clock.monotonic())
     inputs.append(keyboard.read(piece, Clock.monotonic()))
     turn_of_byte.grow_by(piece.size, turn)
   }
@@ -51,7 +51,7 @@ test "however reads and turns cut them, inputs are whole and have their first by
 test "Esc arrives after a silence, but no silence ends a paste" {
   var keyboard = Keyboard.new()
   now = Clock.monotonic()
-  keyboard.set_turn(1, none, now)
+  _ = keyboard.set_turn(1, false, now)
   expect keyboard.read("\u{1b}", now) == [] and keyboard.unfinished_turn() == 1
   expect keyboard.read_silence(:unlimited, now + 50ms)
     == [Input { event: :key(:escape, :plain), turn: 1 }]
@@ -64,11 +64,11 @@ test "a paste is one paste, of its first byte's turn, even if a silence ends its
   var keyboard = Keyboard.new()
   now = Clock.monotonic()
   cut = each(1..6)
-  keyboard.set_turn(1, none, now)
+  _ = keyboard.set_turn(1, false, now)
   _ = keyboard.read(Sample.paste.sent[..cut], now)
   early = keyboard.read_silence(:unlimited, now + 1h)
   expect early.size == if cut <= 2 { 1 } else { 0 }  // Esc and Alt-[ are keys too.
-  keyboard.set_turn(3, none, now + 1h)
+  _ = keyboard.set_turn(3, false, now + 1h)
   inputs = keyboard.read(Sample.paste.sent[cut..], now + 1h)
   expect inputs == [Input { event: Sample.paste.events()[0], turn: 1 }]
 }

@@ -74,8 +74,13 @@ pub fn LinkCheck.ask(edit self, cursor: (Int, Int)?, now: MonotonicTime) -> Text
   @owed_replies += 1
   @unchecked_bytes = 0
   @asked_at = now
-  (column, row) = cursor else return query
-  "{query}\u{1b}[{row + 1};{column + 1}H"
+  query + move_to(cursor)
+}
+
+// Returns what puts the cursor back after a question, unless it's hidden.
+pub fn move_to(cursor: (Int, Int)?) -> Text {
+  (column, row) = cursor else return ""
+  "\u{1b}[{row + 1};{column + 1}H"
 }
 
 // Returns when the last reply will be overdue, if any is expected.

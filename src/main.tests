@@ -901,6 +901,20 @@ test "whatever sizes my window has and is said to have, keys count just from my 
   })
 }
 
+test "a window that was too small to confirm my turn is asked again when it grows" {
+  with_ann_and_bob((ann, bob) => {
+    var link = Link { client: bob }
+    press(bob, link.catch_up())
+    link.pane.resize(1, 24)
+    type_and_pass(ann, "")
+    press(bob, link.catch_up())
+    wait(1s)
+    link.resize(80, 24)
+    press(bob, link.catch_up() + "b")
+    expect program_input() == "b"
+  })
+}
+
 fn numbered_lines(from: Int, to: Int) -> ScriptStep {
   var lines = ""
   for number in from..to { lines.add("line {number}\r\n") }
