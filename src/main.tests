@@ -996,6 +996,7 @@ type Remote {
   round_trip: Duration = 0s,
   is_silent: Bool = false,
   in_transit: Deque<(MonotonicTime, Text)> = Deque(),
+  shell_input: Text = "",  // This came once their ptk had ended.
 }
 
 // Attaches somebody, and has them ask for a turn.
@@ -1018,10 +1019,12 @@ fn Remote.carry(edit self) {
   if @is_silent { return }
   @type_text(@link.catch_up())
   while @in_transit.first() is some((due, text)) and due <= Clock.monotonic() {
-    @link.client.type_text(text)
+    if @has_shell() { @shell_input.add(text) } else { @link.client.type_text(text) }
     _ = @in_transit.pop_front()
   }
 }
+
+fn Remote.has_shell(self) -> Bool { @link.client.exit_code() is not none }
 
 fn Remote.screen(self) -> Text { @link.pane.frame(0).text() }
 
@@ -1301,6 +1304,37 @@ test "a terminal that never answers is asked amid much output, and its Esc still
     expect ann.terminal_output().contains("\u{1b}[1;1H\u{1b}[6n")
     press(ann, "\u{1b}")
     expect program_input() == "\u{1b}"
+  })
+}
+
+test "what I type at a stalled screen doesn't reach my shell when I attach from elsewhere" {
+  stall = each(8s, 60s)
+  with_remotes("--turn 1h", (edit bob, edit ann) => {
+    bob.is_silent = true
+    bob.type_text("touch blind\r")
+    press(attach_as("bob"), "a")
+    expect program_input() == "a"
+    let_pass(stall, edit bob, edit ann)
+    bob.is_silent = false
+    let_pass(1s, edit bob, edit ann)
+    expect bob.shell_input == "" and program_input() == "a"
+    expect bob.link.client.exit_code() == 0
+    expect bob.screen().trim() == "ptk: you attached from somewhere else"
+  })
+}
+
+test "nor does it when the session is stopped, which my stalled link doesn't hold up" {
+  with_remotes("--turn 1h", (edit bob, edit ann) => {
+    bob.is_silent = true
+    bob.type_text("touch blind\r")
+    stopped_at = Clock.monotonic()
+    expect run_command("stop s") == CommandResult {} and Clock.monotonic() - stopped_at < 200ms
+    let_pass(500ms, edit bob, edit ann)
+    expect ann.has_shell() and ann.shell_input == ""
+    let_pass(8s, edit bob, edit ann)
+    bob.is_silent = false
+    let_pass(1s, edit bob, edit ann)
+    expect bob.has_shell() and bob.shell_input == ""
   })
 }
 

@@ -30,11 +30,11 @@ class Terminal:
 
     opened = []
 
-    def __init__(self, *arguments, columns=80, rows=24):
+    def __init__(self, *arguments, columns=80, rows=24, command=(PROGRAM,)):
         self.master, slave = os.openpty()
         fcntl.ioctl(slave, termios.TIOCSWINSZ, struct.pack("HHHH", rows, columns, 0, 0))
         self.process = subprocess.Popen(
-            [PROGRAM, *arguments], stdin=slave, stdout=slave, stderr=slave, start_new_session=True,
+            [*command, *arguments], stdin=slave, stdout=slave, stderr=slave, start_new_session=True,
             env={**os.environ, "TERM": "xterm-256color"},
         )
         os.close(slave)
@@ -59,14 +59,14 @@ class Terminal:
 class RemoteTerminal(Terminal):
     """A terminal that answers queries, over a link that can be slow or go silent."""
 
-    def __init__(self, *arguments, bytes_per_second=None, window=1):
+    def __init__(self, *arguments, bytes_per_second=None, window=1, **options):
         """The link takes `window` bytes at a time, as sshd does once its buffers are full."""
         self.bytes_per_second, self.window = bytes_per_second, window
         self.is_silent = False
         self.held_keys = b""
         self.answered = 0
         self.lock = threading.Lock()
-        super().__init__(*arguments)
+        super().__init__(*arguments, **options)
 
     def _read(self):
         taken = b""
