@@ -712,10 +712,12 @@ test "I can press Esc and then pass in my turn's last seconds" {
 // Plays a terminal that replies to what it's shown, at the far end of a link that may stall.
 type Link { client: HostProcess, pane: tui.Pane = tui.Pane.new(80, 24, 0), shown: Size = 0 }
 
-// Shows the terminal all that the client has drawn, and returns its replies.
-fn Link.catch_up(edit self) -> Text {
+// Shows the terminal what the client has drawn, and returns its replies.
+fn Link.catch_up(edit self, max_bytes: Size = 1 << 30) -> Text {
   output = @client.terminal_output()
-  @pane.push(output.bytes[replace(edit @shown, output.size)..])
+  unseen = output.bytes[@shown..].first_items(max_bytes)
+  @shown += unseen.size
+  @pane.push(unseen)
 }
 
 test "keys that a stalled link delivers in my next turn are discarded" {
@@ -1018,10 +1020,12 @@ fn Remote.type_text(edit self, text: Str) {
 fn Remote.carry(edit self) {
   if @is_silent { return }
   @type_text(@link.catch_up())
-  while @in_transit.first() is some((due, text)) and due <= Clock.monotonic() {
-    if @has_shell() { @shell_input.add(text) } else { @link.client.type_text(text) }
-    _ = @in_transit.pop_front()
-  }
+  while @in_transit.first() is some((due, _)) and due <= Clock.monotonic() { @deliver_next() }
+}
+
+fn Remote.deliver_next(edit self) {
+  (_, text) = @in_transit.pop_front() else return
+  if @has_shell() { @shell_input.add(text) } else { @link.client.type_text(text) }
 }
 
 fn Remote.has_shell(self) -> Bool { @link.client.exit_code() is not none }
@@ -1335,6 +1339,59 @@ test "nor does it when the session is stopped, which my stalled link doesn't hol
     bob.is_silent = false
     let_pass(1s, edit bob, edit ann)
     expect bob.has_shell() and bob.shell_input == ""
+  })
+}
+
+fn Link.shows_ptk(self) -> Bool {
+  not @client.terminal_output().bytes[..@shown].contains("\u{1b}[?1049l")
+}
+
+// Types for as long as ptk's screen shows, over a link that carries a little at a time and stalls
+// in either direction. A paste takes a few steps, so the terminal's replies can land inside it.
+fn Remote.type_blindly(edit self, edit rng: random.Rng) {
+  var paste_steps = 0
+  while @link.shows_ptk() or paste_steps > 0 {
+    if paste_steps > 0 {
+      paste_steps -= 1
+      @type_text(if paste_steps == 0 { "k{paste_end}" } else { "k" })
+    } else if rng.below(5) == 0 {
+      paste_steps = 1 + rng.below(6)
+      @type_text(paste_start)
+    } else {
+      @type_text(["k", "k\r", "\u{1b}", "{menu}d"][rng.below(4)])
+    }
+
+    @type_text(@link.catch_up(max_bytes: [0, 5, 20, 80][rng.below(4)]))
+    for _ in 0..rng.below(4) { @deliver_next() }
+    wait([10ms, 10ms, 10ms, 1s, 7s][rng.below(5)])
+  }
+}
+
+type Ending = attached_elsewhere | stopped | server_killed
+
+test "however ptk is ended and my link stalls, nothing that I typed at its screen reaches my shell" {
+  set_time_limit(120s)
+  ending = each(Ending.all)
+  var rng = random.new(each(0..12))
+  with_session([:read_to_end], session => {
+    var ann = Remote("ann")
+    wait(rng.below(3) * 2.1s)
+    if rng.below(2) == 0 { _ = ann.link.catch_up() }  // Its replies are lost.
+    if rng.below(2) == 0 { ann.link.pane.resize(40, 10) }
+    match ending {
+      :attached_elsewhere => _ = attach_as("ann")
+      :stopped => _ = run_command("stop s")
+      :server_killed => session.signal(:kill)
+    }
+
+    wait(10ms)
+    ann.type_blindly(edit rng)
+    for _ in 0..200 {
+      ann.carry()
+      wait(10ms)
+    }
+
+    expect ann.has_shell() and not ann.shell_input.has('k')
   })
 }
 
