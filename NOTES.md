@@ -29,8 +29,10 @@
     key.
 17. `--idle` never makes a turn longer, and without it no turn ends for idleness.
 18. Ctrl-] s types only into a line whose text is known.
+19. What I type at a stalled screen never reaches my own shell, if my terminal has answered before and
+    I haven't detached.
 
-Rules 11, 12 and 14 each have a known limit:
+Rules 11, 12, 14 and 19 each have a known limit:
 
 - Rule 11 holds for a round trip and a stall of 4 s each. A link that takes over about 10 s to carry
   one screen, or a terminal that stops in the middle of a paste for that long and doesn't answer
@@ -39,6 +41,8 @@ Rules 11, 12 and 14 each have a known limit:
   are taken out. Leaving them in would type the real reply whenever a terminal puts that in a paste.
 - A password that's typed ahead of its prompt, inside `ssh` or at a prompt that shows stars looks like
   any other text. So it's logged, and it can be kept for its owner.
+- A `ptk` that's sent a signal ends at once. A paste that stops for 5 s while its terminal still
+  answers is taken to have ended, or one with no closing mark would keep me from my shell for good.
 
 ## Other rules
 
@@ -112,7 +116,10 @@ Rules 11, 12 and 14 each have a known limit:
 - While the terminal owes a reply to a check, Esc and Alt-[ wait for its next byte, since they may be
   that reply's front. That's a round trip at most, or up to 1 s more once a reply has been lost. A
   handover waits for them as it does for any unfinished key.
-- On leaving, `ptk` waits up to 5 s for a reply that's owed, so that the shell doesn't get it.
+- On detaching, `ptk` waits up to 5 s for a reply that's owed, so that the shell doesn't get it.
+- When it's ended from elsewhere, or loses its server, `ptk` leaves the session's screen and asks the
+  terminal to confirm that, once a second. It discards all keys until then, even Ctrl-C, and waits up
+  to 5 s more for replies that are owed. A window under 5 by 2 has to be enlarged first.
 - A name is one word of up to 20 characters, and is compared exactly. Attaching under a name that's
   in use takes over from the older connection.
 - While the log can't be written, keys are refused and the typist is told. Other entries wait.

@@ -7,11 +7,14 @@ import system
 import tasks
 import terminal
 import extra/tui
+import ./cutter
 import ./keyboard { Input, Keyboard }
 import ./link_check { LinkCheck }
 import ./protocol { Inbox, Name, ToViewer }
 import ./receipts
 import ./seat { Seat }
+
+part client_leaving
 
 const bell = "\u{7}"
 const frame_time = 16ms
@@ -37,6 +40,7 @@ type Client {
   needs_receipt: Bool = true,
   drawn_at: MonotonicTime = MonotonicTime.distant_past(),
   changed_at: MonotonicTime? = none,  // When the first change came that hasn't been drawn.
+  failure: error.Error? = none,       // Why the session was lost, if it didn't say goodbye.
 }
 
 // Shows the session until it says goodbye, and returns the reason that it gave.
@@ -58,17 +62,23 @@ pub fn run(take connection: net.Conn, name: Name, wants_turn: Bool) -> Text {
     display: tui.Display.new(tui.Modes { palette: terminal.palette(:output) }),
   }
 
-  (_, signal) = terminal.full_screen(2s, screen => {
-    client.seat.greet(screen.size(), wants_turn)
-    while client.seat.goodbye is none and not tasks.is_canceled() { client.run_round(screen) }
-    client.link.abort(:server)  // A server that's ending needn't wait for this terminal.
-    client.absorb_replies()
-    Stdout.write(client.display.restore())
+  // The keys stay raw for a while after the session's screen has gone.
+  (_, signal) = terminal.in_place(2s, shell_screen => {
+    shell_screen.with_full_screen(screen => {
+      client.seat.greet(screen.size(), wants_turn)
+      while not client.has_ended() and not tasks.is_canceled() { client.run_round(screen) }
+      if not client.must_discard_typing() { client.absorb_replies() }
+      Stdout.write(client.display.restore())
+    })
+
+    if client.must_discard_typing() { client.discard_typing() }
   })
 
   if signal is some(kind) { Signals.exit_with_signal(kind) }
-  client.seat.goodbye else fail error.other("interrupted")
+  client.seat.goodbye else fail client.failure else error.other("interrupted")
 }
+
+fn Client.has_ended(self) -> Bool { @seat.goodbye is not none or @failure is not none }
 
 fn Client.run_round(edit self, screen: terminal.Screen) {
   @send_outbox()
@@ -158,9 +168,18 @@ fn Client.press(edit self, take inputs: List<Input>) {
 }
 
 fn Client.read_messages(edit self) {
+  if @has_ended() { return }
+  @pass_on_messages() catch e { @failure = e }
+
+  // A server that's ending needn't wait for this terminal.
+  if @has_ended() { @link.abort(:server) }
+}
+
+fn Client.pass_on_messages(edit self) {
   while @seat.goodbye is none and @link.next() is some(event) {
     match event {
       :data(_, bytes) => {
+        @changed_at = @changed_at else Clock.monotonic()
         @inbox.push(bytes)
         while @inbox.next<ToViewer>() is some(message) { @seat.receive(message) }
       }
@@ -197,35 +216,34 @@ fn Client.draw(edit self, size: (Int, Int)) {
   @drawn_at = Clock.monotonic()
 }
 
-// A slow link can block a write for long, and mustn't seem silent meanwhile.
+// A slow link can block a write for long. Meanwhile it mustn't seem silent, nor hold up a goodbye.
 fn Client.write(edit self, output: Str) {
   (_, failure) = tasks.race(() => @read_until_canceled(), () => try_to_write(output))
   if failure is some(cause) { fail cause }
 }
 
 fn Client.read_until_canceled(edit self) {
-  while Stdin.read(1 << 16) is :ok(bytes) {
-    @changed_at = @changed_at else Clock.monotonic()
-    @read_input(bytes, Clock.monotonic())
-    @send_outbox_now()
+  while not tasks.is_canceled() {
+    @send_outbox()
+    (_, read) = tasks.race(() => @wait_for_server(), () => Stdin.read(1 << 16))
+    @read_messages()
+    match read {
+      :ok(bytes) => {
+        @changed_at = @changed_at else Clock.monotonic()
+        @read_input(bytes, Clock.monotonic())
+      }
+      :timed_out | :canceled => {}
+      // The write or the next round says that the terminal has closed.
+      :closed | :failed(_) | :malformed => _ = tasks.sleep(forever)
+    }
   }
+}
 
-  _ = tasks.sleep(forever)  // If the terminal has closed, the write or the next round says so.
+fn Client.wait_for_server(edit self) {
+  if @has_ended() { _ = tasks.sleep(forever) } else { @link.wait() }
 }
 
 fn try_to_write(output: Str) -> io.Error? {
   io.write_stdout(output) catch e { return e }
   none
-}
-
-// A reply that came after this program had exited would be typed at the shell.
-fn Client.absorb_replies(edit self) {
-  loop {
-    times = [@keyboard.reply_due_at(), @link_check.reply_due_at()]
-    due = times.filter_map(time => time).max() else return
-    :ok(bytes) = tasks.limit_waits(due - Clock.monotonic(), () => Stdin.read(1 << 16)) else return
-    for burst in @link_check.sift(bytes, Clock.monotonic()) {
-      _ = @keyboard.read(burst.bytes, burst.at)
-    }
-  }
 }

@@ -7,7 +7,7 @@ const escape: u8 = 0x1b
 const menu_key: u8 = 0x1d
 const interrupt_key: u8 = 0x03
 const paste_start: [u8] = "\u{1b}[200~"
-const paste_end: [u8] = "\u{1b}[201~"
+pub const paste_end: [u8] = "\u{1b}[201~"
 
 // The first `given` bytes were in an earlier piece too, which a silence ended.
 pub data Piece { bytes: List<u8>, given: Size, turn: Int? } where given < bytes.size

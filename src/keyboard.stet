@@ -28,13 +28,13 @@ data Unconfirmed { turn: Int?, first_receipt: Size, asked_at: MonotonicTime }
 
 pub type Keyboard {
   cutter: Cutter,
-  receipts: Receipts,
+  pub readonly receipts: Receipts,
   turn: Int? = none,
   unconfirmed: Unconfirmed? = none,
   has_replied: Bool = false,  // A terminal that has never replied isn't waited for.
-  read_at: MonotonicTime = MonotonicTime.distant_past(),
+  pub readonly read_at: MonotonicTime = MonotonicTime.distant_past(),
 }
-  claim if @unconfirmed is some(waiting) { not @receipts.confirms(waiting.first_receipt) }
+  claim if @unconfirmed is some(waiting) { @receipts.confirmed < waiting.first_receipt }
 
 pub fn Keyboard.new() -> Keyboard { Keyboard { cutter: Cutter.new(), receipts: Receipts.new() } }
 
@@ -85,13 +85,15 @@ fn Keyboard.check_for_reply(edit self, event: tui.Event) {
 
   @receipts.hear(event)
   waiting = @unconfirmed else return
-  if not @receipts.confirms(waiting.first_receipt) { return }
+  if @receipts.confirmed < waiting.first_receipt { return }
   @turn = waiting.turn
   @has_replied = true
   @unconfirmed = none
 }
 
 pub fn Keyboard.is_mid_input(self) -> Bool { @cutter.is_mid_input() }
+
+pub fn Keyboard.is_pasting(self) -> Bool { @cutter.is_pasting() }
 
 // Returns the turn that an unfinished key or paste belongs to, if there is one.
 pub fn Keyboard.unfinished_turn(self) -> Int? {

@@ -1395,6 +1395,45 @@ test "however ptk is ended and my link stalls, nothing that I typed at its scree
   })
 }
 
+test "a paste that never ends doesn't keep me from my shell, but a link that stalls in one does" {
+  with_remotes("", (edit bob, edit ann) => {
+    bob.type_text("{paste_start}k")
+    ann.type_text("{paste_start}k")
+    let_pass(250ms, edit bob, edit ann)
+    ann.is_silent = true
+    ann.type_text("k{paste_end}")
+    _ = run_command("stop s")
+    let_pass(8s, edit bob, edit ann)
+    expect bob.has_shell() and bob.shell_input == ""
+    let_pass(30s, edit bob, edit ann)
+    ann.is_silent = false
+    let_pass(2s, edit bob, edit ann)
+    expect ann.has_shell() and ann.shell_input == ""
+  })
+}
+
+test "my ptk ends if my stalled terminal closes, and doesn't wait for one that never answered" {
+  is_signaled = each(false, true)
+  with_session([:read_to_end], _ => {
+    ann = Remote("ann").link.client
+    bob = attach_as("bob")
+    _ = run_command("stop s")
+    expect bob.wait_for_exit(1s) == 0 and ann.wait_for_exit(1m) is none
+    if is_signaled { ann.signal(:hup) } else { ann.close_input() }
+    expect ann.wait_for_exit(1s) is not none
+  })
+}
+
+test "I have my shell back at once, with no reply left for it, even if earlier ones were lost" {
+  with_remotes("", (edit bob, edit ann) => {
+    wait(2.1s)
+    expect not bob.link.catch_up().is_empty()
+    _ = run_command("stop s")
+    let_pass(250ms, edit bob, edit ann)
+    expect bob.has_shell() and ann.has_shell() and bob.shell_input + ann.shell_input == ""
+  })
+}
+
 const ctrl_c = "\u{3}"
 
 // Runs a scene in which ann has typed these keys and passed, and bob's turn has begun.

@@ -52,6 +52,9 @@ pub type ToViewer =
   | went_idle  // That's why this person's turn has just ended.
   | goodbye(reason: Text)
 
+// The reason in the only goodbye that its viewer has asked for.
+pub const detached_reason = "you left the session, which is still running"
+
 // `top_line` is the number of the screen's top row among all the lines that the program has shown.
 pub data Snapshot { size: ScreenSize, top_line: Size, bytes: List<u8> }
 

@@ -11,9 +11,12 @@ const base = 4
 const row = 1
 const start_column = 0
 
-// `asked` is the number of the last request, and `heard` is the digits since the last start.
-pub type Receipts { pub readonly asked: Size = 0, heard: Size? = none }
-  claim if @heard is some(number) { number <= @asked }
+pub type Receipts {
+  pub readonly asked: Size = 0,      // The number of the last request.
+  pub readonly confirmed: Size = 0,  // The terminal has had the request with this number.
+  heard: Size? = none,               // What the digits since the last start come to.
+}
+  claim @confirmed <= @asked
 
 pub fn Receipts.new() -> Receipts { Receipts {} }
 
@@ -22,7 +25,7 @@ pub fn fit_in(size: (Int, Int)) -> Bool { size.0 > base and size.1 > row }
 
 // Returns what to write to the terminal, which moves its cursor.
 pub fn Receipts.ask(edit self) -> Text {
-  claim @asked == old @asked + 1 and not @confirms(@asked)
+  claim @asked == old @asked + 1 and @confirmed == old @confirmed
 
   @asked += 1
   var request = query(start_column)
@@ -43,10 +46,8 @@ pub fn Receipts.hear(edit self, event: tui.Event) {
 
   // A number that hasn't been asked for can only come of replies that were lost in part.
   @heard = if number <= @asked { number } else { none }
+  @confirmed = max(@confirmed, @heard else 0)
 }
-
-// Whether the terminal has just read back the request with this number, or a later one.
-pub fn Receipts.confirms(self, number: Size) -> Bool { @heard is some(heard) and heard >= number }
 
 test "a request is confirmed by its own last reply and no earlier one, in any window that fits" {
   (columns, rows) = each((5, 2), (80, 24))
@@ -54,11 +55,11 @@ test "a request is confirmed by its own last reply and no earlier one, in any wi
   var parser = tui.InputParser.new(1 << 16)
   for _ in 0..300 { parser.push(pane.push(receipts.ask())) }
   for number in 1..=300 {
-    while not receipts.confirms(number) {
+    while receipts.confirmed < number {
       receipts.hear(parser.next() else panic("a request wasn't confirmed"))
     }
 
-    expect not receipts.confirms(number + 1)
+    expect receipts.confirmed == number
   }
 
   expect parser.next() is none and fit_in((columns, rows))

@@ -98,6 +98,11 @@ pub fn Seat.receive(edit self, take message: ToViewer) {
   }
 }
 
+// Whether the goodbye is one that this person asked for.
+pub fn Seat.has_detached(self) -> Bool {
+  @goodbye is some(reason) and reason.starts_with(protocol.detached_reason)
+}
+
 // Call this on drawing a frame.
 pub fn Seat.note_drawn(edit self) {
   if @rebuff is not none { @rebuff = :drawn }

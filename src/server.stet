@@ -412,7 +412,7 @@ fn Server.handle_message(edit self, id: Int, message: ToServer) {
     (some(name), :withdraw) => @withdraw(name)
     (some(name), :leave) => {
       @withdraw(name)
-      @dismiss(id, "you left the session, which is still running")
+      @dismiss(id, protocol.detached_reason)
     }
     (some(name), :keys(turn, events)) => @type_keys(id, name, turn, events)
     (some(name), :choose(turn, choice)) => @choose(id, name, turn, choice)

@@ -56,3 +56,14 @@ for number, (script, end) in enumerate(itertools.product([QUIET, FLOOD], [attach
         wait_for("her own command", lambda: os.path.exists(f"{folder}.own"), 10)
         assert not os.path.exists("blind") and recorded() in (b"", b"a")
         ann.wait_to_show(f"ptk: {reason}")
+
+with cleaning_up("closed"):
+    ann = RemoteTerminal("host", "closed", "ann", "--", "sh", "-c", QUIET)
+    ann.wait_to_show("\a")
+    time.sleep(1)
+    ann.is_silent = True
+    stop("closed")
+    time.sleep(2)  # By now nothing is reading the terminal, which would keep it open.
+    assert ann.process.poll() is None
+    os.dup2(os.open(os.devnull, os.O_RDONLY), ann.master)
+    ann.process.wait(5)
