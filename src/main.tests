@@ -574,10 +574,38 @@ test "the rest of an arrow isn't typed if a silence sends its front to the menu 
   with_ann_and_bob((ann, _) => {
     press(ann, each(menu, "{menu}l"))
     press(ann, "\u{1b}")
+    wait(each(0s, 3s))
     press(ann, each("[A", "[5~", ""))
     press(ann, "[")
     press(ann, "a")
     expect program_input() == "[a"
+  })
+}
+
+test "keys that arrive together after an Esc that ended pointing or closed the menu are all typed" {
+  (command, pause, keys) = each(("{menu}l", 3s, "[ -d / ] && echo yes\r"), (menu, 10s, "[x] done"))
+  with_pair("--turn 1h", (ann, _) => {
+    press(ann, command)
+    press(ann, "\u{1b}")
+    wait(pause)
+    press(ann, keys)
+    expect program_input() == keys
+  })
+}
+
+test "a line that's typed slowly after such an Esc is kept when it's set aside" {
+  with_pair("--turn 1h", (ann, bob) => {
+    press(ann, "{menu}l\u{1b}")
+    wait(3s)
+    for char in "[ -d x ]".chars {
+      press(ann, "{char}")
+      wait(300ms)
+    }
+
+    type_and_pass(ann, "")
+    type_and_pass(bob, "{menu}s")
+    press(ann, "{menu}b")
+    expect program_input() == "[ -d x ]{clear_line}[ -d x ]"
   })
 }
 
