@@ -111,9 +111,7 @@ fn spells_special_key(sent: [u8]) -> Bool {
     | [0x1b, 0x1b, '[', 'A'..='D']
 }
 
-test "each of xterm's special keys is typed as it came, with any modifiers, and so is Esc before it" {
-  pane = tui.Pane.new(80, 24, 0)
-  front = each("", "\u{1b}", "\u{1b}\u{1b}", "a\u{1b}")
+fn xterm_keys() -> List<Text> {
   var keys: List<Text> = []
   for letter in "ABCDEFHZ".chars { keys.push("\u{1b}[{letter}") }
   for letter in "PQRS".chars { keys.push("\u{1b}O{letter}") }
@@ -127,7 +125,13 @@ test "each of xterm's special keys is typed as it came, with any modifiers, and 
     for letter in "ABCDEFHPQRS".chars { keys.push("\u{1b}[1{suffix}{letter}") }
   }
 
-  for key in keys {
+  keys
+}
+
+test "each of xterm's special keys is typed as it came, with any modifiers, and so is Esc before it" {
+  pane = tui.Pane.new(80, 24, 0)
+  front = each("", "\u{1b}", "\u{1b}\u{1b}", "a\u{1b}")
+  for key in xterm_keys() {
     expect typed_by(front + key, pane).utf8_lossy() == front + key + "\r"
   }
 }
@@ -152,4 +156,54 @@ test "a key that may be the front of a longer one waits longer near a handover" 
   expect keyboard.read_silence(clock, now + (wait else 1h) - 1ms) == []
   expect keyboard.read_silence(clock, now + (wait else 24h)).size
     == if wait is none { 0 } else { 1 }
+}
+
+// These are only sent in some of xterm's modes.
+const other_xterm_keys: List<Text> = [
+  "\u{1b}[1~",
+  "\u{1b}[1;5~",
+  "\u{1b}[4~",
+  "\u{1b}[11~",
+  "\u{1b}[27;2;13~",
+]
+
+// Returns the events for reads that follow a key, with a long silence before and after each.
+fn events_after(key: Str, reads: [Text]) -> List<tui.Event> {
+  var keyboard = Keyboard.new(), inputs = List<Input>()
+  now = Clock.monotonic()
+  _ = keyboard.read(key, now)
+  _ = keyboard.read_silence(:unlimited, now + 3s)
+  for bytes in reads {
+    inputs.append(keyboard.read(bytes, now))
+    inputs.append(keyboard.read_silence(:unlimited, now + 3s))
+  }
+
+  inputs.map(input => input.event)
+}
+
+test "what comes after a silence is ordinary keys, unless it spells the rest of a special key" {
+  set_time_limit(120s)
+  (key, opening) = each(("\u{1b}", "["), ("\u{1b}[", ""), ("\u{1b}O", ""))
+  middle =
+    each("", "0", "1", "5", "9", "20", "99", "1;", "1;5", "3;5", "1;99", "1;2;3", "[", "<", "?")
+  special_keys = xterm_keys() + other_xterm_keys
+  for last in u8(' ')..='~' {
+    typed = "{opening}{middle}{Char(last)}"
+    sent = key + typed
+
+    // Some keys have a form with O too, and the terminal's reply isn't typing either.
+    is_other_form = key.ends_with("O") and last != '~' and special_keys.has("\u{1b}[{typed}")
+    if special_keys.has(sent) or is_other_form or sent == "\u{1b}[3;5R" { continue }
+    expected = typed.char_list().map(char => tui.Event.key(:char(char), :plain))
+    expect events_after(key, [typed]) == expected
+    expect events_after(key, typed.char_list().map(char => "{char}")) == expected
+  }
+}
+
+test "the rest of each of xterm's special keys is known as that, after its Esc or its Esc [" {
+  for key in (xterm_keys() + other_xterm_keys).filter(key => key.starts_with("\u{1b}[")) {
+    for cut in 1..=2 {
+      expect events_after(key[..cut], [key[cut..]]) == [:unknown(key.bytes[cut..])]
+    }
+  }
 }
