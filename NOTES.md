@@ -50,6 +50,8 @@ Rules 11, 12, 14 and 19 each have a known limit:
   Alt-[ and Alt-O are sent after 1 s, but in a turn's last 15 s and in overtime they wait for the
   next key, and hold up the handover as a paste does. So do `Esc [ [` and `Esc O` with digits. Any
   other part of a key always waits for the rest.
+- If [ and a digit from 1 to 9 arrive together after an Esc that has been sent, they wait as Alt-[
+  does, in case they're the rest of a special key.
 - If the rest of a key comes after a silence has ended its front, and after the turn has ended, it's
   discarded, and the program has had just that Esc or Alt key. A paste that's cut there is still
   whole or discarded, but the Esc or Alt key has gone ahead of it.
@@ -75,7 +77,8 @@ Rules 11, 12, 14 and 19 each have a known limit:
 - Of keys that arrive together at the guard, those ahead of a Ctrl-C are refused, and the rest go
   through. Ctrl-C is still refused while the log can't be written, by rule 6, and in the menu or while
   pointing it types nothing.
-- If the guard refuses the front of a key that a silence has cut, its rest is refused too, by rule 3.
+- If the guard refuses the front of one of xterm's special keys that a silence has cut, its rest is
+  refused too, by rule 3.
 - The Ctrl-E and Ctrl-U that set a line aside, and a line that's brought back, put off a handover as
   any typing inside a line does. Continuing a line doesn't.
 - A line that had a hidden part stays unfit to keep until it closes, even if that part is erased or

@@ -14,7 +14,7 @@ import ./receipts { Receipts }
 
 // `turn` is none if this person didn't hold the keyboard. An `unknown` event is typed as its bytes,
 // which may be a special key that has no name here, or ordinary keys that came right behind Esc.
-// If it doesn't begin with Esc, it's the rest of the input before it, which a silence ended.
+// If it doesn't begin with Esc, it's the rest of a special key whose front a silence ended.
 pub data Input { event: tui.Event, turn: Int? }
 
 // Whether it's a key or a paste, and not a report from the terminal.
@@ -134,12 +134,13 @@ fn Keyboard.read_byte(edit self, byte: u8, edit inputs: List<Input>) {
 // What the bytes that are being held would be, if no more came.
 type Front =
   | escape
-  | typing     // It's Alt-[, Alt-O, or Esc and some keys.
+  | typing     // It's Alt-[, Alt-O, or some keys that follow Esc and could spell a special key.
   | late_keys  // They came after a silence that ended Esc, Alt-[ or Alt-O.
   | fragment   // It's nothing that anybody types.
 
 fn Keyboard.front(self) -> Front? {
   if not @cutter.is_mid_input() or @cutter.is_pasting() { return none }
+  if @cutter.given == 1 and @cutter.front is [0x1b, '[', '1'..='9', ..] { return :typing }
   if @cutter.given > 0 { return :late_keys }
   match cutter.without_alt(@cutter.front) {
     [0x1b] => :escape
@@ -215,12 +216,36 @@ fn events_of(piece: Piece) -> List<tui.Event> {
   } else if piece.given > 0 and piece.bytes.size > 2 {
     // The terminal's reply is still a reply if a silence has ended its front.
     whole = keys_of(piece.bytes)
-    events.append(if whole is [:answer(..)] { whole } else { [:unknown(rest)] })
+    events.append(
+      if whole is [:answer(..)] {
+        whole
+      } else if is_xterm_key(piece.bytes) {
+        [:unknown(rest)]
+      } else {
+        keys_of(rest)
+      }
+    )
   } else {
     events.append(keys_of(cutter.without_alt(rest)))
   }
 
   events
+}
+
+// Whether xterm sends these bytes for a special key, in any of its modes. Modifiers are 2 to 16.
+fn is_xterm_key(bytes: [u8]) -> Bool {
+  [0x1b, '[' | 'O', .., last] = bytes else return false
+  middle = bytes[2..bytes.size - 1]
+  if middle.is_empty() {
+    return (if bytes[1] == '[' { "ABCDEFHZ" } else { "ABCDEFHPQRS" }).has(last)
+  }
+
+  match middle.split(';').map(digits => digits.parse_digits(10) else 0) {
+    [1, 2..=16] if last != '~' => "ABCDEFHPQRS".has(last)
+    [1..=8 | 11..=34] | [1..=8 | 11..=34, 2..=16] | [27, 2..=16, _] =>
+      bytes[1] == '[' and last == '~'
+    else => false
+  }
 }
 
 // Whether these bytes are likelier to be Esc and some typing, as in vim, than the special key or

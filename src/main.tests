@@ -582,6 +582,14 @@ test "the rest of an arrow isn't typed if a silence sends its front to the menu 
   })
 }
 
+test "nor is it if a short silence cuts it again, though [ and digits are typed after a long one" {
+  with_ann_and_bob((ann, _) => {
+    for keys in ["{menu}l\u{1b}", "[1;", "5A", "{menu}l\u{1b}", "[1"] { press(ann, keys) }
+    wait(1s)
+    expect program_input() == "[1"
+  })
+}
+
 test "keys that arrive together after an Esc that ended pointing or closed the menu are all typed" {
   (command, pause, keys) = each(("{menu}l", 3s, "[ -d / ] && echo yes\r"), (menu, 10s, "[x] done"))
   with_pair("--turn 1h", (ann, _) => {
