@@ -1002,6 +1002,53 @@ test "a pointer stops at the first line and the last, and Enter lights it howeve
   })
 }
 
+// Returns the text of the line that a screen shows a pointer on.
+fn marked_text(screen: Str) -> Text? {
+  screen.lines()
+    .first_where(line => line.contains("  < "))
+    .map(line => Text(line.cut_text("  < ").0))
+}
+
+// Draws a page of lines from the top of the screen, as less does whenever its size changes.
+fn page_of(rows: Int) -> List<ScriptStep> {
+  [:stdout("\u{1b}[H\u{1b}[2J"), numbered_lines(1001, 1000 + rows)]
+}
+
+test "in a full-screen program, a change of height clears a pointer for everyone" {
+  rows = each(16, 6)
+  start: List<ScriptStep> = [:sleep(300ms), numbered_lines(0, 100), :stdout("\u{1b}[?1049h")]
+  with_session(start + page_of(22) + [:sleep(1s)] + page_of(rows) + [:read_to_end], _ => {
+    ann = attach_as("ann")
+    bob = attach_as("bob")
+    press(bob, "{menu}l" + "k".repeat(12) + "\r")
+    expect marked_text(screen_of(ann)) == "line 1010"
+    cat = Probe("cat", 80, rows)
+    wait(1s)
+    expect marked_text(screen_of(ann)) is none and marked_text(screen_of(bob)) is none
+    _ = take cat
+    wait(200ms)
+    expect marked_text(screen_of(ann)) is none and marked_text(screen_of(bob)) is none
+  })
+}
+
+test "if the width changes while I'm pointing, my pointer is cleared, and my keys still type nothing" {
+  (keys, marked) = each(("\r", none), ("x\u{1b}", none), ("kk\r", "line 99"))
+  wide: ScriptStep = :stdout("{"w".repeat(70)}\r\n".repeat(50))
+  with_session([:sleep(300ms), wide, numbered_lines(0, 100), :read_to_end], _ => {
+    ann = attach_as("ann")
+    bob = attach_as("bob")
+    press(bob, "{menu}r{menu}lkkkk")
+    expect marked_text(screen_of(ann)) == "line 96"
+    _cat = Probe("cat", 60, 22)
+    wait(200ms)
+    expect marked_text(screen_of(ann)) is none and marked_text(screen_of(bob)) is none
+    expect screen_of(bob).contains("line 99") and screen_of(bob).contains("changed size")
+    press(bob, keys)
+    expect marked_text(screen_of(ann)) == marked and marked_text(screen_of(bob)) == marked
+    expect program_input() == ""
+  })
+}
+
 test "a stopped program gets 10 seconds, and whoever stopped it is told just when it's killed" {
   needs = each(100ms, 2.5s, 6s, 9.8s, 10.3s, 1h)
   is_by_command = each(true, false)
