@@ -1049,6 +1049,53 @@ test "if the width changes while I'm pointing, my pointer is cleared, and my key
   })
 }
 
+type Showing = shell | full_screen | redrawn_in_place
+
+// The program has its lines on the screen by 1s, and may draw them again at 2.5s, 3.5s and so on.
+fn script_showing(showing: Showing, heights: [Int]) -> List<ScriptStep> {
+  wide: ScriptStep = :stdout("{"w".repeat(70)}\r\n".repeat(30))
+  var steps: List<ScriptStep> = [:sleep(300ms), wide, numbered_lines(0, 30)]
+  if showing is :full_screen { steps.push(:stdout("\u{1b}[?1049h")) }
+  if showing is not :shell {
+    steps.extend(page_of(22) + [:sleep(2.2s)])
+    for rows in heights { steps.extend(page_of(rows) + [:sleep(1s)]) }
+  }
+
+  steps + [:read_to_end]
+}
+
+test "however the size changes, every screen marks the text that I pointed at, or none marks any" {
+  set_time_limit(120s)
+  showing = each(Showing.all)
+  var rng = random.new(each(0..8))
+  sizes = List.filled_by(4, _ => ([80, 80, 80, 60][rng.below(4)], 8 + rng.below(15)))
+  with_session(script_showing(showing, sizes.map(size => size.1)), _ => {
+    started_at = Clock.monotonic()
+    ann = attach_as("ann")
+    bob = attach_as("bob")
+    var cat = Probe("cat"), is_pointing = true, has_rewrapped = false
+    press(bob, "{menu}l" + "k".repeat(1 + rng.below(20)))
+    text = marked_text(screen_of(ann)) else panic("bob is pointing")
+    for step, (columns, rows) in sizes {
+      wait(started_at + 2.2s + step * 1s - Clock.monotonic())
+      cat.say(:resize(ScreenSize { columns, rows }))
+      has_rewrapped = has_rewrapped or columns != 80
+      wait(400ms)
+      if is_pointing and rng.below(3) == 0 {
+        press(bob, "\r")
+        is_pointing = false
+      }
+
+      // A line that has scrolled off the top is only in the view of somebody who's pointing.
+      (own, other) = (marked_text(screen_of(bob)), marked_text(screen_of(ann)))
+      is_above = screen_of(ann).contains("pointing above")
+      expect own is none or own == text
+      expect if is_above { (own == text) == is_pointing } else { other == own }
+      if showing is :shell and not has_rewrapped { expect other == text or is_above }
+    }
+  })
+}
+
 test "a stopped program gets 10 seconds, and whoever stopped it is told just when it's killed" {
   needs = each(100ms, 2.5s, 6s, 9.8s, 10.3s, 1h)
   is_by_command = each(true, false)
