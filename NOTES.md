@@ -31,6 +31,7 @@
 18. Ctrl-] s types only into a line whose text is known.
 19. What I type at a stalled screen never reaches my own shell, if my terminal has answered before and
     I haven't detached.
+20. A change of size never moves a pointer to other text.
 
 Rules 11, 12, 14 and 19 each have a known limit:
 
@@ -60,7 +61,12 @@ Rules 11, 12, 14 and 19 each have a known limit:
   on unchanged, and rxvt's Alt with an arrow is Esc and that arrow. Ctrl-] opens the menu even right
   behind Esc, and Ctrl-C is a key of its own there too.
 - The shared screen is as large as the smallest viewer has room for, from 20 by 5 to 1,000 by 1,000,
-  with 2,000 lines of scrollback. A change of width clears the pointers.
+  with 2,000 lines of scrollback.
+- A change of width clears the pointers, and so does any change of size on the alternate screen. After
+  a change of height on the main screen, a pointer only shows while its line has the text that it had
+  then, since a program such as `less -X` draws its lines in other places.
+- If my pointer is cleared while I'm pointing, I'm told, and my keys still type nothing. An arrow
+  starts again from the cursor, and Enter leaves nothing lit.
 - The program sees an xterm-256color. It gets no mouse events, and a paste loses its control
   characters, apart from tabs and line breaks. Typed bytes that aren't UTF-8 are dropped, and so are
   the control characters U+0080 to U+009F.

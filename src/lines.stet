@@ -46,7 +46,7 @@ data Line { owner: Text, text: Text?, was_hidden: Bool = false }
 
 pub type Lines {
   has_guard: Bool,
-  screen: ScreenWatch,
+  pub readonly screen: ScreenWatch,
   open: Line? = none,
   pub readonly kept: Map<Text, Text> = Map(),  // This has the text of each owner's kept line.
 }

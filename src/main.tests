@@ -13,6 +13,7 @@ import ./journal
 import ./keyboard { Input, Keyboard }
 import ./protocol { Inbox, Refusal, ScreenSize, Status, ToViewer }
 import ./seat { Seat }
+import ./spot { Spot }
 
 with scenarios
 
@@ -39,6 +40,7 @@ type Probe {
   inbox: Inbox,
   pane: tui.Pane,
   snapshots: Int = 0,
+  last_snapshot: protocol.Snapshot? = none,
   status: Status = Status {},
   refusals: List<Refusal> = [],
   goodbye: Text? = none,
@@ -67,6 +69,7 @@ fn Probe.listen(edit self) {
         @pane = tui.Pane.new(snapshot.size.columns, snapshot.size.rows, 0)
         _ = @pane.push(snapshot.bytes)
         @snapshots += 1
+        @last_snapshot = snapshot
       }
       :output(output) => _ = @pane.push(output)
       :status(status) => @status = status
@@ -1032,7 +1035,7 @@ test "in a full-screen program, a change of height clears a pointer for everyone
 }
 
 test "if the width changes while I'm pointing, my pointer is cleared, and my keys still type nothing" {
-  (keys, marked) = each(("\r", none), ("x\u{1b}", none), ("kk\r", "line 99"))
+  (keys, marked) = each(("\r", none), ("x\u{1b}", none), ("kk\r", "line 98"))
   wide: ScriptStep = :stdout("{"w".repeat(70)}\r\n".repeat(50))
   with_session([:sleep(300ms), wide, numbered_lines(0, 100), :read_to_end], _ => {
     ann = attach_as("ann")
@@ -1046,6 +1049,36 @@ test "if the width changes while I'm pointing, my pointer is cleared, and my key
     press(bob, keys)
     expect marked_text(screen_of(ann)) == marked and marked_text(screen_of(bob)) == marked
     expect program_input() == ""
+  })
+}
+
+test "on the main screen, a change of height leaves a pointer on a line that has grown meanwhile" {
+  keys = each("", "\r")
+  steps: List<ScriptStep> = [numbered_lines(0, 30), :stdout("$ l"), :sleep(1s), :stdout("s")]
+  with_session(steps + [:read_to_end], _ => {
+    ann = attach_as("ann")
+    bob = attach_as("bob")
+    press(bob, "{menu}l{keys}")
+    wait(1s)
+    _cat = Probe("cat", 80, 10)
+    wait(200ms)
+    expect marked_text(screen_of(ann)) == "$ ls" and marked_text(screen_of(bob)) == "$ ls"
+  })
+}
+
+test "a pointer that's on its way to the server as the width changes is never shown" {
+  with_session([numbered_lines(0, 30), :read_to_end], _ => {
+    ann = attach_as("ann")
+    var bob = Probe("bob"), seat = Seat.new("bob")
+    bob.listen()
+    seat.receive(:snapshot(bob.last_snapshot else panic("he has attached")))
+    var reader = Keyboard.new()
+    for input in take reader.read("{menu}lk\r", Clock.monotonic()) { seat.press(input) }
+    is_resized = each(false, true)
+    if is_resized { bob.say(:resize(ScreenSize { columns: 60, rows: 22 })) }
+    for message in seat.take_outbox() { bob.say(message) }
+    wait(200ms)
+    expect marked_text(screen_of(ann)) == if is_resized { none } else { "line 29" }
   })
 }
 
@@ -1415,7 +1448,8 @@ test "a watcher's silent link isn't a drop, and doesn't count against their next
 test "somebody whose link is silent neither limits the screen nor points, until it's back" {
   with_session([:read_to_end], _ => {
     var ann = member("ann"), bob = Probe("bob", 40, 10)
-    for message in [ToServer.alive, :request, :point(0)] { bob.say(message) }
+    first_line = Spot { line: 0, text: "", resizes: 0 }
+    for message in [ToServer.alive, :request, :point(first_line)] { bob.say(message) }
     wait(13s)
     ann.listen()
     expect ann.pane.columns == 80 and ann.status.pointers == [] and ann.status.away == ["bob"]

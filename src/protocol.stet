@@ -5,6 +5,7 @@ import streams
 import system
 import unicode
 import extra/tui
+import ./spot { Resizes, Spot }
 
 // Both sides keep the same number, so that their copies of the screen stay alike.
 pub const scrollback_lines = 2000
@@ -38,7 +39,7 @@ pub type ToServer =
   | keys(turn: Int, events: List<tui.Event>)  // An event is a whole key or a whole paste.
   | choose(turn: Int, choice: Choice)
   | mid_input(turn: Int, is_mid_input: Bool)
-  | point(line: Size?)
+  | point(Spot?)
   | stop
 
 // What the holder can do about a half-typed line.
@@ -56,7 +57,7 @@ pub type ToViewer =
 pub const detached_reason = "you left the session, which is still running"
 
 // `top_line` is the number of the screen's top row among all the lines that the program has shown.
-pub data Snapshot { size: ScreenSize, top_line: Size, bytes: List<u8> }
+pub data Snapshot { size: ScreenSize, resizes: Resizes, top_line: Size, bytes: List<u8> }
 
 pub data Status {
   turn: TurnStatus? = none,
@@ -74,8 +75,8 @@ pub data Status {
 
 pub type Fate = kept | not_kept
 
-// Lines are numbered as a Snapshot's `top_line` is.
-pub data Pointer { name: Text, line: Size }
+// Each viewer only shows it while its spot is in place.
+pub data Pointer { name: Text, spot: Spot }
 
 // `idle_countdown` is the seconds that an idle holder has left, from halfway on.
 pub data TurnStatus { number: Int, holder: Text, clock: TurnClock, idle_countdown: Int? = none }

@@ -5,6 +5,7 @@ import ./keyboard { Input }
 import ./protocol {
   Choice, Fate, Name, Pointer, Refusal, ScreenSize, Status, ToServer, ToViewer, TurnClock,
 }
+import ./spot { Resizes, Spot }
 
 part seat_drawing, seat_pointing
 
@@ -25,6 +26,7 @@ pub type Seat {
   name: Name,
   pane: tui.Pane = tui.Pane.new(1, 1, 0),
   first_line: Int = 0,  // The server's number for the line that this pane numbers 0.
+  resizes: Resizes = Resizes {},
   status: Status = Status {},
   mode: Mode = :normal,
   notice: Notice? = none,
@@ -71,6 +73,8 @@ pub fn Seat.receive(edit self, take message: ToViewer) {
 
   match take message {
     :snapshot(snapshot) => {
+      @refresh_pointing()
+      @resizes = snapshot.resizes
       @pane = tui.Pane.new(snapshot.size.columns, snapshot.size.rows, protocol.scrollback_lines)
       _ = @pane.push(snapshot.bytes)
       @first_line = snapshot.top_line - @pane.lines_scrolled
@@ -182,7 +186,7 @@ pub fn Seat.press(edit self, take input: Input) {
   @clear_notices()
   match @mode {
     :normal => if is_menu_key(event) { @mode = :menu } else { @send_keys(input) }
-    :pointing(pointing) => @move_pointer(pointing.line, event)
+    :pointing(_) => @move_pointer(event)
     :menu => {
       @mode = :normal
       if is_menu_key(event) { @send_keys(input) } else { @choose(input) }

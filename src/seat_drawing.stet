@@ -127,6 +127,8 @@ fn Seat.is_hint_hidden(self) -> Bool {
 fn Seat.hint(self) -> Text {
   match @mode {
     :menu => "r request  p pass  l point  w watch  d detach  c continue  s set aside  b back"
+    :pointing(_) if @pointed_line() is none =>
+      "The screen changed size, so your pointer went out. Arrows point, Esc leaves."
     :pointing(_) => "Arrows move, Tab finds others' lines, Enter leaves it lit, Esc clears."
     :normal if @is_guarded() and @rebuff is none => "Choose first: {@guard_choices()}"
     :normal if @is_guarded() => "Keys refused: {@guard_choices()}"

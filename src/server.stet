@@ -15,6 +15,7 @@ import ./protocol {
   Choice, Fate, Inbox, Name, Refusal, ScreenSize, Snapshot, Status, ToServer, ToViewer,
 }
 import ./rotation { Rotation, Timing }
+import ./spot { Resizes, Spot }
 
 part server_choices, server_links, server_turns
 
@@ -50,12 +51,13 @@ data Person { name: Name, room: ScreenSize }
 // A pointer goes out after this long, since the text under it may have been drawn over.
 const pointer_time = 1m
 
-data Mark { line: Size, until: MonotonicTime }
+data Mark { spot: Spot, until: MonotonicTime }
 
 type Server {
   peers: Conns<Peer>,
   terminal: net.ConnId,
   pane: tui.Pane,
+  resizes: Resizes = Resizes {},
   rotation: Rotation,
   lines: Lines,
   journal: Journal,
@@ -418,8 +420,8 @@ fn Server.handle_message(edit self, id: Int, message: ToServer) {
     (some(name), :choose(turn, choice)) => @choose(id, name, turn, choice)
     (some(name), :mid_input(turn, is_mid_input)) =>
       @rotation.note_mid_input(name, turn, is_mid_input and @lines.guarded_owner(name) is none)
-    (some(name), :point(some(line))) => @marks[name] = Mark {
-      line,
+    (some(name), :point(some(pointed))) => @marks[name] = Mark {
+      spot: pointed,
       until: Clock.monotonic() + pointer_time,
     }
     (some(name), :point(none)) => _ = @marks.swap_remove(name)
@@ -497,7 +499,12 @@ fn Server.fit_screen(edit self) {
   rows = rooms.map(room => room.rows).min() else return
   if columns == @pane.columns and rows == @pane.rows { return }
 
-  if columns != @pane.columns { @marks.clear() }  // Lines are wrapped again, and so renumbered.
+  for _, edit mark in @marks {
+    mark.spot.refresh(@resizes, spot.text_of(@pane, mark.spot.line))
+  }
+
+  // A new width wraps the lines again, and the alternate screen's are only numbered by their rows.
+  @resizes.add(renumbers: columns != @pane.columns or @lines.screen.is_alternate)
   @pane.resize(columns, rows)
   _ = Exec.resize(@terminal, rows, columns)  // It only fails once the terminal has closed.
   @broadcast(@snapshot())
@@ -506,6 +513,7 @@ fn Server.fit_screen(edit self) {
 fn Server.snapshot(self) -> ToViewer {
   :snapshot(Snapshot {
     size: ScreenSize { columns: @pane.columns, rows: @pane.rows },
+    resizes: @resizes,
     top_line: @pane.lines_scrolled,
     bytes: @pane.snapshot(protocol.scrollback_lines),
   })

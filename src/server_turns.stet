@@ -206,7 +206,7 @@ fn Server.publish_status(edit self) {
     is_guarded: @rotation.turn is some(turn) and @lines.guarded_owner(turn.holder) is not none,
     is_line_unknown: @lines.is_unknown(),
     set_aside: if @rotation.turn is some(turn) { @fates.get(turn.holder) } else { none },
-    pointers: @marks.map((name, mark) => protocol.Pointer { name, line: mark.line }),
+    pointers: @marks.map((name, mark) => protocol.Pointer { name, spot: mark.spot }),
     has_idle_limit: @rotation.timing.idle is not none,
   }
 
