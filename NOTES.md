@@ -100,8 +100,9 @@ Rules 11, 12, 14 and 19 each have a known limit:
   it stops reading and its terminal fills up, Ctrl-C waits too, as on any terminal.
 - Keys count for a turn only once the typist's terminal has confirmed showing it, which any window
   of 5 by 2 or more can do, whatever size it's said to have. A terminal that's said to be smaller,
-  or has never answered such a query, isn't waited for. On one of those, a [ that's the next key after
-  Esc counts for that Esc's turn, and the rest of an F1 to F4 that's cut after its Esc is typing.
+  or has never answered such a query, isn't waited for. On one of those, a [ that's the next key
+  after Esc counts for that Esc's turn.
+- The rest of an F1 to F4 that a silence cuts after its Esc is typing, since it begins with O.
 - Passing keeps you in the rotation, and is refused if no connected person is waiting.
 - Somebody who's away ends nobody's turn, but still gets their own if it comes up. Detaching on
   purpose has no grace period.
@@ -128,7 +129,7 @@ Rules 11, 12, 14 and 19 each have a known limit:
 - On detaching, `ptk` waits up to 5 s for a reply that's owed, so that the shell doesn't get it.
 - When it's ended from elsewhere, or loses its server, `ptk` leaves the session's screen and asks the
   terminal to confirm that, once a second. It discards all keys until then, even Ctrl-C, and waits up
-  to 5 s more for replies that are owed. A window under 5 by 2 has to be enlarged first.
+  to 5 s for each reply that's still owed. A window under 5 by 2 has to be enlarged first.
 - A name is one word of up to 20 characters, and is compared exactly. Attaching under a name that's
   in use takes over from the older connection.
 - While the log can't be written, keys are refused and the typist is told. Other entries wait.

@@ -26,7 +26,12 @@ fn Client.discard_typing(edit self) {
     tasks.limit_waits(asking_time, () => @read_until_confirmed(first_receipt))
   }
 
-  tasks.limit_waits(lingering_time, () => @read_until_confirmed(@keyboard.receipts.asked))
+  // The later requests' replies would be typed at the shell too, but the last may have been lost.
+  while @keyboard.receipts.confirmed < @keyboard.receipts.asked {
+    next = @keyboard.receipts.confirmed + 1
+    tasks.limit_waits(lingering_time, () => @read_until_confirmed(next))
+    if @keyboard.receipts.confirmed < next { return }
+  }
 }
 
 // A receipt can't come until a paste has ended. One whose closing mark never comes is given up on,

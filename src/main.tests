@@ -1588,6 +1588,21 @@ test "my ptk ends if my stalled terminal closes, and doesn't wait for one that n
   })
 }
 
+test "no reply is left for my shell if my link is slow to carry a long stall's questions" {
+  with_session([:read_to_end], _ => {
+    var ann = Remote("ann")
+    _ = run_command("stop s")
+    wait(1m)
+    for _ in 0..120 {
+      ann.type_text(ann.link.catch_up(max_bytes: 50))
+      ann.deliver_next()
+      wait(250ms)
+    }
+
+    expect ann.has_shell() and ann.shell_input == ""
+  })
+}
+
 test "I have my shell back at once, with no reply left for it, even if earlier ones were lost" {
   with_remotes("", (edit bob, edit ann) => {
     wait(2.1s)
