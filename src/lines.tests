@@ -17,7 +17,7 @@ fn line_after(typed: Str) -> Line? {
 
 fn pasted(text: Str) -> Text { "\u{1b}[200~{text}\u{1b}[201~" }
 
-test "these leave no line open" {
+test "no line is open once it's ended or erased, or after keys that don't open one" {
   expect line_after(each("ls\r", "ls\n", "ls\u{3}", "ls\t\r", "\u{4}\u{c}\u{1a}")) is none
   expect line_after(each("é日\u{7f}\u{7f}", "ls\u{15}", "\u{7f}", "\u{15}", pasted(""))) is none
 }
@@ -32,7 +32,7 @@ test "a line's text is known through characters, pastes of those, Backspace and 
   expect line_after(typed) == Line { owner: "ann", text }
 }
 
-test "anything else leaves a line open and unknown, even after Ctrl-U" {
+test "a special key, a Tab or a pasted line break leaves a line unknown, even after Ctrl-U" {
   typed = each("\u{1b}[A", "ls\t", "\u{1b}b", "ls\u{c}", "ls\u{1b}\r", pasted("ls\r"), pasted("\t"))
   expect line_after(typed + each("", "\u{15}", "a\u{7f}")) == Line { owner: "ann", text: none }
 }

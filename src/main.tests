@@ -372,11 +372,17 @@ test "the log numbers each turn and its keys" {
   })
 }
 
+// Does what a program does at a password prompt, and after it.
+fn set_echo(is_on: Bool) {
+  var modes = exec.TerminalModes {}
+  modes.set([:echo], is_on)
+  Exec.terminal = modes
+}
+
 test "a password is typed, but not logged" {
   with_session([:read_to_end], _ => {
-    var ann = member("ann"), modes = exec.TerminalModes {}
-    modes.set([:echo], false)
-    Exec.terminal = modes
+    var ann = member("ann")
+    set_echo(false)
     ann.type_in(1, "hunter2")
     expect program_input() == "hunter2" and logged().last() == "typed_hidden ann"
   })
@@ -503,6 +509,12 @@ fn with_pair(options: Str, scene: fn(HostProcess, HostProcess)) {
   })
 }
 
+// Presses the keys that a terminal sends as these bytes, as somebody who doesn't hold the keyboard.
+fn Seat.type_in(edit self, keys: Str) {
+  var reader = Keyboard.new()
+  for input in take reader.read(keys, Clock.monotonic()) { @press(input) }
+}
+
 test "whatever else I'm told, I'm warned of a half-typed line for as long as I could add to it" {
   refusal = each(Refusal.all)
   keys = each("", menu, "{menu}l", "{menu}l\r")
@@ -513,8 +525,7 @@ test "whatever else I'm told, I'm warned of a half-typed line for as long as I c
     open_line_by: "ann",
   }))
 
-  var reader = Keyboard.new()
-  for input in take reader.read(keys, Clock.monotonic()) { seat.press(input) }
+  seat.type_in(keys)
   expect seat.frame((80, 24)).text().contains("ann may have left a line half typed")
   seat.receive(:refused(refusal))
   expect seat.frame((80, 24)).text().contains("ann may have left a line half typed")
@@ -585,7 +596,7 @@ test "the rest of an arrow isn't typed if a silence sends its front to the menu 
   })
 }
 
-test "nor is it if a short silence cuts it again, though [ and digits are typed after a long one" {
+test "the rest of an arrow that ended pointing isn't typed if it's cut again, but [1 alone is" {
   with_ann_and_bob((ann, _) => {
     for keys in ["{menu}l\u{1b}", "[1;", "5A", "{menu}l\u{1b}", "[1"] { press(ann, keys) }
     wait(1s)
@@ -604,7 +615,7 @@ test "keys that arrive together after an Esc that ended pointing or closed the m
   })
 }
 
-test "a line that's typed slowly after such an Esc is kept when it's set aside" {
+test "a line that's typed slowly after an Esc that ended pointing is kept when it's set aside" {
   with_pair("--turn 1h", (ann, bob) => {
     press(ann, "{menu}l\u{1b}")
     wait(3s)
@@ -672,11 +683,7 @@ fn each_cut_input() -> (List<u8>, Int) {
 
 // Runs a scene that begins 100ms before ann's turn is cut off, with bob waiting.
 fn just_before_cutoff(scene: fn(HostProcess, HostProcess)) {
-  with_options("--turn 1s --overtime 0s", [:stdout("\u{1b}[?2004h"), :read_to_end], _ => {
-    ann = attach_as("ann")
-    bob = attach_as("bob")
-    press(ann, "{menu}r")
-    press(bob, "{menu}r")
+  with_pair("--turn 1s --overtime 0s", (ann, bob) => {
     wait(500ms)
     scene(ann, bob)
   })
@@ -1072,8 +1079,7 @@ test "a pointer that's on its way to the server as the width changes is never sh
     var bob = Probe("bob"), seat = Seat.new("bob")
     bob.listen()
     seat.receive(:snapshot(bob.last_snapshot else panic("he has attached")))
-    var reader = Keyboard.new()
-    for input in take reader.read("{menu}lk\r", Clock.monotonic()) { seat.press(input) }
+    seat.type_in("{menu}lk\r")
     is_resized = each(false, true)
     if is_resized { bob.say(:resize(ScreenSize { columns: 60, rows: 22 })) }
     for message in seat.take_outbox() { bob.say(message) }
@@ -1195,12 +1201,12 @@ fn Remote.has_shell(self) -> Bool { @link.client.exit_code() is not none }
 
 fn Remote.screen(self) -> Text { @link.pane.frame(0).text() }
 
-// Lets time pass, while two people's links carry what they can.
-fn let_pass(time: Duration, edit first: Remote, edit second: Remote) {
-  for _ in 0..time.ms() / 250 {
+// Lets time pass, while two people's links carry what they can after each `step`.
+fn let_pass(time: Duration, edit first: Remote, edit second: Remote, step: Duration = 250ms) {
+  for _ in 0..time.ms() / step.ms() {
     first.carry()
     second.carry()
-    wait(250ms)
+    wait(step)
   }
 }
 
@@ -1491,7 +1497,7 @@ test "what I type at a stalled screen doesn't reach my shell when I attach from 
   })
 }
 
-test "nor does it when the session is stopped, which my stalled link doesn't hold up" {
+test "what I type at a stalled screen doesn't reach my shell, or delay `ptk stop`" {
   with_remotes("--turn 1h", (edit bob, edit ann) => {
     bob.is_silent = true
     bob.type_text("touch blind\r")
@@ -1927,11 +1933,9 @@ test "my kept line isn't lost if bringing it back can't be logged, or comes too 
 
 test "half a password is guarded, but never kept" {
   with_ann_and_bob((ann, bob) => {
-    var modes = exec.TerminalModes {}
-    modes.set([:echo], false)
-    Exec.terminal = modes
+    set_echo(false)
     type_and_pass(ann, "hunt")
-    Exec.terminal = exec.TerminalModes {}
+    set_echo(true)
     type_and_pass(bob, "x" + each("{menu}s", ctrl_c))
     before = program_input()
     expect screen_of(ann).contains("wasn't kept")
@@ -2030,7 +2034,8 @@ table Typing  | event: tui.Event         | sent: Str {
   up          | :key(:up, :plain)        | "\u{1b}[A"
 }
 
-// The ticket's rules about lines, as plainly as they can be put.
+// README.md's rules about half-typed lines, as plainly as they can be put. It shares no code with
+// the server, so that one slip can't change both.
 data LineModel {
   owner: Text? = none,
   typed: List<Typing> = [],  // This is all that the open line has had.
@@ -2187,9 +2192,7 @@ test "the server treats lines as a plain model does" {
         }
         :toggle_echo => {
           model.is_hiding = not model.is_hiding
-          var modes = exec.TerminalModes {}
-          modes.set([:echo], not model.is_hiding)
-          Exec.terminal = modes
+          set_echo(not model.is_hiding)
         }
       }
     }
@@ -2256,7 +2259,7 @@ test "typing and pointing each start the idle count again" {
   })
 }
 
-test "so does a key that does nothing, or that can't be logged" {
+test "a key that does nothing, or that can't be logged, starts the idle count again" {
   (lead_in, key) = each(("", menu), (menu, "z"), ("{menu}l", "z"), ("", pasted("")), ("", "a"))
   with_pair(idle_options, (ann, _) => {
     press(ann, lead_in)
@@ -2413,8 +2416,7 @@ test "whatever else I'm told, the idle countdown is within 80 columns" {
     set_aside: :kept,
   }))
 
-  var reader = Keyboard.new()
-  for input in take reader.read(keys, Clock.monotonic()) { seat.press(input) }
+  seat.type_in(keys)
   expect seat.frame((80, 24)).text().contains("idle: 1800s left")
   seat.receive(:refused(each(:guarded, :no_guard)))
   expect seat.frame((80, 24)).text().contains("idle: 1800s left")
@@ -2432,15 +2434,6 @@ test "the idle countdown leaves room for whose line is guarded, and for word of 
   })
 }
 
-// Lets time pass as `let_pass` does, but with links that take no more than 10ms longer to answer.
-fn let_pass_finely(time: Duration, edit first: Remote, edit second: Remote) {
-  for _ in 0..time.ms() / 10 {
-    first.carry()
-    second.carry()
-    wait(10ms)
-  }
-}
-
 test "my terminal's replies aren't keys, so I'm idle on time, even after some were lost" {
   set_time_limit(120s)
   lead_in = each(0s, 750ms, 1.5s)
@@ -2455,15 +2448,15 @@ test "my terminal's replies aren't keys, so I'm idle on time, even after some we
     }
 
     let_pass(15s, edit bob, edit ann)
-    let_pass_finely(4.9s - lost * 2.1s, edit bob, edit ann)
+    let_pass(4.9s - lost * 2.1s, edit bob, edit ann, step: 10ms)
     expect turns_logged() == ["turn_began bob"]
-    let_pass_finely(500ms, edit bob, edit ann)
+    let_pass(500ms, edit bob, edit ann, step: 10ms)
     expect times_logged("went_idle bob") == 1 and bob.screen().contains("You were idle")
     expect program_input() == ""
   })
 }
 
-test "nor is a reply that a silence cuts in two" {
+test "a terminal's reply that a silence cuts in two isn't a key, so I'm still idle" {
   with_pair(idle_options, (ann, _) => {
     var link = Link { client: ann }
     press(ann, link.catch_up())
