@@ -1,7 +1,5 @@
 // These tests run the real main on a simulated machine. The shared program is a script.
 import exec { Script, ScriptStep }
-import json
-import net
 import random
 import sockets { Credentials }
 import tasks
@@ -9,81 +7,20 @@ import extra/tui
 import server/scenarios {
   CommandResult, HostProcess, read_file, run_command, set_disk_fault, start_command, write_file,
 }
-import ./journal
 import ./keyboard { Input, Keyboard }
-import ./protocol { Inbox, Refusal, ScreenSize, Status, ToViewer }
+import ./protocol { Refusal, ScreenSize, Status }
 import ./seat { Seat }
 import ./spot { Spot }
+import ./scenes/helpers/probe { Probe, member }
+import ./scenes/helpers/session {
+  logged, numbered_lines, program_input, set_echo, times_logged, unguarded, wait, with_options,
+  with_session,
+}
 
 with scenarios
 
-// Runs a scene beside a session in the folder s, whose program takes these steps.
-fn with_session(steps: [ScriptStep], scene: fn(HostProcess)) {
-  with_options("--turn 60s", steps, scene)
-}
-
-// These options are for tests in which people take turns typing on one line.
-const unguarded = "--turn 60s --no-guard"
-
-fn with_options(options: Str, steps: [ScriptStep], scene: fn(HostProcess)) {
-  scenarios.run(main, autostart: false, () => {
-    Exec.register("shell", Script { steps })
-    session = start_command("serve {options} s shell")
-    _ = tasks.sleep(100ms)
-    scene(session)
-  })
-}
-
-// A viewer that speaks the protocol itself, so that it can say what the real one wouldn't.
-type Probe {
-  connection: net.Conn,
-  inbox: Inbox,
-  pane: tui.Pane,
-  snapshots: Int = 0,
-  last_snapshot: protocol.Snapshot? = none,
-  status: Status = Status {},
-  refusals: List<Refusal> = [],
-  goodbye: Text? = none,
-}
-
-fn Probe.new(name: Str, columns: Int = 80, rows: Int = 24) -> Probe {
-  connection = net.connect_at("s/socket")
-  var probe = Probe { connection, inbox: Inbox.new(), pane: tui.Pane.new(1, 1, 0) }
-  probe.say(:hello(name, ScreenSize { columns, rows }))
-  probe
-}
-
-fn Probe.say(edit self, message: ToServer) {
-  @connection.add(protocol.encode(message))
-  @listen()
-}
-
-// Takes in what has arrived, until there's a short silence.
-fn Probe.listen(edit self) {
-  var bytes = List<u8>()
-  while tasks.limit_waits(10ms, () => Net.read(@connection, edit bytes, 1 << 16)) is :ok(_) {}
-  @inbox.push(bytes)
-  while @inbox.next<ToViewer>() is some(message) {
-    match message {
-      :snapshot(snapshot) => {
-        @pane = tui.Pane.new(snapshot.size.columns, snapshot.size.rows, 0)
-        _ = @pane.push(snapshot.bytes)
-        @snapshots += 1
-        @last_snapshot = snapshot
-      }
-      :output(output) => _ = @pane.push(output)
-      :status(status) => @status = status
-      :refused(refusal) => @refusals.push(refusal)
-      :went_idle => {}
-      :goodbye(reason) => @goodbye = reason
-    }
-  }
-}
-
-fn Probe.screen(edit self) -> Text {
-  @listen()
-  @pane.frame(0).text().trim()
-}
+// Runs a scene on a machine that has ptk installed, and no session yet.
+pub fn with_machine(scene: fn()) { scenarios.run(main, autostart: false, scene) }
 
 test "a late viewer sees the same screen, up to the program's last words" {
   with_session([:stdout("one"), :sleep(1s), :stdout(" two"), :sleep(9s), :stdout("!")], session => {
@@ -153,29 +90,6 @@ test "a folder has one session, until it's stopped" {
       == CommandResult { exit_code: 1, stderr: "ptk: no session is running in that folder\n" }
   })
 }
-
-// Returns a viewer who has asked for a turn.
-fn member(name: Str) -> Probe {
-  var probe = Probe(name)
-  probe.say(:request)
-  probe
-}
-
-fn Probe.type_in(edit self, turn: Int, text: Str) {
-  @say(:keys(turn, text.char_list().map(char => tui.Event.key(:char(char), :plain))))
-}
-
-fn Probe.holder(edit self) -> Text? {
-  @listen()
-  @status.turn?.holder
-}
-
-fn program_input() -> Text {
-  _ = tasks.sleep(10ms)
-  Exec.stdin_of(0)
-}
-
-fn wait(time: Duration) { _ = tasks.sleep(time) }
 
 test "only the holder's keys of this turn reach the program" {
   with_options(unguarded, [:read_to_end], _ => {
@@ -331,14 +245,6 @@ test "attaching again takes over from the old connection" {
   })
 }
 
-// Returns the log's entries, without their times.
-fn logged() -> List<Text> {
-  (read_file("s/log.jsonl") else "").lines().map(line => {
-    entry = json.decode<journal.Entry>(line)
-    [entry.event.name, entry.name else "", entry.text else entry.owner else ""].join(" ").trim()
-  })
-}
-
 test "the log says who typed what, and keeps nothing of discarded keys" {
   with_options(unguarded, [:read_until("b")], session => {
     var ann = member("ann"), bob = member("bob")
@@ -370,13 +276,6 @@ test "the log numbers each turn and its keys" {
       == "turn_began ann 1, typed ann 1, turn_expired ann 1, turn_began bob 2, discarded ann 1, "
         + "typed bob 2, passed bob 2"
   })
-}
-
-// Does what a program does at a password prompt, and after it.
-fn set_echo(is_on: Bool) {
-  var modes = exec.TerminalModes {}
-  modes.set([:echo], is_on)
-  Exec.terminal = modes
 }
 
 test "a password is typed, but not logged" {
@@ -963,12 +862,6 @@ test "a window that was too small to confirm my turn is asked again when it grow
   })
 }
 
-fn numbered_lines(from: Int, to: Int) -> ScriptStep {
-  var lines = ""
-  for number in from..to { lines.add("line {number}\r\n") }
-  :stdout(lines)
-}
-
 test "a pointer marks the same text for everyone, follows it, and types nothing" {
   steps: List<ScriptStep> = [
     numbered_lines(0, 2100),
@@ -1138,7 +1031,7 @@ test "however the size changes, every screen marks the text that I pointed at, o
 test "a stopped program gets 10 seconds, and whoever stopped it is told just when it's killed" {
   needs = each(100ms, 2.5s, 6s, 9.8s, 10.3s, 1h)
   is_by_command = each(true, false)
-  scenarios.run(main, autostart: false, () => {
+  with_machine(() => {
     Exec.register("shell", Script { steps: [:sleep(1s + needs)], ignores_signals: true })
     session = start_command("serve s shell")
     wait(1s)
@@ -1209,8 +1102,6 @@ fn let_pass(time: Duration, edit first: Remote, edit second: Remote, step: Durat
     wait(step)
   }
 }
-
-fn times_logged(entry: Str) -> Int { logged().count(line => line == entry) }
 
 test "somebody whose link goes silent as they wait is away, and then out of the rotation" {
   with_options("--grace 5s", [:read_to_end], _ => {
@@ -2360,7 +2251,7 @@ test "a holder whose connection drops isn't idle, and has the whole grace period
 test "an idle limit under 5 seconds is a wrong command line" {
   command = each("serve s", "host s ann")
   (time, reason) = each(("4s", "at least 5s"), ("0s", "at least 5s"), ("soon", "a length of time"))
-  scenarios.run(main, autostart: false, () => {
+  with_machine(() => {
     result = run_command("{command} --idle {time}")
     expect result.exit_code == 2 and result.stderr.contains("--idle")
     expect result.stderr.contains(reason) and logged() == []
