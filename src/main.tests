@@ -11,6 +11,11 @@ import ./keyboard { Input, Keyboard }
 import ./protocol { Refusal, ScreenSize, Status }
 import ./seat { Seat }
 import ./spot { Spot }
+import ./scenes/helpers/clients {
+  after_ann_types, attach_as, clear_line, ctrl_c, menu, paste_end, paste_start, pasted, press,
+  screen_of, type_and_pass, with_ann_and_bob, with_pair,
+}
+import ./scenes/helpers/links { Link, Remote, let_pass, with_remotes }
 import ./scenes/helpers/probe { Probe, member }
 import ./scenes/helpers/session {
   logged, numbered_lines, program_input, set_echo, times_logged, unguarded, wait, with_options,
@@ -316,26 +321,6 @@ test "a torn line in the log spoils nothing after it" {
   })
 }
 
-// Attaches the real client, on a terminal of its own.
-fn attach_as(name: Str) -> HostProcess {
-  client = start_command("attach s {name}", has_terminal: true)
-  wait(200ms)
-  client
-}
-
-fn press(client: HostProcess, keys: Str) {
-  client.type_text(keys)
-  wait(200ms)
-}
-
-fn screen_of(client: HostProcess) -> Text {
-  var pane = tui.Pane.new(80, 24, 0)
-  _ = pane.push(client.terminal_output().bytes)
-  pane.frame(0).text()
-}
-
-const menu = "\u{1d}"
-
 test "viewers see the program and the rotation, and use the menu" {
   with_session([:stdout("hello"), :read_to_end], _ => {
     ann = attach_as("ann")
@@ -389,22 +374,6 @@ test "a terminal of any size can be drawn on" {
     ann.resize(each(1, 1200), each(1, 3))
     wait(200ms)
     expect ann.exit_code() is none
-  })
-}
-
-const paste_start = "\u{1b}[200~"
-const paste_end = "\u{1b}[201~"
-
-// Runs a scene in which ann's turn of 60s has just begun, and bob is waiting.
-fn with_ann_and_bob(scene: fn(HostProcess, HostProcess)) { with_pair("--turn 60s", scene) }
-
-fn with_pair(options: Str, scene: fn(HostProcess, HostProcess)) {
-  with_options(options, [:stdout("\u{1b}[?2004h"), :read_to_end], _ => {
-    ann = attach_as("ann")
-    bob = attach_as("bob")
-    press(ann, "{menu}r")
-    press(bob, "{menu}r")
-    scene(ann, bob)
   })
 }
 
@@ -652,17 +621,6 @@ test "I can press Esc and then pass in my turn's last seconds" {
     press(bob, "b")
     expect program_input() == "\u{1b}b" and logged().has("passed ann")
   })
-}
-
-// Plays a terminal that replies to what it's shown, at the far end of a link that may stall.
-type Link { client: HostProcess, pane: tui.Pane = tui.Pane.new(80, 24, 0), shown: Size = 0 }
-
-// Shows the terminal what the client has drawn, and returns its replies.
-fn Link.catch_up(edit self, max_bytes: Size = 1 << 30) -> Text {
-  output = @client.terminal_output()
-  unseen = output.bytes[@shown..].first_items(max_bytes)
-  @shown += unseen.size
-  @pane.push(unseen)
 }
 
 test "keys that a stalled link delivers in my next turn are discarded" {
@@ -1053,56 +1011,6 @@ test "a stopped program gets 10 seconds, and whoever stopped it is told just whe
   })
 }
 
-// Somebody whose terminal answers by itself, over a link that may be slow or silent. A silent link
-// delivers what it held once it's back.
-type Remote {
-  link: Link,
-  round_trip: Duration = 0s,
-  is_silent: Bool = false,
-  in_transit: Deque<(MonotonicTime, Text)> = Deque(),
-  shell_input: Text = "",  // This came once their ptk had ended.
-}
-
-// Attaches somebody, and has them ask for a turn.
-fn Remote.new(name: Str) -> Remote {
-  var remote = Remote { link: Link { client: attach_as(name) } }
-  remote.type_text("{menu}r")
-  remote.carry()
-  wait(200ms)
-  remote.carry()
-  remote
-}
-
-fn Remote.type_text(edit self, text: Str) {
-  if not text.is_empty() {
-    @in_transit.push_back((Clock.monotonic() + @round_trip, text))
-  }
-}
-
-fn Remote.carry(edit self) {
-  if @is_silent { return }
-  @type_text(@link.catch_up())
-  while @in_transit.first() is some((due, _)) and due <= Clock.monotonic() { @deliver_next() }
-}
-
-fn Remote.deliver_next(edit self) {
-  (_, text) = @in_transit.pop_front() else return
-  if @has_shell() { @shell_input.add(text) } else { @link.client.type_text(text) }
-}
-
-fn Remote.has_shell(self) -> Bool { @link.client.exit_code() is not none }
-
-fn Remote.screen(self) -> Text { @link.pane.frame(0).text() }
-
-// Lets time pass, while two people's links carry what they can after each `step`.
-fn let_pass(time: Duration, edit first: Remote, edit second: Remote, step: Duration = 250ms) {
-  for _ in 0..time.ms() / step.ms() {
-    first.carry()
-    second.carry()
-    wait(step)
-  }
-}
-
 test "somebody whose link goes silent as they wait is away, and then out of the rotation" {
   with_options("--grace 5s", [:read_to_end], _ => {
     var ann = Remote("ann"), bob = Remote("bob")
@@ -1116,14 +1024,6 @@ test "somebody whose link goes silent as they wait is away, and then out of the 
     expect ann.screen().contains("YOUR TURN") and not ann.screen().contains("bob")
     expect logged().last_items(2) == ["dropped bob", "grace_expired bob"]
       and times_logged("turn_began ann") == 1
-  })
-}
-
-// Runs a scene in which bob's turn has just begun, and ann is waiting.
-fn with_remotes(options: Str, scene: fn(edit Remote, edit Remote)) {
-  with_options(options, [:stdout("\u{1b}[?2004h"), :read_to_end], _ => {
-    var bob = Remote("bob"), ann = Remote("ann")
-    scene(edit bob, edit ann)
   })
 }
 
@@ -1510,23 +1410,6 @@ test "I have my shell back at once, with no reply left for it, even if earlier o
   })
 }
 
-const ctrl_c = "\u{3}"
-
-// Runs a scene in which ann has typed these keys and passed, and bob's turn has begun.
-fn after_ann_types(keys: Str, scene: fn(HostProcess, HostProcess)) {
-  with_ann_and_bob((ann, bob) => {
-    type_and_pass(ann, keys)
-    scene(ann, bob)
-  })
-}
-
-fn type_and_pass(client: HostProcess, keys: Str) {
-  press(client, "{keys}{menu}p")
-  wait(500ms)
-}
-
-fn pasted(text: Str) -> Text { paste_start + text + paste_end }
-
 test "however my turn ended, the next holder's keys are refused, and logged without their text" {
   (ending, delay) =
     each(("{menu}p", 1s), ("{menu}w", 1s), ("{menu}d", 1s), ("", 61s), ("drop", 31s))
@@ -1638,8 +1521,6 @@ test "a line that I've continued is mine, text and all" {
     expect logged().has("refused ann bob") == expected.is_empty()
   })
 }
-
-const clear_line = "\u{5}\u{15}"
 
 test "I can set a line aside, and what was refused before that is never sent" {
   after_ann_types("ab", (_, bob) => {
