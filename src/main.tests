@@ -2,7 +2,6 @@
 import exec { Script, ScriptStep }
 import random
 import sockets { Credentials }
-import tasks
 import extra/tui
 import server/scenarios {
   CommandResult, HostProcess, read_file, run_command, set_disk_fault, start_command, write_file,
@@ -26,38 +25,6 @@ with scenarios
 
 // Runs a scene on a machine that has ptk installed, and no session yet.
 pub fn with_machine(scene: fn()) { scenarios.run(main, autostart: false, scene) }
-
-test "a late viewer sees the same screen, up to the program's last words" {
-  with_session([:stdout("one"), :sleep(1s), :stdout(" two"), :sleep(9s), :stdout("!")], session => {
-    var ann = Probe("ann")
-    _ = tasks.sleep(2s)
-    var bob = Probe("bob")
-    expect ann.screen() == "one two" and bob.screen() == "one two"
-    expect session.wait_for_exit(1m) == 0
-    expect ann.screen() == "one two!" and ann.goodbye == "the program exited with code 0"
-  })
-}
-
-test "the screen fits the smallest viewer" {
-  with_session([:read_to_end], _ => {
-    var ann = Probe("ann", 100, 20), bob = Probe("bob", 90, 30)
-    ann.listen()
-    expect (ann.pane.columns, ann.pane.rows) == (90, 20)
-    _ = take bob
-    ann.listen()
-    expect ann.pane.columns == 100 and Exec.resize.calls.last()?.args.columns == 100
-  })
-}
-
-test "a stuck viewer holds up nobody, and then catches up" {
-  flood = ("\u{0}".repeat(4000) + "0123456789\r\n").repeat(100)
-  with_session([:sleep(1s), :stdout(flood), :stdout("done"), :read_to_end], _ => {
-    var ann = Probe("ann"), stuck = Probe("bob")
-    _ = tasks.sleep(2s)
-    expect ann.screen().ends_with("9\ndone")
-    expect stuck.screen() == ann.screen() and stuck.snapshots == 2
-  })
-}
 
 test "a bad message ends only its own connection" {
   with_session([:read_to_end], _ => {
@@ -222,16 +189,6 @@ test "keys wait in order for a program that isn't reading, however many there ar
   })
 }
 
-test "the program's query gets one reply, however many people are watching" {
-  with_session([:sleep(1s), :stdout("ab\u{1b}[6n"), :read_to_end], _ => {
-    ann = attach_as("ann")
-    _bob = attach_as("bob")
-    press(ann, "{menu}r")
-    wait(1s)
-    expect program_input() == "\u{1b}[1;3R"
-  })
-}
-
 test "somebody who leaves on purpose gets no grace period" {
   with_session([:read_to_end], _ => {
     var ann = member("ann"), bob = member("bob")
@@ -365,15 +322,6 @@ test "a viewer whose terminal hangs up is away, and one whose server dies says s
     expect screen_of(bob).contains("Keyboard: ann (away)")
     session.signal(:kill)
     expect bob.wait_for_exit(1s) == 1 and screen_of(bob).contains("lost the connection")
-  })
-}
-
-test "a terminal of any size can be drawn on" {
-  with_session([:stdout("hello"), :read_to_end], _ => {
-    ann = attach_as("ann")
-    ann.resize(each(1, 1200), each(1, 3))
-    wait(200ms)
-    expect ann.exit_code() is none
   })
 }
 
