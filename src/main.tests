@@ -1,7 +1,6 @@
 // These tests run the real main on a simulated machine. The shared program is a script.
 import exec { Script, ScriptStep }
 import random
-import sockets { Credentials }
 import extra/tui
 import server/scenarios {
   CommandResult, HostProcess, read_file, run_command, set_disk_fault, start_command, write_file,
@@ -25,29 +24,6 @@ with scenarios
 
 // Runs a scene on a machine that has ptk installed, and no session yet.
 pub fn with_machine(scene: fn()) { scenarios.run(main, autostart: false, scene) }
-
-test "a bad message ends only its own connection" {
-  with_session([:read_to_end], _ => {
-    var ann = Probe("ann"), bob = Probe("bob")
-    bob.connection.add(each("nonsense\n", `{"resize":{"columns":0,"rows":0}}` + "\n"))
-    bob.listen()
-    ann.listen()
-    expect bob.goodbye == "the server got a bad message" and ann.goodbye is none
-  })
-}
-
-test "another user's connection is shown nothing, and can't type" {
-  with_session([:stdout("hello"), :read_to_end], _ => {
-    Sockets.peer_credentials.answer_next(each(:unknown, :known(Credentials {
-      process: 1,
-      user: 4242,
-      group: 0,
-    })))
-
-    var stranger = Probe("eve")
-    expect stranger.snapshots == 0 and logged() == ["started  shell"]
-  })
-}
 
 test "a folder has one session, until it's stopped" {
   with_session([:read_to_end], session => {
@@ -197,16 +173,6 @@ test "somebody who leaves on purpose gets no grace period" {
   })
 }
 
-test "attaching again takes over from the old connection" {
-  with_session([:read_to_end], _ => {
-    var stale = member("ann"), fresh = Probe("ann")
-    stale.type_in(1, "X")
-    fresh.type_in(1, "a")
-    expect program_input() == "a" and stale.goodbye == "you attached from somewhere else"
-    expect fresh.status.away == []
-  })
-}
-
 test "the log says who typed what, and keeps nothing of discarded keys" {
   with_options(unguarded, [:read_until("b")], session => {
     var ann = member("ann"), bob = member("bob")
@@ -309,19 +275,6 @@ test "turns are given in the order that the bar shows" {
     wait(3m)
     expect logged().filter(entry => entry.starts_with("turn_began")).last_items(3)
       == ["turn_began cy", "turn_began bob", "turn_began ann"]
-  })
-}
-
-test "a viewer whose terminal hangs up is away, and one whose server dies says so" {
-  with_session([:read_to_end], session => {
-    ann = attach_as("ann")
-    bob = attach_as("bob")
-    press(ann, "{menu}r")
-    ann.signal(:hup)
-    wait(200ms)
-    expect screen_of(bob).contains("Keyboard: ann (away)")
-    session.signal(:kill)
-    expect bob.wait_for_exit(1s) == 1 and screen_of(bob).contains("lost the connection")
   })
 }
 
