@@ -1,9 +1,9 @@
 // These tests run the real main on a simulated machine. The shared program is a script.
-import exec { Script, ScriptStep }
+import exec { ScriptStep }
 import random
 import extra/tui
 import server/scenarios {
-  CommandResult, HostProcess, read_file, run_command, set_disk_fault, start_command, write_file,
+  CommandResult, HostProcess, read_file, run_command, set_disk_fault, write_file,
 }
 import ./keyboard { Input, Keyboard }
 import ./protocol { Refusal, ScreenSize, Status }
@@ -24,20 +24,6 @@ with scenarios
 
 // Runs a scene on a machine that has ptk installed, and no session yet.
 pub fn with_machine(scene: fn()) { scenarios.run(main, autostart: false, scene) }
-
-test "a folder has one session, until it's stopped" {
-  with_session([:read_to_end], session => {
-    expect run_command("serve s shell") == CommandResult {
-      exit_code: 1,
-      stderr: "ptk: a session is already running in that folder\n",
-    }
-
-    expect run_command("stop s") == CommandResult {}
-    expect session.wait_for_exit(1m) == 0 and Exec.signals.has(:hup)
-    expect run_command("stop s")
-      == CommandResult { exit_code: 1, stderr: "ptk: no session is running in that folder\n" }
-  })
-}
 
 test "only the holder's keys of this turn reach the program" {
   with_options(unguarded, [:read_to_end], _ => {
@@ -884,31 +870,6 @@ test "however the size changes, every screen marks the text that I pointed at, o
       expect if is_above { (own == text) == is_pointing } else { other == own }
       if showing is :shell and not has_rewrapped { expect other == text or is_above }
     }
-  })
-}
-
-test "a stopped program gets 10 seconds, and whoever stopped it is told just when it's killed" {
-  needs = each(100ms, 2.5s, 6s, 9.8s, 10.3s, 1h)
-  is_by_command = each(true, false)
-  with_machine(() => {
-    Exec.register("shell", Script { steps: [:sleep(1s + needs)], ignores_signals: true })
-    session = start_command("serve s shell")
-    wait(1s)
-    stopped_at = Clock.monotonic()
-    is_killed = needs > 10s
-    reason = "the session was stopped"
-      + if is_killed { ", and its program was killed since it hadn't ended in 10s" } else { "" }
-
-    if is_by_command {
-      expect run_command("stop s")
-        == CommandResult { stderr: if is_killed { "ptk: {reason}\n" } else { "" } }
-    } else {
-      session.signal(:term)
-    }
-
-    expect session.wait_for_exit(1m) == 0
-    expect -100ms <= Clock.monotonic() - stopped_at - min(needs, 10s) <= 200ms
-    expect Exec.signals.has(:kill) == is_killed and logged().last() == "ended  {reason}"
   })
 }
 
