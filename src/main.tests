@@ -3,9 +3,8 @@ import exec { ScriptStep }
 import random
 import extra/tui
 import server/scenarios { CommandResult, HostProcess, run_command, set_disk_fault }
-import ./keyboard { Input, Keyboard }
-import ./protocol { Refusal, ScreenSize, Status }
-import ./seat { Seat }
+import ./protocol { ScreenSize }
+import ./seat { Seat, press_keys }
 import ./spot { Spot }
 import ./scenes/helpers/clients {
   after_ann_types, attach_as, clear_line, ctrl_c, menu, paste_end, paste_start, pasted, press,
@@ -47,28 +46,6 @@ test "somebody who drops while waiting keeps their place for as long as --grace 
     ann.say(:pass(1))
     expect cy.holder() == next
   })
-}
-
-// Presses the keys that a terminal sends as these bytes, as somebody who doesn't hold the keyboard.
-fn Seat.type_in(edit self, keys: Str) {
-  var reader = Keyboard.new()
-  for input in take reader.read(keys, Clock.monotonic()) { @press(input) }
-}
-
-test "whatever else I'm told, I'm warned of a half-typed line for as long as I could add to it" {
-  refusal = each(Refusal.all)
-  keys = each("", menu, "{menu}l", "{menu}l\r")
-  var seat = Seat.new("bob")
-  seat.receive(:status(Status {
-    turn: protocol.TurnStatus { number: 2, holder: "bob", clock: :overtime(20) },
-    waiting: ["cy", "di", "ed", "ann"],
-    open_line_by: "ann",
-  }))
-
-  seat.type_in(keys)
-  expect seat.frame((80, 24)).text().contains("ann may have left a line half typed")
-  seat.receive(:refused(refusal))
-  expect seat.frame((80, 24)).text().contains("ann may have left a line half typed")
 }
 
 test "a line is open until it's ended or erased, or the program switches screens" {
@@ -211,7 +188,7 @@ test "a pointer that's on its way to the server as the width changes is never sh
     var bob = Probe("bob"), seat = Seat.new("bob")
     bob.listen()
     seat.receive(:snapshot(bob.last_snapshot else panic("he has attached")))
-    seat.type_in("{menu}lk\r")
+    press_keys(edit seat, "{menu}lk\r")
     is_resized = each(false, true)
     if is_resized { bob.say(:resize(ScreenSize { columns: 60, rows: 22 })) }
     for message in seat.take_outbox() { bob.say(message) }
@@ -891,16 +868,6 @@ test "I'm told that my keys were refused, whatever I sent right behind them" {
   })
 }
 
-test "my next key doesn't take away word of a refusal until that has been drawn" {
-  var seat = Seat.new("bob")
-  seat.receive(:refused(:guarded))
-  for is_shown in [true, false] {
-    seat.press(Input { event: :key(:char('x'), :plain), turn: 2 })
-    expect seat.frame((80, 24)).text().contains("refused") == is_shown
-    seat.note_drawn()
-  }
-}
-
 test "I'm told why a choice was refused, even if I passed right behind it" {
   with_ann_and_bob((ann, _) => {
     type_and_pass(ann, "{menu}s")
@@ -1421,24 +1388,6 @@ test "I'm told that I was idle until my next key or turn, whoever has turns mean
     expect not screen_of(ann).contains("idle")
     expect screen_of(ann).contains("YOUR TURN") == not does_press
   })
-}
-
-test "whatever else I'm told, the idle countdown is within 80 columns" {
-  clock: protocol.TurnClock = each(:running(86_400), :overtime(20))
-  keys = each("", menu, "{menu}l")
-  var seat = Seat.new("bob")
-  seat.receive(:status(Status {
-    turn: protocol.TurnStatus { number: 2, holder: "bob", clock, idle_countdown: 1800 },
-    waiting: ["cy", "di", "ed", "ann"],
-    open_line_by: "日".repeat(20),
-    is_guarded: each(false, true),
-    set_aside: :kept,
-  }))
-
-  seat.type_in(keys)
-  expect seat.frame((80, 24)).text().contains("idle: 1800s left")
-  seat.receive(:refused(each(:guarded, :no_guard)))
-  expect seat.frame((80, 24)).text().contains("idle: 1800s left")
 }
 
 test "the idle countdown leaves room for whose line is guarded, and for word of a refusal" {

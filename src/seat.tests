@@ -1,0 +1,53 @@
+// What one person's bottom two rows say, whatever the server sends.
+import ./keyboard { Keyboard }
+import ./scenes/helpers/clients { menu }
+
+// Presses the keys that a terminal sends as these bytes, as somebody who doesn't hold the keyboard.
+pub fn press_keys(edit seat: Seat, keys: Str) {
+  var reader = Keyboard.new()
+  for input in take reader.read(keys, Clock.monotonic()) { seat.press(input) }
+}
+
+test "whatever else I'm told, I'm warned of a half-typed line for as long as I could add to it" {
+  refusal = each(Refusal.all)
+  keys = each("", menu, "{menu}l", "{menu}l\r")
+  var seat = Seat.new("bob")
+  seat.receive(:status(Status {
+    turn: protocol.TurnStatus { number: 2, holder: "bob", clock: :overtime(20) },
+    waiting: ["cy", "di", "ed", "ann"],
+    open_line_by: "ann",
+  }))
+
+  press_keys(edit seat, keys)
+  expect seat.frame((80, 24)).text().contains("ann may have left a line half typed")
+  seat.receive(:refused(refusal))
+  expect seat.frame((80, 24)).text().contains("ann may have left a line half typed")
+}
+
+test "my next key doesn't take away word of a refusal until that has been drawn" {
+  var seat = Seat.new("bob")
+  seat.receive(:refused(:guarded))
+  for is_shown in [true, false] {
+    seat.press(Input { event: :key(:char('x'), :plain), turn: 2 })
+    expect seat.frame((80, 24)).text().contains("refused") == is_shown
+    seat.note_drawn()
+  }
+}
+
+test "whatever else I'm told, the idle countdown is within 80 columns" {
+  clock: protocol.TurnClock = each(:running(86_400), :overtime(20))
+  keys = each("", menu, "{menu}l")
+  var seat = Seat.new("bob")
+  seat.receive(:status(Status {
+    turn: protocol.TurnStatus { number: 2, holder: "bob", clock, idle_countdown: 1800 },
+    waiting: ["cy", "di", "ed", "ann"],
+    open_line_by: "日".repeat(20),
+    is_guarded: each(false, true),
+    set_aside: :kept,
+  }))
+
+  press_keys(edit seat, keys)
+  expect seat.frame((80, 24)).text().contains("idle: 1800s left")
+  seat.receive(:refused(each(:guarded, :no_guard)))
+  expect seat.frame((80, 24)).text().contains("idle: 1800s left")
+}
