@@ -4,9 +4,7 @@ import sys
 import time
 
 sys.dont_write_bytecode = True
-from terminals import MENU, RemoteTerminal, cleaning_up, log_of, recorded, wait_for
-
-FLOOD = "stty raw -echo opost; cat </dev/tty >got & while :; do head -c 500 /dev/urandom | od; done"
+from terminals import MENU, RemoteTerminal, cleaning_up, flood, join, log_of, recorded, wait_for
 
 
 def story(name):
@@ -14,12 +12,9 @@ def story(name):
 
 
 with cleaning_up("s"):
-    bob = RemoteTerminal("host", "s", "bob", "--grace", "5s", "--", "sh", "-c", FLOOD)
+    bob = RemoteTerminal("host", "s", "bob", "--grace", "5s", "--", "sh", "-c", flood())
     bob.wait_to_show("\a")
-    ann = RemoteTerminal("attach", "s", "ann")
-    ann.wait_to_show("Keyboard: bob")
-    ann.type(MENU + b"r")
-    wait_for("ann's request", lambda: "requested" in story("ann"))
+    join("s", "ann", "Keyboard: bob", kind=RemoteTerminal)
     time.sleep(1)
 
     bob.is_silent = True

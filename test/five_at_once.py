@@ -8,7 +8,7 @@ import time
 
 sys.dont_write_bytecode = True
 from terminals import (
-    MENU, PASTE_END, PASTE_START, RECORDER, Terminal, cleaning_up, log_of, recorded, wait_for,
+    PASTE_END, PASTE_START, RECORDER, cleaning_up, entries, host, join, log_of, recorded, wait_for,
 )
 
 NAMES = ["ann", "bob", "cy", "di", "ed"]
@@ -31,22 +31,13 @@ def hammer(terminal, name, done):
         terminal.type(keys[cut:])
 
 
-def entries(event):
-    return [entry for entry in log_of("s") if entry["event"] == event]
-
-
 with cleaning_up("s"):
     options = ["--turn", "1s", "--overtime", "100ms", "--no-guard"]  # They all type on one line.
-    terminals = [Terminal("host", "s", "ann", *options, "--", *RECORDER)]
-    terminals[0].wait_to_show("recording")
-    terminals += [Terminal("attach", "s", name) for name in NAMES[1:]]
-    for terminal in terminals:
-        terminal.wait_to_show("recording")
-        terminal.type(MENU + b"r")
+    terminals = [host("s", "ann", *options, "--", *RECORDER, greeting="recording")]
+    terminals += [join("s", name, "recording") for name in NAMES[1:]]
 
     # Until somebody is waiting, a silence may send a key's front ahead of the rest.
-    wait_for("five requests", lambda: len(entries("requested")) == 5)
-    wait_for("the first handover", lambda: len(entries("turn_began")) > 1)
+    wait_for("the first handover", lambda: len(entries("s", "turn_began")) > 1)
 
     done = threading.Event()
     typists = [
@@ -55,17 +46,17 @@ with cleaning_up("s"):
     ]
     for typist in typists:
         typist.start()
-    wait_for("two rounds", lambda: len(entries("turn_began")) > 11, seconds=120)
+    wait_for("two rounds", lambda: len(entries("s", "turn_began")) > 11, seconds=120)
     done.set()
     for typist in typists:
         typist.join()
 
     wait_for(
         "the program to have just what was logged",
-        lambda: recorded() == "".join(entry["text"] for entry in entries("typed")).encode(),
+        lambda: recorded() == "".join(entry["text"] for entry in entries("s", "typed")).encode(),
     )
 
-holders = [entry["name"] for entry in entries("turn_began")]
+holders = [entry["name"] for entry in entries("s", "turn_began")]
 for start in range(len(holders) - 4):
     assert sorted(holders[start : start + 5]) == NAMES, holders
 
@@ -80,5 +71,5 @@ for entry in log_of("s"):
         whole_inputs = b"(%s)+" % b"|".join(map(re.escape, inputs_of(entry["name"])))
         assert re.fullmatch(whole_inputs, entry["text"].encode()), entry
 
-assert {entry["name"] for entry in entries("typed")} == set(NAMES)
-assert entries("discarded"), "no input straddled a handover, so this showed little"
+assert {entry["name"] for entry in entries("s", "typed")} == set(NAMES)
+assert entries("s", "discarded"), "no input straddled a handover, so this showed little"

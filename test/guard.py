@@ -2,14 +2,14 @@
 """The guard with a real bash, with the longest lines, and with three people typing at once."""
 import os
 import random
-import signal
 import sys
 import threading
 import time
 
 sys.dont_write_bytecode = True
 from terminals import (
-    MENU, PASTE_END, PASTE_START, RECORDER, Terminal, cleaning_up, log_of, recorded, wait_for,
+    MENU, PASTE_END, PASTE_START, RECORDER, cleaning_up, entries, host, join, log_of, recorded,
+    wait_for,
 )
 
 BASH = ["env", "PS1=ready$ ", "HISTFILE=", "INPUTRC=/dev/null", "EDITOR=true", "bash", "--norc"]
@@ -17,35 +17,8 @@ DASH = ["env", "PS1=ready$ ", "dash"]
 CTRL_C, CLEAR_LINE = b"\x03", b"\x05\x15"
 
 
-def start(folder, names, greeting, *arguments):
-    """Returns a terminal for each name. The first has the keyboard, and the others are waiting."""
-    terminals = [Terminal("host", folder, names[0], *arguments)]
-    terminals[0].wait_to_show("\a")
-    terminals[0].wait_to_show(greeting)
-    for name in names[1:]:
-        terminals.append(Terminal("attach", folder, name))
-        terminals[-1].wait_to_show(greeting)
-        terminals[-1].type(MENU + b"r")
-    wait_for("the requests", lambda: len(entries(folder, "requested")) == len(names))
-    return terminals
-
-
-def entries(folder, event):
-    return [entry for entry in log_of(folder) if entry["event"] == event]
-
-
 def wait_for_turn(terminal, count):
     wait_for("a turn's bell", lambda: terminal.output.count(b"\a") >= count)
-
-
-def wait_on_screen(terminal, text):
-    """Only the cells that change are drawn, so this has the whole screen drawn again."""
-
-    def is_shown():
-        terminal.process.send_signal(signal.SIGWINCH)
-        return text.encode() in terminal.output
-
-    wait_for(f"{text!r} on the screen", is_shown)
 
 
 def contents(path):
@@ -57,15 +30,16 @@ def contents(path):
 
 with cleaning_up("splice"):
     options = ["--turn", "5s", "--overtime", "0s"]
-    ann, bob = start("splice", ["ann", "bob"], "ready$", *options, "--", *BASH)
+    ann = host("splice", "ann", *options, "--", *BASH, greeting="ready$")
+    bob = join("splice", "bob", "ready$")
     ann.type(b"echo rm -rf build/ > ran")
     wait_for_turn(bob, 1)
     bob.type(b"ls keep\r")
-    wait_on_screen(bob, "Keys refused")
+    bob.wait_on_screen("Keys refused")
     bob.type(MENU + b"secho hel''lo\r" + MENU + b"p")
-    wait_on_screen(bob, "hello")
+    bob.wait_on_screen("hello")
     wait_for_turn(ann, 2)
-    wait_on_screen(ann, "set aside, and kept")
+    ann.wait_on_screen("set aside, and kept")
     ann.type(MENU + b"b")
     wait_for("the line", lambda: log_of("splice")[-1].get("text") == "echo rm -rf build/ > ran")
     time.sleep(0.5)
@@ -84,7 +58,8 @@ UNKNOWN_LINES = [
 for number, (shell, line) in enumerate(UNKNOWN_LINES):
     folder = f"unknown{number}"
     with cleaning_up(folder):
-        ann, bob = start(folder, ["ann", "bob"], "ready$", "--", *shell)
+        ann = host(folder, "ann", "--", *shell, greeting="ready$")
+        bob = join(folder, "bob", "ready$")
         ann.type(line + MENU + b"p")
         wait_for_turn(bob, 1)
         bob.type(MENU + b"sx")
@@ -97,14 +72,15 @@ for number, (shell, line) in enumerate(UNKNOWN_LINES):
         assert contents("made") is None, line
 
 with cleaning_up("secret"):
-    ann, bob = start("secret", ["ann", "bob"], "ready$", "--", *BASH)
+    ann = host("secret", "ann", "--", *BASH, greeting="ready$")
+    bob = join("secret", "bob", "ready$")
     ann.type(b"""read -s -p Pass''word pw; echo "got $pw" > answer\r""")
-    wait_on_screen(ann, "Password")
+    ann.wait_on_screen("Password")
     time.sleep(0.5)
     ann.type(b"hunt" + MENU + b"p")
     wait_for_turn(bob, 1)
     bob.type(b"x")
-    wait_on_screen(bob, "Keys refused")
+    bob.wait_on_screen("Keys refused")
     bob.type(MENU + b"sabc\r" + MENU + b"p")
     wait_for("the password", lambda: contents("answer") == "got abc\n")
     wait_for_turn(ann, 2)
@@ -113,7 +89,8 @@ with cleaning_up("secret"):
     assert b"hunt" not in ann.output + bob.output and "hunt" not in contents("secret/log.jsonl")
 
 with cleaning_up("long"):
-    ann, bob = start("long", ["ann", "bob"], "recording", "--", *RECORDER)
+    ann = host("long", "ann", "--", *RECORDER, greeting="recording")
+    bob = join("long", "bob", "recording")
     longest = "𝄞".encode() * 4000
     huge = PASTE_START + "é".encode() * 8_000_000 + PASTE_END
     started = time.monotonic()
@@ -132,7 +109,8 @@ with cleaning_up("long"):
 with cleaning_up("crowd"):
     names = ["ann", "bob", "cy"]
     options = ["--turn", "1s", "--overtime", "0s"]
-    terminals = start("crowd", names, "recording", *options, "--", *RECORDER)
+    terminals = [host("crowd", "ann", *options, "--", *RECORDER, greeting="recording")]
+    terminals += [join("crowd", name, "recording") for name in names[1:]]
     done = threading.Event()
 
     def hammer(terminal, name):

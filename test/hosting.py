@@ -6,16 +6,16 @@ import sys
 import time
 
 sys.dont_write_bytecode = True
-from terminals import PROGRAM, RECORDER, Terminal, cleaning_up, log_of, recorded, wait_for
+from terminals import (
+    PROGRAM, RECORDER, Terminal, cleaning_up, host, log_of, recorded, server_of, wait_for,
+)
 
 with cleaning_up("s"):
     failed = Terminal("host", "s", "ann", "no-such-program")
     failed.wait_to_show("ptk: can't run no-such-program")
     assert failed.process.wait(30) == 1
 
-    ann = Terminal("host", "s", "ann", "--turn", "1h", "--grace", "1h", "--", *RECORDER)
-    ann.wait_to_show("recording")
-    ann.wait_to_show("\a")  # The bell rings when a turn begins.
+    ann = host("s", "ann", "--turn", "1h", "--grace", "1h", "--", *RECORDER, greeting="recording")
     ann.type(b"a")
     wait_for("the first key", lambda: log_of("s")[-1]["event"] == "typed")
 
@@ -26,7 +26,7 @@ with cleaning_up("s"):
     ann.process.send_signal(signal.SIGHUP)
     wait_for("the drop", lambda: log_of("s")[-1]["event"] == "dropped")
     ann = Terminal("attach", "s", "ann")
-    ann.wait_to_show("\a")
+    ann.wait_to_show("\a")  # The bell rings when a turn begins.
     ann.type(b"b")
     wait_for("both keys", lambda: recorded() == b"ab")
     assert {entry["turn"] for entry in log_of("s") if entry["event"] == "typed"} == {1}
@@ -50,15 +50,13 @@ with cleaning_up("secret"):
 
 with cleaning_up("crash"):
     # A server that's killed as keys go through has logged them all, and the folder can be used again.
-    ann = Terminal("host", "crash", "ann", "--", "sh", "-c", f"echo $PPID > server; {RECORDER[2]}")
-    ann.wait_to_show("recording")
-    ann.wait_to_show("\a")
+    ann = host("crash", "ann", "--", *RECORDER, greeting="recording")
+    server = server_of("crash")
     for number in range(200):
         ann.type(b"%d," % number)
         time.sleep(0.001)
     wait_for("some of the keys", lambda: recorded().startswith(b"0,1,"))
-    with open("server") as server:
-        os.kill(int(server.read()), signal.SIGKILL)
+    os.kill(server, signal.SIGKILL)
     ann.wait_to_show("lost the connection")
     logged = "".join(entry["text"] for entry in log_of("crash") if entry["event"] == "typed")
     assert logged.encode().startswith(recorded())

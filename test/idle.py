@@ -2,19 +2,14 @@
 """Idle holders on real terminals and a real clock, with a stuck server and a very large paste."""
 import datetime
 import os
-import signal
 import sys
 import time
 
 sys.dont_write_bytecode = True
 from terminals import (
-    MENU, PASTE_END, PASTE_START, RECORDER, RemoteTerminal, Terminal, cleaning_up, log_of, recorded,
-    wait_for,
+    PASTE_END, PASTE_START, RECORDER, RemoteTerminal, cleaning_up, entries, frozen, host, join,
+    recorded, server_of, wait_for,
 )
-
-
-def entries(folder, event):
-    return [entry for entry in log_of(folder) if entry["event"] == event]
 
 
 def seconds_between(earlier, later):
@@ -22,20 +17,12 @@ def seconds_between(earlier, later):
     return (end - start).total_seconds()
 
 
-def join(kind, folder, name):
-    terminal = kind("attach", folder, name)
-    terminal.wait_to_show("recording")
-    terminal.type(MENU + b"r")
-    wait_for("the request", lambda: entries(folder, "requested")[-1]["name"] == name)
-    return terminal
-
-
 with cleaning_up("coffee"):
     # The background server gets the host's --idle. Only bob's terminal never answers a query.
-    ann = RemoteTerminal("host", "coffee", "ann", "--turn", "1h", "--idle", "6s", "--", *RECORDER)
-    ann.wait_to_show("\a")
-    bob = join(Terminal, "coffee", "bob")
-    cat = join(RemoteTerminal, "coffee", "cat")
+    options = ["--turn", "1h", "--idle", "6s"]
+    host("coffee", "ann", *options, "--", *RECORDER, greeting="recording", kind=RemoteTerminal)
+    bob = join("coffee", "bob", "recording")
+    cat = join("coffee", "cat", "recording", kind=RemoteTerminal)
     wait_for("a whole round", lambda: len(entries("coffee", "turn_began")) == 4)
 
     turns = entries("coffee", "turn_began")
@@ -47,21 +34,15 @@ with cleaning_up("coffee"):
     assert bob.output.count(b"\a") == 2 and recorded() == b""
 
 with cleaning_up("stuck"):
-    script = f"echo $PPID > server; {RECORDER[2]}"
-    ann = Terminal("host", "stuck", "ann", "--turn", "1h", "--idle", "5s", "--", "sh", "-c", script)
-    ann.wait_to_show("\a")
-    join(Terminal, "stuck", "bob")
-    with open("server") as file:
-        server = int(file.read())
+    ann = host("stuck", "ann", "--turn", "1h", "--idle", "5s", "--", *RECORDER, greeting="recording")
+    server = server_of("stuck")
+    join("stuck", "bob", "recording")
 
     # A key that's pressed in time counts, however late the server reads it.
-    os.kill(server, signal.SIGSTOP)
-    try:
+    with frozen(server):
         time.sleep(3)
         ann.type(b"a")
         time.sleep(3)
-    finally:
-        os.kill(server, signal.SIGCONT)
 
     paste = PASTE_START + "a line with an é\r".encode() * 1_000_000 + PASTE_END
     started = time.monotonic()

@@ -2,19 +2,16 @@
 """A very large paste, and a flood of output while one watcher is frozen."""
 import os
 import signal
-import subprocess
 import sys
 import time
 
 sys.dont_write_bytecode = True
 from terminals import (
-    MENU, PASTE_END, PASTE_START, PROGRAM, RECORDER, Terminal, cleaning_up, recorded, wait_for,
+    MENU, PASTE_END, PASTE_START, RECORDER, Terminal, cleaning_up, host, recorded, stop, wait_for,
 )
 
 with cleaning_up("paste"):
-    ann = Terminal("host", "paste", "ann", "--", *RECORDER)
-    ann.wait_to_show("recording")
-    ann.wait_to_show("\a")
+    ann = host("paste", "ann", "--", *RECORDER, greeting="recording")
     paste = PASTE_START + "a line with an é\r".encode() * 1_000_000 + PASTE_END
     started = time.monotonic()
     ann.type(paste + b"!")
@@ -58,5 +55,5 @@ with cleaning_up("jam"):
     bob.wait_to_show("jammed")
     bob.type(MENU + b"r")
     bob.wait_to_show("\a")
-    subprocess.run([PROGRAM, "stop", "jam"], check=True, timeout=30)
+    stop("jam")
     bob.wait_to_show("the session was stopped")

@@ -2,18 +2,16 @@
 """Keys typed at a stalled screen never reach the shell that started ptk, however ptk is ended."""
 import itertools
 import os
-import subprocess
 import sys
 import time
 
 sys.dont_write_bytecode = True
-from terminals import PROGRAM, RemoteTerminal, Terminal, cleaning_up, recorded, wait_for
+from terminals import RemoteTerminal, Terminal, cleaning_up, flood, recorded, stop, wait_for
 
 OWN_SHELL = ["setsid", "-wc", "env", "PS1=own$ ", "HISTFILE=", "INPUTRC=/dev/null", "bash", "--norc"]
 
-# In a flood, a stalled link soon leaves ptk stuck in a write.
 QUIET = "stty raw -echo; printf recording; exec cat >got"
-FLOOD = "stty raw -echo opost; cat </dev/tty >got & while :; do head -c 500 /dev/urandom | od; done"
+FLOOD = flood()  # With this, a stalled link soon leaves ptk stuck in a write.
 
 
 def stall(folder, script):
@@ -37,14 +35,14 @@ def attach_again(folder):
     return "you attached from somewhere else"
 
 
-def stop(folder):
-    started = time.monotonic()
-    subprocess.run([PROGRAM, "stop", folder], check=True, timeout=30)
-    assert time.monotonic() - started < 1.9, "the server gives up on a viewer after 2 s"
+def stop_at_once(folder):
+    _, seconds = stop(folder)
+    assert seconds < 1.9, "the server gives up on a viewer after 2 s"
     return "the session was stopped"
 
 
-for number, (script, end) in enumerate(itertools.product([QUIET, FLOOD], [attach_again, stop])):
+cases = itertools.product([QUIET, FLOOD], [attach_again, stop_at_once])
+for number, (script, end) in enumerate(cases):
     folder = f"s{number}"
     with cleaning_up(folder):
         ann = stall(folder, script)
@@ -62,7 +60,7 @@ with cleaning_up("closed"):
     ann.wait_to_show("\a")
     time.sleep(1)
     ann.is_silent = True
-    stop("closed")
+    stop_at_once("closed")
     time.sleep(2)  # By now nothing is reading the terminal, which would keep it open.
     assert ann.process.poll() is None
     os.dup2(os.open(os.devnull, os.O_RDONLY), ann.master)

@@ -3,44 +3,26 @@
 import os
 import re
 import shutil
-import signal
 import sys
 import time
 
 sys.dont_write_bytecode = True
-from terminals import MENU, Terminal, cleaning_up, wait_for
+from terminals import MENU, cleaning_up, host, join, wait_for
 
 if not (shutil.which("less") and shutil.which("vim")):
     with open(os.environ["SKIP_FILE"], "w") as reason:
         reason.write("it needs less and vim")
     sys.exit()
 
+GREETING = "file line 14"
+
 with open("f", "w") as file:
     file.writelines(f"file line {number}\n" for number in range(1, 200))
 
 
-def screen(terminal):
-    """Only the cells that change are drawn, so this has the whole screen drawn again."""
-    start = len(terminal.output)
-    terminal.process.send_signal(signal.SIGWINCH)
-
-    def drawn():
-        return terminal.output[start:].partition(b"\x1b[2J")[2]
-
-    wait_for("a whole screen", lambda: b"\x1b[?2026l" in drawn())
-    return " ".join(re.sub(rb"\x1b\[[\d;]*[mH]", b" ", drawn()).decode().split())
-
-
 def marked_text(terminal):
-    found = re.search(r"(file line \d+)? < (bob|you)", screen(terminal))
+    found = re.search(r"(file line \d+)? < (bob|you)", terminal.screen())
     return found and (found[1] or "other text")
-
-
-def join(*arguments, rows=40):
-    terminal = Terminal(*arguments, columns=100, rows=rows)
-    terminal.wait_to_show("\x1b[?2026l")
-    wait_for("the file", lambda: "file line 14" in screen(terminal))
-    return terminal
 
 
 def check(program, must_stay, *terminals):
@@ -61,13 +43,13 @@ for number, (program, keys, must_stay) in enumerate(PROGRAMS):
     folder = f"s{number}"
     with cleaning_up(folder):
         script = f"sleep 1; seq 100; export LESS= LESSHISTFILE=-; {program}"
-        ann = join("host", folder, "ann", "--", "sh", "-c", script)
-        bob = join("attach", folder, "bob")
+        ann = host(folder, "ann", "--", "sh", "-c", script, greeting=GREETING, columns=100, rows=40)
+        bob = join(folder, "bob", GREETING, wants_turn=False, columns=100, rows=40)
         time.sleep(0.5)
         bob.type(MENU + b"l" + keys + b"\r")
         wait_for(f"the pointer in {program}", lambda: marked_text(ann) == "file line 10", 20)
         for rows in (34, 24):
-            cat = join("attach", folder, "cat", rows=rows)
+            cat = join(folder, "cat", GREETING, wants_turn=False, columns=100, rows=rows)
             check(program, must_stay, ann, bob, cat)
             cat.type(MENU + b"d")
             cat.process.wait(20)

@@ -4,14 +4,11 @@ import base64
 import json
 import os
 import socket
-import subprocess
 import sys
 import time
 
 sys.dont_write_bytecode = True
-from terminals import (
-    PASTE_END, PASTE_START, PROGRAM, Terminal, cleaning_up, recorded, wait_for,
-)
+from terminals import PASTE_END, PASTE_START, Terminal, cleaning_up, recorded, stop, wait_for
 
 CLOSE = "exec >/dev/null 2>&1 </dev/null"
 
@@ -44,7 +41,7 @@ for folder, printer in printers.items():
         """
         ann = Terminal("host", folder, "ann", "--", "sh", "-c", script)
         ann.wait_to_show("BBB")
-        subprocess.run([PROGRAM, "stop", folder], check=True, timeout=30)
+        stop(folder)
         ann.wait_to_show("CCC")
 
 with cleaning_up("last"), socket.socket(socket.AF_UNIX) as viewer:

@@ -4,6 +4,8 @@ import fcntl
 import json
 import os
 import re
+import signal
+import socket
 import struct
 import subprocess
 import termios
@@ -13,9 +15,16 @@ import time
 PROGRAM = os.environ["PROGRAM"]
 MENU = b"\x1d"
 PASTE_START, PASTE_END = b"\x1b[200~", b"\x1b[201~"
+CLEAR_SCREEN, END_OF_FRAME = b"\x1b[2J", b"\x1b[?2026l"
 
 # A program that asks for pastes to be marked, and saves all its input in the file "got".
 RECORDER = ["sh", "-c", r"stty raw -echo; printf '\033[?2004hrecording'; exec cat > got"]
+
+
+def flood(pause=None):
+    """Returns a script that prints without end, and saves all its input in the file "got"."""
+    burst = "head -c 500 /dev/urandom | od" + (f"; sleep {pause}" if pause else "")
+    return f"stty raw -echo opost; cat </dev/tty >got & while :; do {burst}; done"
 
 
 def wait_for(what, is_true, seconds=60):
@@ -54,6 +63,22 @@ class Terminal:
 
     def wait_to_show(self, text):
         wait_for(f"{text!r} on the screen", lambda: text.encode() in self.output)
+
+    def screen(self):
+        """Only the cells that change are drawn, so this has the whole screen drawn again."""
+        wait_for("the first frame", lambda: END_OF_FRAME in self.output)
+        start = len(self.output)
+        self.process.send_signal(signal.SIGWINCH)
+
+        def drawn():
+            return self.output[start:].partition(CLEAR_SCREEN)[2]
+
+        wait_for("a whole screen", lambda: END_OF_FRAME in drawn())
+        return " ".join(re.sub(rb"\x1b\[[\d;]*[mH]", b" ", drawn()).decode().split())
+
+    def wait_on_screen(self, text):
+        """Unlike `wait_to_show`, this finds text that was drawn over other text."""
+        wait_for(f"{text!r} on the screen", lambda: text in self.screen())
 
 
 class RemoteTerminal(Terminal):
@@ -101,6 +126,49 @@ class RemoteTerminal(Terminal):
         self.type(b"")
 
 
+def host(folder, name, *arguments, greeting, kind=Terminal, **options):
+    """Starts a session. Returns the host's terminal, once it shows their turn and the greeting."""
+    terminal = kind("host", folder, name, *arguments, **options)
+    terminal.wait_to_show("\a")
+    terminal.wait_on_screen(greeting)
+    return terminal
+
+
+def join(folder, name, greeting, wants_turn=True, kind=Terminal, **options):
+    """Attaches somebody. Returns their terminal once it shows the greeting, and any request is in."""
+    terminal = kind("attach", folder, name, **options)
+    terminal.wait_on_screen(greeting)
+    if wants_turn:
+        terminal.type(MENU + b"r")
+        wait_for(f"{name}'s request", lambda: entries(folder, "requested")[-1]["name"] == name)
+    return terminal
+
+
+def stop(folder, check=True):
+    """Runs `ptk stop`, and returns its result and how many seconds it took."""
+    started = time.monotonic()
+    result = subprocess.run([PROGRAM, "stop", folder], capture_output=True, text=True, timeout=30)
+    assert result.returncode == 0 or not check, result
+    return result, time.monotonic() - started
+
+
+def server_of(folder):
+    """Returns the id of the process that's listening on the session's socket."""
+    with socket.socket(socket.AF_UNIX) as connection:
+        connection.connect(f"{folder}/socket")
+        credentials = connection.getsockopt(socket.SOL_SOCKET, socket.SO_PEERCRED, 12)
+    return struct.unpack("3i", credentials)[0]
+
+
+@contextlib.contextmanager
+def frozen(process_id):
+    os.kill(process_id, signal.SIGSTOP)
+    try:
+        yield
+    finally:
+        os.kill(process_id, signal.SIGCONT)
+
+
 @contextlib.contextmanager
 def cleaning_up(folder):
     """Leaves no process behind, however the block ends."""
@@ -110,12 +178,16 @@ def cleaning_up(folder):
         for terminal in Terminal.opened:
             terminal.process.kill()
             terminal.process.wait()
-        subprocess.run([PROGRAM, "stop", folder], capture_output=True, timeout=30)
+        stop(folder, check=False)
 
 
 def log_of(folder):
     with open(f"{folder}/log.jsonl") as log:
         return [json.loads(line) for line in log if line.endswith("\n")]
+
+
+def entries(folder, event):
+    return [entry for entry in log_of(folder) if entry["event"] == event]
 
 
 def recorded():
