@@ -1,13 +1,19 @@
 // Every input that reaches the program is in the log, under its typist's name.
 import json
-import server/scenarios { read_file, run_command, set_disk_fault, write_file }
+import server/scenarios { CommandResult, read_file, run_command, set_disk_fault, write_file }
 import /src/journal
+import ./helpers/clients { attach_as, menu, press, screen_of }
 import ./helpers/probe { member }
 import ./helpers/session {
   logged, program_input, set_echo, unguarded, wait, with_options, with_session,
 }
 
 with scenarios
+
+// Returns the lines that `ptk log` printed, without their times.
+fn without_times(shown: CommandResult) -> List<Text> {
+  shown.stdout.lines().map(line => Text(line.cut_text("  ").1 else ""))
+}
 
 test "the log says who typed what, and keeps nothing of discarded keys" {
   with_options(unguarded, [:read_until("b")], session => {
@@ -70,12 +76,40 @@ test "a torn line in the log spoils nothing after it" {
     var ann = member("ann")
     ann.type_in(1, "ls")
     shown = run_command("log s")
-    expect shown.stdout.lines().map(line => Text(line.cut(' ').1 else "")) == [
-      " ann attached",
-      " ann asked for a turn",
-      " ann (turn 1) got the keyboard",
-      " ann (turn 1) typed: ls",
+    expect without_times(shown) == [
+      "ann attached",
+      "ann asked for a turn",
+      "ann (turn 1) got the keyboard",
+      "ann (turn 1) typed: ls",
     ]
     expect shown.exit_code == 1 and shown.stderr == "ptk: skipped 1 of the log's lines as damaged\n"
+  })
+}
+
+test "`ptk log` spells out keys, hides a password, and tells how each person's turn ended" {
+  with_options("--turn 3s --overtime 0s --grace 1s", [:read_to_end], _ => {
+    ann = attach_as("ann")
+    press(ann, "{menu}r")
+    press(ann, "a\tb\u{7f}\r")
+    set_echo(false)
+    press(ann, "pw\r")
+    bob = attach_as("bob")
+    press(bob, "{menu}r")
+    wait(3s)
+    expect screen_of(bob).contains("YOUR TURN")
+    press(ann, "{menu}w")
+    bob.signal(:kill)
+    wait(2s)
+    expect without_times(run_command("log s")).last_items(9) == [
+      "ann (turn 1) typed: a<Tab>b<Backspace><Enter>",
+      "ann (turn 1) typed a password, which wasn't logged",
+      "bob attached",
+      "bob asked for a turn",
+      "ann (turn 1) ran out of time",
+      "bob (turn 2) got the keyboard",
+      "ann left the rotation",
+      "bob lost the connection",
+      "bob didn't come back in time",
+    ]
   })
 }

@@ -1,7 +1,7 @@
 // A pointer marks the same text for everyone, or none, and types nothing.
 import exec { ScriptStep }
 import random
-import server/scenarios
+import server/scenarios { HostProcess }
 import /src/protocol { ScreenSize }
 import /src/seat { Seat, press_keys }
 import ./helpers/clients { attach_as, menu, press, screen_of }
@@ -15,6 +15,11 @@ fn marked_text(screen: Str) -> Text? {
   screen.lines()
     .first_where(line => line.contains("  < "))
     .map(line => Text(line.cut_text("  < ").0))
+}
+
+// Returns each line that has a pointer on it, with the names beside it.
+fn marked_lines(client: HostProcess) -> List<Text> {
+  screen_of(client).lines().filter(line => line.contains("  < ")).map(line => Text(line.trim()))
 }
 
 // Draws a page of lines from the top of the screen, as less does whenever its size changes.
@@ -173,5 +178,29 @@ test "however the size changes, every screen marks the text that I pointed at, o
       expect if is_above { (own == text) == is_pointing } else { other == own }
       if showing is :shell and not has_rewrapped { expect other == text or is_above }
     }
+  })
+}
+
+test "Tab goes round the others' pointers, q clears only mine, and I can pass while pointing" {
+  with_session([numbered_lines(1, 11), :read_to_end], _ => {
+    ann = attach_as("ann")
+    bob = attach_as("bob")
+    cat = attach_as("cat")
+    for client in [ann, bob] { press(client, "{menu}r") }
+    press(bob, "{menu}l" + "k".repeat(8) + "\r")
+    press(cat, "{menu}l" + "k".repeat(4) + "\r")
+    press(ann, "{menu}l")
+    for (key, number) in [("\t", 7), ("\t", 3), ("\t", 7), ("j", 8)] {
+      press(ann, key)
+      own = marked_lines(ann).filter(line => line.contains("you"))
+      expect own is [line] and line.starts_with("line {number}  < ")
+    }
+
+    press(ann, "q")
+    expect marked_lines(ann) == ["line 3  < bob", "line 7  < cat"]
+    expect marked_lines(bob) == ["line 3  < you", "line 7  < cat"]
+    press(ann, "{menu}lk{menu}p")
+    expect screen_of(bob).contains("YOUR TURN") and program_input() == ""
+    expect marked_lines(bob) == ["line 3  < you", "line 7  < cat", "line 10  < ann"]
   })
 }

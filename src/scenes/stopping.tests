@@ -2,6 +2,7 @@
 import exec { Script }
 import server/scenarios { CommandResult, run_command, start_command }
 import /src/main { with_machine }
+import ./helpers/clients { attach_as, screen_of }
 import ./helpers/session { logged, wait, with_session }
 
 with scenarios
@@ -42,5 +43,21 @@ test "a stopped program gets 10 seconds, and whoever stopped it is told just whe
     expect session.wait_for_exit(1m) == 0
     expect -100ms <= Clock.monotonic() - stopped_at - min(needs, 10s) <= 200ms
     expect Exec.signals.has(:kill) == is_killed and logged().last() == "ended  {reason}"
+  })
+}
+
+test "nobody can attach to a session that's stopping, or stop it again" {
+  with_machine(() => {
+    Exec.register("shell", Script { steps: [:sleep(5s)], ignores_signals: true })
+    _session = start_command("serve s shell")
+    wait(1s)
+    first = start_command("stop s")
+    wait(1s)
+    complaint = "ptk: no session is running in that folder"
+    expect run_command("stop s") == CommandResult { exit_code: 1, stderr: "{complaint}\n" }
+    cat = attach_as("cat")
+    expect cat.exit_code() == 1 and screen_of(cat).contains(complaint)
+    expect first.wait_for_exit(2.5s) is none
+    expect first.wait_for_exit(1s) == 0
   })
 }

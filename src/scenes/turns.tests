@@ -135,7 +135,11 @@ test "the keyboard moves on a second after Enter or Ctrl-C, and five after any o
   (event, pause): (tui.Event, Duration) = each(
     (:key(:enter, :plain), 1s),
     (:key(:char('c'), :ctrl), 1s),
+    (:key(:char('j'), :ctrl), 1s),
     (:key(:char('c'), :plain), 5s),
+    (:key(:enter, :shift), 5s),
+    (:key(:char('m'), :ctrl), 5s),
+    (:key(:char('C'), :ctrl), 5s),
     (:paste("ls\n"), 5s),
   )
 
@@ -147,5 +151,19 @@ test "the keyboard moves on a second after Enter or Ctrl-C, and five after any o
     expect bob.holder() == "ann"
     wait(200ms)
     expect bob.holder() == "bob"
+  })
+}
+
+test "names that differ only in case are two people" {
+  with_session([:read_to_end], _ => {
+    lower = attach_as("ann")
+    press(lower, "{menu}r")
+    upper = attach_as("Ann")
+    press(upper, "{menu}r")
+    expect lower.exit_code() is none and upper.exit_code() is none
+    expect screen_of(lower).contains("next: Ann")
+    press(upper, "x")
+    press(lower, "y")
+    expect program_input() == "y"
   })
 }
