@@ -1,14 +1,25 @@
 #!/usr/bin/env python3
-"""Hosts real programs: starting up, losing the host, passwords and shutting down."""
+"""Hosts real programs: starting up, losing the host, passwords, sizes and shutting down."""
+import fcntl
 import os
 import signal
+import subprocess
 import sys
 import time
 
 sys.dont_write_bytecode = True
 from terminals import (
-    PROGRAM, RECORDER, Terminal, cleaning_up, host, log_of, recorded, server_of, wait_for,
+    MENU, PROGRAM, RECORDER, Terminal, cleaning_up, host, join, log_of, recorded, server_of,
+    wait_for,
 )
+
+
+def wait_until_free(folder):
+    """A server keeps its folder locked until it has synced the log, which is after its goodbyes."""
+    descriptor = os.open(folder, os.O_RDONLY)
+    fcntl.flock(descriptor, fcntl.LOCK_EX)
+    os.close(descriptor)
+
 
 with cleaning_up("s"):
     failed = Terminal("host", "s", "ann", "no-such-program")
@@ -61,3 +72,30 @@ with cleaning_up("crash"):
     logged = "".join(entry["text"] for entry in log_of("crash") if entry["event"] == "typed")
     assert logged.encode().startswith(recorded())
     Terminal("host", "crash", "ann", "--", *RECORDER).wait_to_show("\a")
+
+with cleaning_up("twice"):
+    # A later session adds to the folder's log, and numbers its turns from 1 again.
+    for _ in range(2):
+        ann = Terminal("host", "twice", "ann", "--", "sh", "-c", "read x; kill -9 $$")
+        ann.wait_to_show("\a")
+        ann.type(b"\r")
+        ann.wait_to_show("ptk: the program was killed by signal 9")
+        assert ann.process.wait(30) == 0
+        wait_until_free("twice")
+    shown = subprocess.run([PROGRAM, "log", "twice"], check=True, capture_output=True, text=True)
+    sessions = shown.stdout.split("session started")[1:]
+    assert [text.count("ann (turn 1) got the keyboard") for text in sessions] == [1, 1], shown
+
+with cleaning_up("sizes"):
+    # The screen is never under 20 by 5, and grows again when its smallest viewer leaves.
+    shell = ["env", "PS1=ready$ ", "HISTFILE=", "bash", "--norc"]
+    ann = host("sizes", "ann", "--", *shell, greeting="ready$", columns=100, rows=24)
+    join("sizes", "bob", "ready$", wants_turn=False, columns=100, rows=24)
+    cat = Terminal("attach", "sizes", "cat", columns=10, rows=4)
+    ann.wait_on_screen("watching: bob, cat")
+    ann.type(b"stty size\r")
+    ann.wait_on_screen(" 5 20 ")
+    cat.type(MENU + b"d")
+    assert cat.process.wait(30) == 0
+    ann.type(b"stty size\r")
+    ann.wait_on_screen(" 22 100 ")

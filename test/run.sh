@@ -18,6 +18,31 @@ expect_text() {
   grep -qF -- "$2" "$1" || { echo "expected '$2' in $1, but got: $(cat "$1")"; exit 1; }
 }
 
+# Checks all that `ptk log` prints for a folder, less the times.
+expect_log() {
+  expect_exit 0 "$PROGRAM" log "$1"
+  [ "$(cut -d ' ' -f 3- out)" = "$2" ] || { echo "expected '$2', but got: $(cat out)"; exit 1; }
+}
+
+# A command that's refused makes no file or folder.
+expect_exit 2 "$PROGRAM" attach s abcdefghijklmnopqrstu
+expect_text err 'has to be one word of up to 20 characters'
+expect_exit 2 "$PROGRAM" serve s --grace=-1s
+expect_text err --grace
+expect_exit 1 "$PROGRAM" log s
+expect_text err 'no such file or folder'
+[ "$(ls -A | paste -s -d ,)" = err,out ] || { echo "something was made: $(ls -A)"; exit 1; }
+
+expect_exit 0 env SHELL=/bin/true "$PROGRAM" serve s
+expect_text out 'ptk: the session is ready'
+expect_log s 'session started: /bin/true
+session ended: the program exited with code 0'
+
+# With no SHELL the program is sh, which waits for input until the session is stopped.
+env -u SHELL "$PROGRAM" serve plain | { read -r _ && "$PROGRAM" stop plain; }
+expect_log plain 'session started: sh
+session ended: the session was stopped'
+
 expect_exit 0 "$PROGRAM" --help
 expect_text out usage
 
