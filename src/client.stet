@@ -11,6 +11,7 @@ import ./cutter
 import ./keyboard { Input, Keyboard }
 import ./link_check { LinkCheck }
 import ./protocol { Inbox, Name, ToViewer }
+import ./questions
 import ./receipts
 import ./seat { Seat }
 
@@ -108,7 +109,7 @@ fn Client.run_round(edit self, screen: terminal.Screen) {
   if is_resized {
     @seat.resize(screen.size())
     @display.invalidate()
-    if @keyboard.has_lost_reply(now) { @needs_receipt = true }
+    if @keyboard.has_lost_receipt(now) { @needs_receipt = true }
   }
 
   if @draw_at() is some(time) and now >= time { @draw(screen.size()) }
@@ -142,7 +143,7 @@ fn Client.read_input(edit self, bytes: [u8], now: MonotonicTime) {
     _ = tasks.sleep(held_key_gap)
   }
 
-  if not bursts.is_empty() and @keyboard.has_lost_reply(now) { @needs_receipt = true }
+  if not bursts.is_empty() and @keyboard.has_lost_receipt(now) { @needs_receipt = true }
   if not bursts.is_empty() and @keyboard.is_mid_input() { @report_active() }
   @report_unfinished()
   if @link_check.has_answered { @seat.report_alive() }
@@ -205,7 +206,7 @@ fn Client.draw(edit self, size: (Int, Int)) {
   @was_idle = is_idle
   if turn != @drawn_turn or @needs_receipt {
     output.add(@keyboard.set_turn(turn, receipts.fit_in(size), Clock.monotonic()))
-    output.add(link_check.move_to(@cursor))
+    output.add(questions.move_to(@cursor))
     @drawn_turn = turn
     @needs_receipt = false
   }

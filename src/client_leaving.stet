@@ -19,18 +19,18 @@ fn Client.must_discard_typing(self) -> Bool {
 // Reads until the terminal has confirmed a request, however long that takes. Call it after leaving
 // the session's screen, so that whatever was typed at that screen is ahead of the reply.
 fn Client.discard_typing(edit self) {
-  first_receipt = @keyboard.receipts.asked + 1
+  first_receipt = @keyboard.receipts.questions.asked + 1
   @link_check.stop_catching_up()
-  while @keyboard.receipts.confirmed < first_receipt and not tasks.is_canceled() {
+  while @keyboard.receipts.questions.answered < first_receipt and not tasks.is_canceled() {
     @write(save_cursor + @next_question(Clock.monotonic()) + restore_cursor)
     tasks.limit_waits(asking_time, () => @read_until_confirmed(first_receipt))
   }
 
   // The later requests' replies would be typed at the shell too, but the last may have been lost.
-  while @keyboard.receipts.confirmed < @keyboard.receipts.asked {
-    next = @keyboard.receipts.confirmed + 1
+  while @keyboard.receipts.questions.answered < @keyboard.receipts.questions.asked {
+    next = @keyboard.receipts.questions.answered + 1
     tasks.limit_waits(lingering_time, () => @read_until_confirmed(next))
-    if @keyboard.receipts.confirmed < next { return }
+    if @keyboard.receipts.questions.answered < next { return }
   }
 }
 
@@ -48,7 +48,7 @@ fn Client.next_question(edit self, now: MonotonicTime) -> Text {
 }
 
 fn Client.read_until_confirmed(edit self, receipt: Size) {
-  while @keyboard.receipts.confirmed < receipt {
+  while @keyboard.receipts.questions.answered < receipt {
     match Stdin.read(1 << 16) {
       :ok(bytes) => @read_input(bytes, Clock.monotonic())
       :timed_out | :canceled => return
@@ -60,7 +60,7 @@ fn Client.read_until_confirmed(edit self, receipt: Size) {
 // A reply that came after this program had exited would be typed at the shell.
 fn Client.absorb_replies(edit self) {
   loop {
-    times = [@keyboard.reply_due_at(), @link_check.reply_due_at()]
+    times = [@keyboard.receipt_lost_at(), @link_check.all_replies_by()]
     due = times.filter_map(time => time).max() else return
     :ok(bytes) = tasks.limit_waits(due - Clock.monotonic(), () => Stdin.read(1 << 16)) else return
     for burst in @link_check.sift(bytes, Clock.monotonic()) {

@@ -21,20 +21,22 @@ pub data Input { event: tui.Event, turn: Int? }
 pub fn Input.is_pressed(self) -> Bool { @event is :key(..) | :paste(_) | :unknown(_) }
 
 // A reply that hasn't come in this long may have been lost, as it is inside a paste.
-const reply_time = 1s
+const receipt_time = 1s
 
 // A reply that seemed lost may only be late, so every request from `first_receipt` on counts.
-data Unconfirmed { turn: Int?, first_receipt: Size, asked_at: MonotonicTime }
+data Unconfirmed { turn: Int?, first_receipt: Size }
 
+// A terminal that has never confirmed a turn isn't waited for. That takes more than answering, as
+// `LinkCheck.has_answered` has it, since a window may be too small to read a receipt's number back.
 pub type Keyboard {
   cutter: Cutter,
   pub readonly receipts: Receipts,
   turn: Int? = none,
   unconfirmed: Unconfirmed? = none,
-  has_replied: Bool = false,  // A terminal that has never replied isn't waited for.
+  has_confirmed_a_turn: Bool = false,
   pub readonly read_at: MonotonicTime = MonotonicTime.distant_past(),
 }
-  claim if @unconfirmed is some(waiting) { @receipts.confirmed < waiting.first_receipt }
+  claim if @unconfirmed is some(waiting) { @receipts.questions.answered < waiting.first_receipt }
 
 pub fn Keyboard.new() -> Keyboard { Keyboard { cutter: Cutter.new(), receipts: Receipts.new() } }
 
@@ -43,37 +45,38 @@ pub fn Keyboard.new() -> Keyboard { Keyboard { cutter: Cutter.new(), receipts: R
 pub fn Keyboard.set_turn(edit self, turn: Int?, can_ask: Bool, now: MonotonicTime) -> Text {
   // What has begun to arrive keeps its turn, and a terminal that replies has to confirm a new one.
   claim @cutter == old @cutter
-  claim @turn == if old @has_replied and can_ask { old @turn } else { turn }
+  claim @turn == if old @has_confirmed_a_turn and can_ask { old @turn } else { turn }
   claim if @unconfirmed is some(waiting) { waiting.turn == turn }
 
   // A reply about another turn can't confirm this one.
   claim if @unconfirmed is some(waiting) and (old @unconfirmed)?.turn != turn {
-    waiting.first_receipt > old @receipts.asked
+    waiting.first_receipt > old @receipts.questions.asked
   }
 
-  if not can_ask or not @has_replied { @turn = turn }
+  if not can_ask or not @has_confirmed_a_turn { @turn = turn }
   if not can_ask {
     @unconfirmed = none
     return ""
   }
 
-  request = @receipts.ask()
-  first_receipt = if @unconfirmed is some(waiting) and waiting.turn == turn {
-    waiting.first_receipt
-  } else {
-    @receipts.asked
+  if @unconfirmed is none or @unconfirmed?.turn != turn {
+    @unconfirmed = Unconfirmed { turn, first_receipt: @receipts.questions.next_number() }
   }
 
-  @unconfirmed = Unconfirmed { turn, first_receipt, asked_at: now }
-  request
+  @receipts.ask(now)
 }
 
-// Returns when the terminal's reply will be overdue, if one is awaited.
-pub fn Keyboard.reply_due_at(self) -> MonotonicTime? { (try @unconfirmed).asked_at + reply_time }
+// Returns when to take the receipt for lost, if a change of turn is waiting for one.
+pub fn Keyboard.receipt_lost_at(self) -> MonotonicTime? {
+  if @unconfirmed is none { none } else { @receipts.questions.asked_at + receipt_time }
+}
 
 // Whether the terminal, which does reply, should be asked again.
-pub fn Keyboard.has_lost_reply(self, now: MonotonicTime) -> Bool {
-  @has_replied and not @cutter.is_mid_input() and @reply_due_at() is some(due) and now >= due
+pub fn Keyboard.has_lost_receipt(self, now: MonotonicTime) -> Bool {
+  @has_confirmed_a_turn
+    and not @cutter.is_mid_input()
+    and @receipt_lost_at() is some(due)
+    and now >= due
 }
 
 fn Keyboard.check_for_reply(edit self, event: tui.Event) {
@@ -85,9 +88,9 @@ fn Keyboard.check_for_reply(edit self, event: tui.Event) {
 
   @receipts.hear(event)
   waiting = @unconfirmed else return
-  if @receipts.confirmed < waiting.first_receipt { return }
+  if not @receipts.questions.is_answered(waiting.first_receipt) { return }
   @turn = waiting.turn
-  @has_replied = true
+  @has_confirmed_a_turn = true
   @unconfirmed = none
 }
 

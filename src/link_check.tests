@@ -32,7 +32,7 @@ test "wherever the replies fall and reads cut them, what's left is what was type
     }
   }
 
-  expect sifted == typed and (check.reply_due_at() is none) == (unanswered == 0)
+  expect sifted == typed and (check.all_replies_by() is none) == (unanswered == 0)
 }
 
 test "a terminal is asked after much output, and once it has answered, after a silence" {

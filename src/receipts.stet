@@ -4,6 +4,7 @@
 // for the start, and one for each digit. A window may be smaller than it's said to be, so they're
 // all near the top left, where a `tui.Receipt` needs the frame's far corner.
 import extra/tui
+import ./questions { Questions }
 
 const base = 4
 
@@ -12,32 +13,32 @@ const row = 1
 const start_column = 0
 
 pub type Receipts {
-  pub readonly asked: Size = 0,      // The number of the last request.
-  pub readonly confirmed: Size = 0,  // The terminal has had the request with this number.
-  heard: Size? = none,               // What the digits since the last start come to.
+  pub readonly questions: Questions,
+  heard: Size? = none,  // What the digits since the last start come to.
 }
-  claim @confirmed <= @asked
 
-pub fn Receipts.new() -> Receipts { Receipts {} }
+pub fn Receipts.new() -> Receipts { Receipts { questions: Questions.new() } }
 
 // Whether a terminal with these columns and rows can read a number back.
 pub fn fit_in(size: (Int, Int)) -> Bool { size.0 > base and size.1 > row }
 
 // Returns what to write to the terminal, which moves its cursor.
-pub fn Receipts.ask(edit self) -> Text {
-  claim @asked == old @asked + 1 and @confirmed == old @confirmed
+pub fn Receipts.ask(edit self, now: MonotonicTime) -> Text {
+  claim @questions.asked == old @questions.asked + 1
+    and @questions.answered == old @questions.answered
 
-  @asked += 1
-  var request = query(start_column)
-  for digit in @asked.to_radix(base, 1).bytes { request.add(query(Int(digit - '0') + 1)) }
+  @questions.note_asked(now)
+  var request = questions.about((start_column, row))
+  for digit in @questions.asked.to_radix(base, 1).bytes {
+    request.add(questions.about((Int(digit - '0') + 1, row)))
+  }
+
   request
 }
 
-fn query(column: Int) -> Text { "\u{1b}[{row + 1};{column + 1}H\u{1b}[6n" }
-
 // Call this with every event, in order.
 pub fn Receipts.hear(edit self, event: tui.Event) {
-  claim @asked == old @asked
+  claim @questions.asked == old @questions.asked
   claim if event is not :answer(..) { self == old self }
 
   :answer(column, answer_row) = event else return
@@ -45,21 +46,21 @@ pub fn Receipts.hear(edit self, event: tui.Event) {
   number = if column == start_column { 0 } else { (@heard else return) * base + column - 1 }
 
   // A number that hasn't been asked for can only come of replies that were lost in part.
-  @heard = if number <= @asked { number } else { none }
-  @confirmed = max(@confirmed, @heard else 0)
+  @heard = if number <= @questions.asked { number } else { none }
+  if @heard is not none { @questions.note_answered(number) }
 }
 
 test "a request is confirmed by its own last reply and no earlier one, in any window that fits" {
   (columns, rows) = each((5, 2), (80, 24))
   var receipts = Receipts.new(), pane = tui.Pane.new(columns, rows, 0)
   var parser = tui.InputParser.new(1 << 16)
-  for _ in 0..300 { parser.push(pane.push(receipts.ask())) }
+  for _ in 0..300 { parser.push(pane.push(receipts.ask(Clock.monotonic()))) }
   for number in 1..=300 {
-    while receipts.confirmed < number {
+    while receipts.questions.answered < number {
       receipts.hear(parser.next() else panic("a request wasn't confirmed"))
     }
 
-    expect receipts.confirmed == number
+    expect receipts.questions.answered == number
   }
 
   expect parser.next() is none and fit_in((columns, rows))

@@ -278,7 +278,7 @@ fn Server.handle_event(edit self, take event: conns.Event<Peer>) {
     :data(:viewer(id), bytes) => @receive(id, bytes)
     :read_closed(:program) | :closed(:program, _) => @was_terminal_closed = true
     :read_closed(:viewer(id)) | :closed(:viewer(id), _) => @remove_viewer(id, :dropped)
-    :writable(:viewer(id)) => @catch_up(id)
+    :writable(:viewer(id)) => @resend_if_behind(id)
     :writable(:program) => {}
   }
 }
@@ -468,7 +468,7 @@ fn Server.dismiss(edit self, id: Int, reason: Str) {
   claim not @viewers.has(id) and only_loses_viewers(old self, self)
 
   @peers.set_max_unsent(:viewer(id), system.no_limit)
-  @catch_up(id)
+  @resend_if_behind(id)
   @tell(id, :goodbye(reason))
   @remove_viewer(id, :left)
 }
@@ -519,7 +519,7 @@ fn Server.snapshot(self) -> ToViewer {
   })
 }
 
-fn Server.catch_up(edit self, id: Int) {
+fn Server.resend_if_behind(edit self, id: Int) {
   edit viewer = @viewers.get(id) else return
   if replace(edit viewer.is_behind, false) { @send_everything(id) }
 }
