@@ -7,11 +7,10 @@ import system
 import tasks
 import terminal
 import extra/tui
-import ./cutter
 import ./keyboard { Input, Keyboard }
 import ./link_check { LinkCheck }
 import ./protocol { Inbox, Name, ToViewer }
-import ./questions
+import ./questions { Questions }
 import ./receipts
 import ./seat { Seat }
 

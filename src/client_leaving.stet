@@ -16,39 +16,37 @@ fn Client.must_discard_typing(self) -> Bool {
   @has_ended() and @link_check.has_answered and not @seat.has_detached()
 }
 
+fn Client.receipts(self) -> Questions { @keyboard.receipts.questions }
+
 // Reads until the terminal has confirmed a request, however long that takes. Call it after leaving
 // the session's screen, so that whatever was typed at that screen is ahead of the reply.
 fn Client.discard_typing(edit self) {
-  first_receipt = @keyboard.receipts.questions.asked + 1
+  first_receipt = @receipts().next_number()
   @link_check.stop_catching_up()
-  while @keyboard.receipts.questions.answered < first_receipt and not tasks.is_canceled() {
+  while not @receipts().is_answered(first_receipt) and not tasks.is_canceled() {
     @write(save_cursor + @next_question(Clock.monotonic()) + restore_cursor)
     tasks.limit_waits(asking_time, () => @read_until_confirmed(first_receipt))
   }
 
   // The later requests' replies would be typed at the shell too, but the last may have been lost.
-  while @keyboard.receipts.questions.answered < @keyboard.receipts.questions.asked {
-    next = @keyboard.receipts.questions.answered + 1
+  while @receipts().oldest_owed() is some(next) {
     tasks.limit_waits(lingering_time, () => @read_until_confirmed(next))
-    if @keyboard.receipts.questions.answered < next { return }
+    if not @receipts().is_answered(next) { return }
   }
 }
 
 // A receipt can't come until a paste has ended. One whose closing mark never comes is given up on,
 // once the link check has shown that it isn't the link that's holding it up.
 fn Client.next_question(edit self, now: MonotonicTime) -> Text {
-  if @keyboard.is_pasting() and @link_check.is_caught_up() {
-    _ = @keyboard.read(cutter.paste_end, now)
-  }
-
-  if not @keyboard.is_pasting() { return @keyboard.set_turn(none, can_ask: true, now) }
+  if @link_check.is_caught_up() { @keyboard.abandon_paste() }
+  if not @keyboard.is_pasting() { return @keyboard.ask_for_receipt(now) }
   if now < @keyboard.read_at + lingering_time { return "" }
   @link_check.catch_up()
   @link_check.ask(none, now)
 }
 
 fn Client.read_until_confirmed(edit self, receipt: Size) {
-  while @keyboard.receipts.questions.answered < receipt {
+  while not @receipts().is_answered(receipt) {
     match Stdin.read(1 << 16) {
       :ok(bytes) => @read_input(bytes, Clock.monotonic())
       :timed_out | :canceled => return

@@ -7,7 +7,7 @@ const escape: u8 = 0x1b
 const menu_key: u8 = 0x1d
 const interrupt_key: u8 = 0x03
 const paste_start: [u8] = "\u{1b}[200~"
-pub const paste_end: [u8] = "\u{1b}[201~"
+const paste_end: [u8] = "\u{1b}[201~"
 
 // The first `given` bytes were in an earlier piece too, which a silence ended.
 pub data Piece { bytes: List<u8>, given: Size, turn: Int? } where given < bytes.size
@@ -83,6 +83,13 @@ pub fn Cutter.give_up(edit self) -> Piece? {
   @front = copy without_alt(@front)
   @given = @front.size
   piece
+}
+
+// Stops waiting for the closing mark of a paste, and forgets what has come of it.
+pub fn Cutter.abandon_paste(edit self) {
+  claim if (old self).is_pasting() { @front.is_empty() } else { self == old self }
+
+  if @is_pasting() { _ = @take_front() }
 }
 
 fn Cutter.take_front(edit self) -> Piece? {

@@ -66,6 +66,9 @@ pub fn Keyboard.set_turn(edit self, turn: Int?, can_ask: Bool, now: MonotonicTim
   @receipts.ask(now)
 }
 
+// Returns a request for a receipt that no turn depends on. Writing it moves the cursor.
+pub fn Keyboard.ask_for_receipt(edit self, now: MonotonicTime) -> Text { @receipts.ask(now) }
+
 // Returns when to take the receipt for lost, if a change of turn is waiting for one.
 pub fn Keyboard.receipt_lost_at(self) -> MonotonicTime? {
   if @unconfirmed is none { none } else { @receipts.questions.asked_at + receipt_time }
@@ -97,6 +100,8 @@ fn Keyboard.check_for_reply(edit self, event: tui.Event) {
 pub fn Keyboard.is_mid_input(self) -> Bool { @cutter.is_mid_input() }
 
 pub fn Keyboard.is_pasting(self) -> Bool { @cutter.is_pasting() }
+
+pub fn Keyboard.abandon_paste(edit self) { @cutter.abandon_paste() }
 
 // Returns the turn that an unfinished key or paste belongs to, if there is one.
 pub fn Keyboard.unfinished_turn(self) -> Int? {
