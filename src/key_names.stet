@@ -22,7 +22,7 @@ pub fn events_of(piece: Piece) -> List<tui.Event> {
       if whole is [:answer(..)] {
         whole
       } else if is_xterm_key(piece.bytes) {
-        [:unknown(rest)]
+        [rest_of_key(rest)]
       } else {
         keys_of(rest)
       }
@@ -32,6 +32,14 @@ pub fn events_of(piece: Piece) -> List<tui.Event> {
   }
 
   events
+}
+
+// The rest of a special key whose front a silence ended. It's typed only if that front was.
+fn rest_of_key(bytes: [u8]) -> tui.Event { :unknown(bytes) }
+
+// Any other unknown event that can be typed begins with Esc.
+pub fn is_rest_of_key(event: tui.Event) -> Bool {
+  event is :unknown(bytes) and bytes is not [0x1b, ..]
 }
 
 // Whether xterm sends these bytes for a special key, in any of its modes. Modifiers are 2 to 16.

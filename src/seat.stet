@@ -1,6 +1,7 @@
 // One person's side of a session: their copy of the screen, and what their keys mean.
 // It uses no ports. What it has to tell the server collects in `outbox`.
 import extra/tui
+import ./key_names
 import ./keyboard { Input }
 import ./protocol {
   Choice, Fate, Name, Pointer, Refusal, ScreenSize, Status, ToServer, ToViewer, TurnClock,
@@ -181,7 +182,7 @@ pub fn Seat.press(edit self, take input: Input) {
   event = input.event
 
   // A silence can cut an arrow so that its Esc ends the pointing. The rest of it isn't typing.
-  if @was_command and event is :unknown(bytes) and bytes is not [0x1b, ..] { return }
+  if @was_command and key_names.is_rest_of_key(event) { return }
   @was_command = @mode is not :normal
   @clear_notices()
   match @mode {

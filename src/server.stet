@@ -9,6 +9,7 @@ import tasks
 import extra/tui
 import ./folder
 import ./journal { Journal }
+import ./key_names
 import ./lines { Lines }
 import ./program
 import ./protocol {

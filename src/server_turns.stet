@@ -133,7 +133,7 @@ fn Server.count_refused(self, name: Str, events: [tui.Event]) -> Size {
   }
 
   // A switch of screens can lift the guard in a silence inside a key, whose rest mustn't be typed.
-  is_rest_of_key = events is [:unknown(bytes), ..] and bytes is not [0x1b, ..]
+  is_rest_of_key = events is [first, ..] and key_names.is_rest_of_key(first)
   if is_rest_of_key and @refused_for is not none { 1 } else { 0 }
 }
 
