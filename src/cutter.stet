@@ -5,7 +5,7 @@ part cutter_rules
 
 const escape: u8 = 0x1b
 const menu_key: u8 = 0x1d
-const interrupt_key: u8 = 0x03
+pub const ctrl_c: u8 = 0x03
 const paste_start: [u8] = "\u{1b}[200~"
 const paste_end: [u8] = "\u{1b}[201~"
 
@@ -102,9 +102,9 @@ fn Cutter.is_continued_by(self, byte: u8) -> Bool {
   if @is_pasting() { return true }
   match without_alt(@front) {
     [] => false
-    [0x1b] if @given > 0 => byte == '['       // Any other key after Esc mustn't be held up.
-    [0x1b] if byte == menu_key => false       // It opens the menu even while Esc is being held.
-    [0x1b] if byte == interrupt_key => false  // It gets past the guard, though Esc doesn't.
+    [0x1b] if @given > 0 => byte == '['  // Any other key after Esc mustn't be held up.
+    [0x1b] if byte == menu_key => false  // It opens the menu even while Esc is being held.
+    [0x1b] if byte == ctrl_c => false    // It gets past the guard, though Esc doesn't.
     [0x1b] => byte != escape or @front.size == 1
     [0x1b, '[' | 'O', ..] => ' ' <= byte <= '~'
     else => 0x80 <= byte < 0xc0  // It's the next byte of a character.

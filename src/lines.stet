@@ -1,6 +1,7 @@
 // Follows the line that's being typed, and whose it is. It can't see inside the program, so it goes
 // by simple rules about the keys. It uses no ports, and knows people only by name.
 import extra/tui
+import ./cutter { ctrl_c }
 import ./protocol { Fate, Refusal }
 import ./screen_watch { ScreenWatch }
 
@@ -25,11 +26,18 @@ pub fn stroke_of(event: tui.Event, keys: [u8]) -> Stroke {
     (:key(..), [0x7f]) => :backspace
     (:key(..), [0x15]) => :clear
     (:key(..), ['\r' | '\n']) => :enter
-    (:key(..), [0x03]) => :interrupt
+    (:key(..), [byte]) if byte == ctrl_c => :interrupt
     (:key(..), [0x04 | 0x0c | 0x1a]) => :command
     (:key(..), _) if keys.utf8() is some(text) and is_printable(text) => :text(text)
     else => :other
   }
+}
+
+// Whether it ends a line with the usual key, after which a handover needs only the shorter pause.
+// Shift-Enter, Ctrl-M and Ctrl-Shift-C send the same bytes, but a few terminals tell them apart.
+pub fn is_clean_end(event: tui.Event, keys: [u8]) -> Bool {
+  is_usual_key = event is :key(_, :plain) | :key(:char('a'..='l' | 'n'..='z'), :ctrl)
+  is_usual_key and stroke_of(event, keys) is :enter | :interrupt
 }
 
 fn is_printable(text: Str) -> Bool { text.chars.all(char => not char.is_unsafe_to_print()) }

@@ -22,6 +22,20 @@ test "no line is open once it's ended or erased, or after keys that don't open o
   expect line_after(each("é日\u{7f}\u{7f}", "ls\u{15}", "\u{7f}", "\u{15}", pasted(""))) is none
 }
 
+test "of all keys and modifiers, only Enter, Ctrl-C and Ctrl-J are a clean end to a line" {
+  pane = tui.Pane.new(20, 5, 0)
+  named: List<tui.Key> = [:enter, :tab, :backspace, :escape, :up, :delete, :function(1)]
+  for key in named + List.filled_by(224, code => tui.Key.char(Char(u8(32 + code)))) {
+    for mods in tui.Mods.all {
+      event = tui.Event.key(key, mods)
+      expect is_clean_end(event, pane.encode_event(event, 0, 0))
+        == (event is :key(:enter, :plain) | :key(:char('c' | 'j'), :ctrl))
+    }
+  }
+
+  expect not is_clean_end(:paste("\r"), "\r")
+}
+
 test "a line's text is known through characters, pastes of those, Backspace and Ctrl-U" {
   (typed, text) = each(
     ("café\u{7f}e" + pasted(" 日本"), "cafe 日本"),

@@ -7,6 +7,7 @@ import net
 import system
 import tasks
 import extra/tui
+import ./cutter
 import ./folder
 import ./journal { Journal }
 import ./key_names

@@ -1,8 +1,6 @@
 // How the server applies the rotation: whose keys go through, and when the keyboard moves on.
 part of server
 
-const ctrl_c: u8 = 0x03
-
 fn Server.keep_time(edit self) {
   now = Clock.monotonic()
   @marks.retain((_, mark) => now < mark.until)
@@ -107,7 +105,8 @@ fn Server.type_keys(edit self, id: Int, name: Str, turn: Int, events: [tui.Event
   prove keys.starts_with(encoded[0])
   if keys.is_empty() { return }
 
-  is_hidden = @deliver(name, turn, keys, ends_line(last)) catch _ {
+  is_line_ended = lines.is_clean_end(last, encoded[encoded.size - 1])
+  is_hidden = @deliver(name, turn, keys, is_line_ended) catch _ {
     return @tell(id, :refused(:log_failed))
   }
 
@@ -129,7 +128,7 @@ fn Server.count_refused(self, name: Str, events: [tui.Event]) -> Size {
   }
 
   if @lines.guarded_owner(name) is not none {
-    return events.find_where(event => @encode(event) == [ctrl_c]) else events.size
+    return events.find_where(event => @encode(event) == [cutter.ctrl_c]) else events.size
   }
 
   // A switch of screens can lift the guard in a silence inside a key, whose rest mustn't be typed.
@@ -169,11 +168,6 @@ fn Server.encode(self, event: tui.Event) -> List<u8> {
 
 // The queue has no limit for keys, so they're only lost if the program has closed its terminal.
 fn Server.write_keys(edit self, keys: [u8]) { _ = @peers.send(:program, keys) }
-
-// Whether a shell would have nothing half typed after this. A paste waits on the line for Enter.
-fn ends_line(event: tui.Event) -> Bool {
-  event is :key(:enter, :plain) | :key(:char('c' | 'j'), :ctrl)
-}
 
 fn Server.publish_status(edit self) {
   // Viewers are told the rotation's own order and turn, whenever those have changed.
