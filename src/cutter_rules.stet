@@ -70,7 +70,6 @@ pub fn cut_one_input(take cutter: Cutter, sent: [u8], arrivals: [Arrival]) -> Li
     }
 
     proof ends_at_last_byte(sent, at + 1)
-    proof if at > 0 { goes_on(cutter, sent, at) }
     pieces.append(cutter.push(byte, arrivals[at].turn))
     if arrivals[at].is_given_up and cutter.give_up() is some(piece) { pieces.push(piece) }
   }
@@ -82,12 +81,4 @@ proof fn ends_at_last_byte(sent: [u8], size: Int) {
   require is_special_key(sent) or is_marked_paste(sent), 0 < size <= sent.size <= 1 << 48
 
   claim is_whole(sent[..size]) == (size == sent.size)
-}
-
-proof fn goes_on(cutter: Cutter, sent: [u8], at: Int) {
-  require is_special_key(sent) or is_marked_paste(sent), 0 < at < sent.size
-
-  claim if cutter.front == sent[..at] and (cutter.given == 0 or sent[1] == '[') {
-    cutter.is_continued_by(sent[at])
-  }
 }
