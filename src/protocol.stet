@@ -65,13 +65,14 @@ pub data Status {
   watching: List<Text> = [],
   away: List<Text> = [],
   lost_place: List<Text> = [],  // Their links were silent for longer than the grace period.
-  open_line_by: Text? = none,
-  is_guarded: Bool = false,  // That line is guarded against the holder's keys.
-  is_line_unknown: Bool = false,
+  open_line: OpenLine? = none,
   set_aside: Fate? = none,  // What became of the holder's own line, if that was set aside.
   pointers: List<Pointer> = [],
   has_idle_limit: Bool = false,
 }
+
+// `is_guarded` is whether it's guarded against the holder's keys, and `is_known` is about its text.
+pub data OpenLine { owner: Text, is_guarded: Bool, is_known: Bool }
 
 pub type Fate = kept | not_kept
 

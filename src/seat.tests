@@ -15,7 +15,7 @@ test "whatever else I'm told, I'm warned of a half-typed line for as long as I c
   seat.receive(:status(Status {
     turn: protocol.TurnStatus { number: 2, holder: "bob", clock: :overtime(20) },
     waiting: ["cy", "di", "ed", "ann"],
-    open_line_by: "ann",
+    open_line: protocol.OpenLine { owner: "ann", is_guarded: false, is_known: true },
   }))
 
   press_keys(edit seat, keys)
@@ -41,8 +41,11 @@ test "whatever else I'm told, the idle countdown is within 80 columns" {
   seat.receive(:status(Status {
     turn: protocol.TurnStatus { number: 2, holder: "bob", clock, idle_countdown: 1800 },
     waiting: ["cy", "di", "ed", "ann"],
-    open_line_by: "日".repeat(20),
-    is_guarded: each(false, true),
+    open_line: protocol.OpenLine {
+      owner: "日".repeat(20),
+      is_guarded: each(false, true),
+      is_known: true,
+    },
     set_aside: :kept,
   }))
 

@@ -25,8 +25,8 @@ pub fn Seat.frame(self, terminal: (Int, Int)) -> tui.Frame {
   frame.put(0, rows - 2, blank, @bar_style())
   frame.put(1, rows - 2, @bar_text(), @bar_style())
   frame.put(0, rows - 1, blank, tui.Style {})
-  is_quiet = not (@is_hint_hidden() or @is_guarded() or @has_lost_place())
-    and @open_line_by() is none
+  is_quiet = not (@is_hint_hidden() or @is_at_guard() or @has_lost_place())
+    and @unguarded_owner() is none
     and @own_fate() is none
     and @idle_countdown() is none
   frame.put(1, rows - 1, @last_row(), tui.Style { dim: is_quiet, bold: not is_quiet })
@@ -51,7 +51,7 @@ fn Seat.bar_text(self) -> Text {
 
   // These move up here while their own row has something else to say.
   if @is_hint_hidden() {
-    if @open_line_by() is some(name) { parts.push(warn_of_open_line(name)) }
+    if @unguarded_owner() is some(name) { parts.push(warn_of_open_line(name)) }
     if @has_lost_place() { parts.push(lost_place_reason) }
   }
 
@@ -89,21 +89,22 @@ fn Seat.label(self, name: Str) -> Text {
 
 fn Seat.labels(self, names: [Text]) -> Text { names.map(name => @label(name)).join(", ") }
 
-// Returns whose unfinished line this person's keys would be added to.
-fn Seat.open_line_by(self) -> Text? {
-  if @own_turn() is none or @status.is_guarded or @status.open_line_by == @name { return none }
-  @status.open_line_by
+// Returns whose unfinished line this person's keys would be added to, since there's no guard.
+fn Seat.unguarded_owner(self) -> Text? {
+  line = try @status.open_line
+  if @own_turn() is none or line.is_guarded or line.owner == @name { none } else { line.owner }
 }
 
 // Returns whose line is holding things up.
 fn Seat.guarded_owner(self) -> Text? {
-  if @status.is_guarded { @status.open_line_by } else { none }
+  if @status.open_line is some(line) and line.is_guarded { line.owner } else { none }
 }
 
-fn Seat.is_guarded(self) -> Bool { @status.is_guarded and @own_turn() is not none }
+// Whether it's this person's keys that the guard refuses.
+fn Seat.is_at_guard(self) -> Bool { @guarded_owner() is not none and @own_turn() is not none }
 
 fn Seat.guard_choices(self) -> Text {
-  set_aside = if @status.is_line_unknown { "" } else { "Ctrl-] s sets it aside, " }
+  set_aside = if @status.open_line?.is_known == true { "Ctrl-] s sets it aside, " } else { "" }
   "Ctrl-] c continues it, {set_aside}Ctrl-C cancels."
 }
 
@@ -130,10 +131,10 @@ fn Seat.hint(self) -> Text {
     :pointing(_) if @pointed_line() is none =>
       "The screen changed size, so your pointer went out. Arrows point, Esc leaves."
     :pointing(_) => "Arrows move, Tab finds others' lines, Enter leaves it lit, Esc clears."
-    :normal if @is_guarded() and @rebuff is none => "Choose first: {@guard_choices()}"
-    :normal if @is_guarded() => "Keys refused: {@guard_choices()}"
+    :normal if @is_at_guard() and @rebuff is none => "Choose first: {@guard_choices()}"
+    :normal if @is_at_guard() => "Keys refused: {@guard_choices()}"
     :normal if @rebuff is not none => explain(:guarded)
-    :normal if @open_line_by() is some(name) => "Check the screen: {warn_of_open_line(name)}."
+    :normal if @unguarded_owner() is some(name) => "Check the screen: {warn_of_open_line(name)}."
     :normal if @pointer_above() is some(name) =>
       "{name} is pointing above the screen. Ctrl-] l, then Tab, goes there."
     :normal if @has_lost_place() => "{lost_place_reason}, so you're watching. Ctrl-] r rejoins."

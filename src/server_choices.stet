@@ -65,6 +65,6 @@ fn Server.carry_out(edit self, name: Str, turn: Int, choice: Choice) {
 // were away at the end of that one, or still at a guard, which leaves little room for other news.
 fn Server.forget_told_fate(edit self) {
   shown = @status.turn else return
-  is_told = not @status.away.has(shown.holder) and not @status.is_guarded
+  is_told = not @status.away.has(shown.holder) and @status.open_line?.is_guarded != true
   if is_told and shown.number != @rotation.turn?.number { _ = @fates.swap_remove(shown.holder) }
 }

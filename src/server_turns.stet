@@ -196,9 +196,11 @@ fn Server.publish_status(edit self) {
       .filter(member => member.away_until is not none)
       .map(member => member.name),
     lost_place: @links.keys().filter(name => @links[name].has_lost_place),
-    open_line_by: @lines.owner(),
-    is_guarded: @rotation.turn is some(turn) and @lines.guarded_owner(turn.holder) is not none,
-    is_line_unknown: @lines.is_unknown(),
+    open_line: @lines.owner().map(owner => protocol.OpenLine {
+      owner,
+      is_guarded: @rotation.turn is some(turn) and @lines.guarded_owner(turn.holder) is not none,
+      is_known: not @lines.is_unknown(),
+    }),
     set_aside: if @rotation.turn is some(turn) { @fates.get(turn.holder) } else { none },
     pointers: @marks.map((name, mark) => protocol.Pointer { name, spot: mark.spot }),
     has_idle_limit: @rotation.timing.idle is not none,

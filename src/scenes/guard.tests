@@ -23,10 +23,10 @@ test "a line is open until it's ended or erased, or the program switches screens
     var ann = member("ann")
     ann.say(:keys(1, [:key(:char('a'), :plain), :key(:char('a'), :super), event]))
     ann.listen()  // The status goes out once the log has been written.
-    expect ann.status.open_line_by == owner
+    expect ann.status.open_line?.owner == owner
     wait(1s)
     ann.listen()
-    expect ann.status.open_line_by is none
+    expect ann.status.open_line is none
   })
 }
 

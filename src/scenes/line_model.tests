@@ -166,7 +166,7 @@ test "the server treats lines as a plain model does" {
       }
 
       holder.listen()
-      expect holder.status.open_line_by == model.owner
+      expect holder.status.open_line?.owner == model.owner
       expect holder.refusals.has(:guarded) == is_refused
       expect holder.refusals.count(refusal => refusal != :guarded) == refusals
       match round.interlude {
