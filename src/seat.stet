@@ -3,6 +3,7 @@
 import extra/tui
 import ./key_names
 import ./keyboard { Input }
+import ./notices { Notice, Notices }
 import ./protocol {
   Choice, Fate, Name, Pointer, Refusal, ScreenSize, Status, ToServer, ToViewer, TurnClock,
 }
@@ -16,13 +17,6 @@ const bar_rows = 2
 // Commands always follow the menu key, so that keys which overrun a turn can't act as commands.
 type Mode = normal | menu | pointing(Pointing)
 
-// A notice is shown until the next key or the next turn. One that outlasts a turn is only ended by
-// this person's own.
-data Notice { text: Text, outlasts_turn: Bool = false }
-
-// Word that the guard has refused some keys, which nothing takes away until it has been drawn.
-type Rebuff = undrawn | drawn
-
 pub type Seat {
   name: Name,
   pane: tui.Pane = tui.Pane.new(1, 1, 0),
@@ -30,8 +24,7 @@ pub type Seat {
   resizes: Resizes = Resizes {},
   status: Status = Status {},
   mode: Mode = :normal,
-  notice: Notice? = none,
-  rebuff: Rebuff? = none,
+  notices: Notices = Notices.new(),
   unfinished_turn: Int? = none,  // The server knows that an input of this turn is under way.
   was_command: Bool = false,     // The last key went to the menu or the pointer.
   outbox: List<ToServer> = [],
@@ -83,22 +76,18 @@ pub fn Seat.receive(edit self, take message: ToViewer) {
     :output(bytes) => _ = @pane.push(bytes)  // The server's pane answers the program's queries.
     :status(status) => {
       if status.turn is some(turn) and turn.number != @status.turn?.number {
-        if turn.holder == @name { @clear_notices() }
-        if @notice?.outlasts_turn == false { @notice = none }
+        if turn.holder == @name { @notices.dismiss() }
+        @notices.note_new_turn()
       }
 
       @status = status
     }
-    :refused(:guarded) => @rebuff = :undrawn
-    :refused(refusal) => @notice = notice_of(refusal)
-    :went_idle => @notice = Notice {
-      text: "You were idle while somebody was waiting, so the keyboard moved on.",
-      outlasts_turn: true,
-    }
-    :goodbye(reason) => @goodbye = if @rebuff is none {
-      reason
+    :refused(refusal) => @notices.post(:refused(refusal))
+    :went_idle => @notices.post(:went_idle)
+    :goodbye(reason) => @goodbye = if @notices.has_refused_keys() {
+      "{reason}. {Notice.refused(:guarded).text()}"
     } else {
-      "{reason}. {explain(:guarded)}"
+      reason
     }
   }
 }
@@ -109,34 +98,7 @@ pub fn Seat.has_detached(self) -> Bool {
 }
 
 // Call this on drawing a frame.
-pub fn Seat.note_drawn(edit self) {
-  if @rebuff is not none { @rebuff = :drawn }
-}
-
-fn Seat.clear_notices(edit self) {
-  @notice = none
-  if @rebuff is some(:drawn) { @rebuff = none }
-}
-
-fn notice_of(refusal: Refusal) -> Notice {
-  is_about_turn = refusal is :late_keys | :log_failed | :not_holder | :nobody_waiting
-  Notice { text: explain(refusal), outlasts_turn: not is_about_turn }
-}
-
-table explain(refusal: Refusal) -> Str {
-  :late_keys          => "Your turn had ended, so what you typed was discarded."
-  :guarded            => "Somebody else's line was open, so some of your keys were refused."
-  :log_failed         => "The session log can't be written, so what you typed was discarded."
-  :not_holder         => "You can only pass during your turn."
-  :nobody_waiting     => "Nobody is waiting, so you still have the keyboard."
-  :choice_out_of_turn => "That wasn't during your turn, so nothing was changed."
-  :choice_not_logged  => "The session log can't be written, so nothing was changed."
-  :no_guard           => "No line is being guarded, so there's nothing to continue or set aside."
-  :unknown_line       => "That line's text isn't known, so it can't be set aside. Ctrl-C cancels it."
-  :alternate_screen   => "A line can't be brought back in a full-screen program."
-  :line_open          => "A line can't be brought back while another is open."
-  :nothing_kept       => "No line is being kept for you."
-}
+pub fn Seat.note_drawn(edit self) { @notices.note_drawn() }
 
 fn is_menu_key(event: tui.Event) -> Bool { event is :key(:char(']'), :ctrl) }
 
@@ -184,7 +146,7 @@ pub fn Seat.press(edit self, take input: Input) {
   // A silence can cut an arrow so that its Esc ends the pointing. The rest of it isn't typing.
   if @was_command and key_names.is_rest_of_key(event) { return }
   @was_command = @mode is not :normal
-  @clear_notices()
+  @notices.dismiss()
   match @mode {
     :normal => if is_menu_key(event) { @mode = :menu } else { @send_keys(input) }
     :pointing(_) => @move_pointer(event)
@@ -198,7 +160,7 @@ pub fn Seat.press(edit self, take input: Input) {
 // Keys that came together go in one message, in case they're a paste that the terminal didn't mark.
 fn Seat.send_keys(edit self, take input: Input) {
   turn = input.turn else {
-    @notice = Notice { text: "You didn't have the keyboard, so that wasn't typed." }
+    @notices.post(:not_typed)
     return
   }
 
@@ -237,7 +199,7 @@ fn Seat.choose(edit self, input: Input) {
   match letter {
     'r' => @outbox.push(:request)
     'p' if input.turn is some(turn) => @outbox.push(:pass(turn))
-    'p' => @notice = notice_of(:not_holder)
+    'p' => @notices.post(:refused(:not_holder))
     'l' => @start_pointing()
     'w' => @outbox.push(:withdraw)
     'd' => @outbox.push(:leave)
@@ -251,6 +213,6 @@ fn Seat.choose(edit self, input: Input) {
 fn Seat.send_choice(edit self, turn: Int?, choice: Choice) {
   match turn {
     some(number) => @outbox.push(:choose(number, choice))
-    none => @notice = notice_of(:choice_out_of_turn)
+    none => @notices.post(:refused(:choice_out_of_turn))
   }
 }

@@ -33,7 +33,7 @@ pub fn Seat.frame(self, terminal: (Int, Int)) -> tui.Frame {
   frame
 }
 
-fn Seat.last_row(self) -> Text { @notice?.text else @hint() }
+fn Seat.last_row(self) -> Text { @notices.latest().map(notice => notice.text()) else @hint() }
 
 fn Seat.bar_style(self) -> tui.Style {
   if @own_turn() is none { return watching_style }
@@ -55,7 +55,7 @@ fn Seat.bar_text(self) -> Text {
     if @has_lost_place() { parts.push(lost_place_reason) }
   }
 
-  if @rebuff is not none and (@notice is not none or @mode is not :normal) {
+  if @notices.has_refused_keys() and (@notices.latest() is not none or @mode is not :normal) {
     parts.push("keys refused")
   }
 
@@ -122,7 +122,7 @@ fn warn_of_open_line(name: Str) -> Text { "{name} may have left a line half type
 fn Seat.has_lost_place(self) -> Bool { @status.lost_place.has(@name) }
 
 fn Seat.is_hint_hidden(self) -> Bool {
-  @notice is not none or @rebuff is not none or @mode is not :normal
+  @notices.latest() is not none or @notices.has_refused_keys() or @mode is not :normal
 }
 
 fn Seat.hint(self) -> Text {
@@ -131,9 +131,10 @@ fn Seat.hint(self) -> Text {
     :pointing(_) if @pointed_line() is none =>
       "The screen changed size, so your pointer went out. Arrows point, Esc leaves."
     :pointing(_) => "Arrows move, Tab finds others' lines, Enter leaves it lit, Esc clears."
-    :normal if @is_at_guard() and @rebuff is none => "Choose first: {@guard_choices()}"
+    :normal if @is_at_guard() and not @notices.has_refused_keys() =>
+      "Choose first: {@guard_choices()}"
     :normal if @is_at_guard() => "Keys refused: {@guard_choices()}"
-    :normal if @rebuff is not none => explain(:guarded)
+    :normal if @notices.has_refused_keys() => Notice.refused(:guarded).text()
     :normal if @unguarded_owner() is some(name) => "Check the screen: {warn_of_open_line(name)}."
     :normal if @pointer_above() is some(name) =>
       "{name} is pointing above the screen. Ctrl-] l, then Tab, goes there."
