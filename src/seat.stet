@@ -9,7 +9,7 @@ import ./protocol {
 }
 import ./spot { Resizes, Spot }
 
-part seat_drawing, seat_pointing
+part seat_drawing, seat_messages, seat_pointing
 
 // The rows below the shared screen.
 const bar_rows = 2

@@ -54,3 +54,23 @@ test "whatever else I'm told, the idle countdown is within 80 columns" {
   seat.receive(:refused(each(:guarded, :no_guard)))
   expect seat.frame((80, 24)).text().contains("idle: 1800s left")
 }
+
+test "the last row has the most pressing message, and is bold unless it's only a hint" {
+  (keys, fate, words, is_bold): (Str, Fate?, Str, Bool) = each(
+    ("", none, "Ctrl-] p passes the keyboard", false),
+    ("", :kept, "Your line was set aside, and kept", true),
+    (menu, :kept, "r request", true),
+    ("x", :kept, "You didn't have the keyboard", true),
+  )
+
+  var seat = Seat.new("bob")
+  seat.receive(:status(Status {
+    turn: protocol.TurnStatus { number: 2, holder: "bob", clock: :unlimited },
+    set_aside: fate,
+  }))
+
+  press_keys(edit seat, keys)
+  frame = seat.frame((80, 24))
+  expect frame.runs()[23].any(run => run.text.contains(words) and run.style.bold == is_bold)
+  expect frame.text().contains("your line: set aside, kept") == not keys.is_empty()
+}
