@@ -75,10 +75,10 @@ pub fn run(take connection: net.Conn, name: Name, wants_turn: Bool) -> Text {
   })
 
   if signal is some(kind) { Signals.exit_with_signal(kind) }
-  client.seat.goodbye else fail client.failure else error.other("interrupted")
+  client.seat.parting?.text else fail client.failure else error.other("interrupted")
 }
 
-fn Client.has_ended(self) -> Bool { @seat.goodbye is not none or @failure is not none }
+fn Client.has_ended(self) -> Bool { @seat.parting is not none or @failure is not none }
 
 fn Client.run_round(edit self, screen: terminal.Screen) {
   @send_outbox()
@@ -176,7 +176,7 @@ fn Client.read_messages(edit self) {
 }
 
 fn Client.pass_on_messages(edit self) {
-  while @seat.goodbye is none and @link.next() is some(event) {
+  while @seat.parting is none and @link.next() is some(event) {
     match event {
       :data(_, bytes) => {
         @changed_at = @changed_at else Clock.monotonic()

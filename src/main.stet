@@ -101,8 +101,8 @@ fn stop(place: Path) {
   while connection.next() is some(bytes) { inbox.push(bytes) }
   _ = take connection
   folder.wait_until_free(place)
-  if inbox.next<ToViewer>() == :goodbye(server.killed_reason) {
-    Log.line("ptk: {system.unquoted_line(server.killed_reason)}")
+  if inbox.next<ToViewer>() is some(:goodbye(reason)) and reason is :stopped_by_force(_) {
+    Log.line("ptk: {system.unquoted_line(reason.text())}")
   }
 }
 

@@ -3,6 +3,7 @@ import error
 import exec
 import net
 import tasks
+import ./goodbye { Goodbye }
 import ./protocol { ScreenSize }
 
 pub fn start(command: [Text], size: ScreenSize) -> exec.Child {
@@ -44,10 +45,11 @@ pub fn wait_for_output(terminal: net.ConnId) -> List<u8>? {
   }
 }
 
-pub fn describe_end(end: exec.StopResult) -> Text? {
+// Returns none if the program is still running.
+pub fn goodbye_for(end: exec.StopResult) -> Goodbye? {
   match end {
-    :exited(code) => "the program exited with code {code}"
-    :killed(signal) => "the program was killed by signal {signal}"
+    :exited(code) => :program_exited(code)
+    :killed(signal) => :program_killed(signal)
     :gone => panic("nothing else waits for the program")
     :timed_out => none
   }

@@ -5,6 +5,7 @@ import streams
 import system
 import unicode
 import extra/tui
+import ./goodbye { Goodbye }
 import ./spot { Resizes, Spot }
 
 // Both sides keep the same number, so that their copies of the screen stay alike.
@@ -51,10 +52,7 @@ pub type ToViewer =
   | status(Status)
   | refused(Refusal)
   | went_idle  // That's why this person's turn has just ended.
-  | goodbye(reason: Text)
-
-// The reason in the only goodbye that its viewer has asked for.
-pub const detached_reason = "you left the session, which is still running"
+  | goodbye(Goodbye)
 
 // `top_line` is the number of the screen's top row among all the lines that the program has shown.
 pub data Snapshot { size: ScreenSize, resizes: Resizes, top_line: Size, bytes: List<u8> }

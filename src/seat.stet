@@ -1,6 +1,7 @@
 // One person's side of a session: their copy of the screen, and what their keys mean.
 // It uses no ports. What it has to tell the server collects in `outbox`.
 import extra/tui
+import ./goodbye { Goodbye }
 import ./key_names
 import ./keyboard { Input }
 import ./notices { Notice, Notices }
@@ -17,6 +18,9 @@ const bar_rows = 2
 // Commands always follow the menu key, so that keys which overrun a turn can't act as commands.
 type Mode = normal | menu | pointing(Pointing)
 
+// The server's goodbye, and what to print once the session's screen has gone.
+pub data Parting { reason: Goodbye, text: Text }
+
 pub type Seat {
   name: Name,
   pane: tui.Pane = tui.Pane.new(1, 1, 0),
@@ -28,7 +32,7 @@ pub type Seat {
   unfinished_turn: Int? = none,  // The server knows that an input of this turn is under way.
   was_command: Bool = false,     // The last key went to the menu or the pointer.
   outbox: List<ToServer> = [],
-  pub readonly goodbye: Text? = none,
+  pub readonly parting: Parting? = none,
 }
 
 fn room_in(terminal: (Int, Int)) -> ScreenSize {
@@ -84,18 +88,16 @@ pub fn Seat.receive(edit self, take message: ToViewer) {
     }
     :refused(refusal) => @notices.post(:refused(refusal))
     :went_idle => @notices.post(:went_idle)
-    :goodbye(reason) => @goodbye = if @notices.has_refused_keys() {
-      "{reason}. {Notice.refused(:guarded).text()}"
-    } else {
-      reason
+    :goodbye(reason) => {
+      var text = reason.text()
+      if @notices.has_refused_keys() { text.add(". {Notice.refused(:guarded).text()}") }
+      @parting = Parting { reason, text }
     }
   }
 }
 
 // Whether the goodbye is one that this person asked for.
-pub fn Seat.has_detached(self) -> Bool {
-  @goodbye is some(reason) and reason.starts_with(protocol.detached_reason)
-}
+pub fn Seat.has_detached(self) -> Bool { @parting?.reason is some(:detached) }
 
 // Call this on drawing a frame.
 pub fn Seat.note_drawn(edit self) { @notices.note_drawn() }

@@ -9,6 +9,7 @@ import tasks
 import extra/tui
 import ./cutter
 import ./folder
+import ./goodbye { Goodbye }
 import ./journal { Journal }
 import ./key_names
 import ./lines { Lines }
@@ -35,10 +36,6 @@ const hangup_time = 10s
 
 // How long a canceled session may take to end, which leaves time for goodbyes after a kill.
 pub const shutdown_time = hangup_time + 10s
-
-// Why a session ended, if its program didn't end by itself after the hangup.
-pub const killed_reason: Text =
-  "the session was stopped, and its program was killed since it hadn't ended in {hangup_time}"
 
 type Peer = program | viewer(id: Int)
 
@@ -171,7 +168,7 @@ pub fn run(
   var server = Server.new(terminal, timing, has_guard, log)
   announce()
 
-  var reason: Text? = none
+  var reason: Goodbye? = none
   while reason is none and not server.is_stopping and not tasks.is_canceled() {
     server.journal.flush() catch _ {}  // The next round tries again, and no key gets by meanwhile.
     next_tick = if server.rotation.members.is_empty() and server.marks.is_empty() {
@@ -194,13 +191,13 @@ pub fn run(
     server.end_idle_turn(read_at)
     server.keep_time()
     server.publish_status()
-    reason = program.describe_end(end)
+    reason = program.goodbye_for(end)
   }
 
   _ = take listener
   tasks.uncanceled(forever, () => {
     was_killed = reason is none and server.hang_up(child)
-    server.finish(if was_killed { killed_reason } else { reason else "the session was stopped" })
+    server.finish(if was_killed { :stopped_by_force(hangup_time) } else { reason else :stopped })
   })
 }
 
@@ -305,7 +302,7 @@ fn Server.hang_up(edit self, child: exec.Child) -> Bool {
 
 // Shows the program's last output, and says goodbye. Each wait is limited, since a process that
 // the program left behind may keep its terminal open, and a viewer may be stuck.
-fn Server.finish(edit self, reason: Str) {
+fn Server.finish(edit self, reason: Goodbye) {
   tasks.limit_waits(500ms, () => {
     while program.read_output(@terminal) is some(bytes) { @show_output(bytes) }
   })
@@ -313,7 +310,7 @@ fn Server.finish(edit self, reason: Str) {
   for id in @viewers.keys() { @dismiss(id, reason) }
   @peers.abort(:program)
   @serve_until_empty(2s)
-  @journal.note(:ended, text: reason)
+  @journal.note(:ended, text: reason.text())
   @journal.close()
 }
 
@@ -352,7 +349,7 @@ fn Server.receive(edit self, id: Int, bytes: [u8]) {
   if edit @viewers.get(id) is some(viewer) { viewer.inbox.push(bytes) }
   if @viewers.get(id)?.person is some(person) { @hear_from(person.name) }
   loop {
-    next = @next_message(id) catch _ { return @dismiss(id, "the server got a bad message") }
+    next = @next_message(id) catch _ { return @dismiss(id, :bad_message) }
     @handle_message(id, next else return)
   }
 }
@@ -416,7 +413,7 @@ fn Server.handle_message(edit self, id: Int, message: ToServer) {
     (some(name), :withdraw) => @withdraw(name)
     (some(name), :leave) => {
       @withdraw(name)
-      @dismiss(id, protocol.detached_reason)
+      @dismiss(id, :detached)
     }
     (some(name), :keys(turn, events)) => @type_keys(id, name, turn, events)
     (some(name), :choose(turn, choice)) => @choose(id, name, turn, choice)
@@ -427,7 +424,7 @@ fn Server.handle_message(edit self, id: Int, message: ToServer) {
       until: Clock.monotonic() + pointer_time,
     }
     (some(name), :point(none)) => _ = @marks.swap_remove(name)
-    (none, _) | (some(_), :hello(..)) => @dismiss(id, "the server got a message out of order")
+    (none, _) | (some(_), :hello(..)) => @dismiss(id, :message_out_of_order)
   }
 }
 
@@ -446,9 +443,7 @@ fn Server.welcome(edit self, id: Int, person: Person) {
     invariant only_loses_viewers(old self, self)
     invariant every done in ids[..at] { @name_of(done) != person.name }
 
-    if @viewers.get(other)?.person?.name == person.name {
-      @dismiss(other, "you attached from somewhere else")
-    }
+    if @viewers.get(other)?.person?.name == person.name { @dismiss(other, :attached_elsewhere) }
   }
 
   edit viewer = @viewers.get(id) else panic("only a viewer says hello")
@@ -466,7 +461,7 @@ fn Server.note_arrival(edit self, name: Str) {
 }
 
 // Closes a viewer's connection, after telling them why.
-fn Server.dismiss(edit self, id: Int, reason: Str) {
+fn Server.dismiss(edit self, id: Int, reason: Goodbye) {
   claim not @viewers.has(id) and only_loses_viewers(old self, self)
 
   @peers.set_max_unsent(:viewer(id), system.no_limit)

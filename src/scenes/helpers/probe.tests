@@ -56,7 +56,7 @@ pub fn Probe.listen(edit self) {
       :status(status) => @status = status
       :refused(refusal) => @refusals.push(refusal)
       :went_idle => {}
-      :goodbye(reason) => @goodbye = reason
+      :goodbye(reason) => @goodbye = reason.text()
     }
   }
 }
