@@ -3,24 +3,15 @@ import error
 import exec
 import streams
 import system
-import ./rotation { Timing }
+import ./launch { Launch }
 
 // The server prints this once viewers can attach.
 pub const ready_line = "ptk: the session is ready"
 
 // Returns once the server is ready, or fails with the reason that it gave.
-pub fn start_server(folder: Path, command: [Text], timing: Timing, has_guard: Bool) {
+pub fn start_server(folder: Path, launch: Launch) {
   options = exec.Start { output: :pipe, error: :same_as_output, group: :new_session }
-  times: List<Text> = [
-    "--turn={timing.turn}",
-    "--overtime={timing.overtime}",
-    "--grace={timing.grace}",
-  ]
-
-  var flags = List<Text>()
-  if timing.idle is some(limit) { flags.push("--idle={limit}") }
-  if not has_guard { flags.push("--no-guard") }
-  words = ["serve"] + times + flags + ["--", exec.path_argument(folder)] + command
+  words = ["serve"] + launch.options() + ["--", exec.path_argument(folder)] + launch.command
   server = match exec.start_detached(exec.any_program("/proc/self/exe", words), options) {
     :started(child) => child
     :not_runnable => fail error.other("can't start the server")

@@ -10,8 +10,8 @@ import ./background
 import ./client
 import ./folder
 import ./journal
+import ./launch { Launch }
 import ./protocol { Inbox, Name, ToServer, ToViewer }
-import ./rotation { Timing }
 import ./server
 import ./transcript { Transcript }
 
@@ -23,25 +23,7 @@ type Action =
   | log(folder: cli.File)  // show who typed what
   | stop(folder: cli.File)  // hang up on a session's program, and end the session
 
-data Launch {
-  command: List<Text>,        // the program to share and its arguments, or else $SHELL
-  turn: TurnLength = 5m,      // how long a turn lasts if somebody is waiting
-  overtime: Allowance = 20s,  // how much longer it may last while its holder is typing
-  grace: Allowance = 30s,     // how long a dropped connection keeps its turn or its place
-  idle: IdleLimit?,           // end a turn once its holder is idle this long with somebody waiting
-  no_guard: Bool,             // only warn of somebody else's half-typed line, and let keys through
-}
-
-type TurnLength = Duration where it >= 1s, "has to be at least 1s"
-type Allowance = Duration where it >= 0s, "can't be negative"
-type IdleLimit = Duration where it >= 5s, "has to be at least 5s"
-
 Action is cli.Cli
-Launch is cli.Cli { command as "PROGRAM" }
-
-fn Launch.timing(self) -> Timing {
-  Timing { turn: @turn, overtime: @overtime, grace: @grace, idle: @idle }
-}
 
 fn check_terminal() {
   if not Terminal.is_terminal(:input) or not Terminal.is_terminal(:output) {
@@ -56,7 +38,7 @@ fn check_terminal() {
 
 fn host(place: Path, name: Name, launch: Launch) {
   check_terminal()
-  background.start_server(place, launch.command, launch.timing(), not launch.no_guard)
+  background.start_server(place, launch)
   attach(place, name, wants_turn: true)
 }
 
@@ -67,12 +49,8 @@ fn attach(place: Path, name: Name, wants_turn: Bool) {
 }
 
 fn serve(place: Path, launch: Launch) {
-  shell: Text = "{Env.get("SHELL") else "sh"}"
-  command: List<Text> = if launch.command.is_empty() { [shell] } else { launch.command }
   _ = sockets.until_signal([:term, :int, :hup], server.shutdown_time, () => {
-    server.run(place, command, launch.timing(), not launch.no_guard, () => {
-      io.write_stdout(background.ready_line + "\n")
-    })
+    server.run(place, launch, () => io.write_stdout(background.ready_line + "\n"))
   })
 }
 

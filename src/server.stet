@@ -12,12 +12,13 @@ import ./folder
 import ./goodbye { Goodbye }
 import ./journal { Journal }
 import ./key_names
+import ./launch { Launch }
 import ./lines { Lines }
 import ./program
 import ./protocol {
   Choice, Fate, Inbox, Name, Refusal, ScreenSize, Snapshot, Status, ToServer, ToViewer,
 }
-import ./rotation { Rotation, Timing }
+import ./rotation { Rotation }
 import ./spot { Resizes, Spot }
 
 part server_choices, server_links, server_turns
@@ -131,15 +132,7 @@ spec fn turn_named_by(message: ToServer) -> Int? {
 }
 
 // Runs a session until its program ends, somebody stops it or this task is canceled.
-pub fn run(
-  place: Path,
-  command: [Text],
-  timing: Timing,
-  has_guard: Bool,
-  announce: fn() fails io.Error,
-) {
-  require not command.is_empty()
-
+pub fn run(place: Path, launch: Launch, announce: fn() fails io.Error) {
   // The program is sent nothing but the emulator's replies to its queries, and keys that were
   // logged under the name and turn that the rotation has just admitted.
   claim before Conns<Peer>.send(_, peer, bytes) {
@@ -162,10 +155,11 @@ pub fn run(
   _lock = folder.reserve(place)
   var log = Journal.open(place)
   listener = folder.listen(place)
+  command = launch.command_or_shell()
   child = program.start(command, first_size)
   terminal = Exec.stream(child, :input) else panic("the program has a terminal")
   log.note(:started, text: command.join(" "))
-  var server = Server.new(terminal, timing, has_guard, log)
+  var server = Server.new(terminal, launch, log)
   announce()
 
   var reason: Goodbye? = none
@@ -201,12 +195,7 @@ pub fn run(
   })
 }
 
-fn Server.new(
-  terminal: net.ConnId,
-  timing: Timing,
-  has_guard: Bool,
-  take journal: Journal,
-) -> Server {
+fn Server.new(terminal: net.ConnId, launch: Launch, take journal: Journal) -> Server {
   var peers = Conns<Peer>.new(conns.Limits {
     max_unsent_bytes: max_backlog_bytes,
     max_connections,
@@ -221,8 +210,8 @@ fn Server.new(
     peers,
     terminal,
     pane,
-    rotation: Rotation.new(timing),
-    lines: Lines.new(has_guard),
+    rotation: Rotation.new(launch.timing()),
+    lines: Lines.new(has_guard: not launch.no_guard),
     journal,
   }
 }
