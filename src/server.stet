@@ -21,9 +21,8 @@ import ./protocol {
 import ./rotation { Rotation }
 import ./spot { Resizes, Spot }
 
-part server_choices, server_links, server_turns, server_viewers
-
-const first_size = ScreenSize { columns: 80, rows: 24 }
+part server_choices, server_links, server_screen, server_shutdown, server_turns
+part server_viewers
 
 // A viewer with more than this waiting skips ahead, and a program gets no more replies to queries.
 const max_backlog_bytes = 256 << 10
@@ -31,12 +30,6 @@ const max_connections = 1000
 
 // How often the clocks are looked at, while anybody is in the rotation or is pointing.
 const tick = 100ms
-
-// How long the program has to end after a hangup, before it's killed.
-const hangup_time = 10s
-
-// How long a canceled session may take to end, which leaves time for goodbyes after a kill.
-pub const shutdown_time = hangup_time + 10s
 
 type Peer = program | viewer(id: Int)
 
@@ -263,56 +256,6 @@ fn Server.handle_event(edit self, take event: conns.Event<Peer>) {
   }
 }
 
-// Gives the program time to end, and goes on reading its terminal so that it can. What it was
-// running is left to finish saving, where `exec.stop` would kill that as soon as a script exits.
-// Returns whether the program had to be killed.
-fn Server.hang_up(edit self, child: exec.Child) -> Bool {
-  _ = Exec.signal(child, :hup, true)  // It only fails once the program has ended.
-  deadline = Clock.monotonic() + hangup_time
-  while Clock.monotonic() < deadline {
-    (_, end) = tasks.limit_waits(deadline - Clock.monotonic(), () => {
-      tasks.race(() => @wait([]), () => exec.wait_for_end(child))
-    })
-
-    @handle_events()
-    if end is not :timed_out { return false }
-  }
-
-  exec.stop(child, :kill, 0s) is not :exited(_)
-}
-
-// Shows the program's last output, and says goodbye. Each wait is limited, since a process that
-// the program left behind may keep its terminal open, and a viewer may be stuck.
-fn Server.finish(edit self, reason: Goodbye) {
-  tasks.limit_waits(500ms, () => {
-    while program.read_output(@terminal) is some(bytes) { @show_output(bytes) }
-  })
-
-  for id in @viewers.keys() { @dismiss(id, reason) }
-  @peers.abort(:program)
-  @serve_until_empty(2s)
-  @journal.note(:ended, text: reason.text())
-  @journal.close()
-}
-
-fn Server.serve_until_empty(edit self, limit: Duration) {
-  deadline = Clock.monotonic() + limit
-  while not @peers.is_empty() and Clock.monotonic() < deadline {
-    tasks.limit_waits(deadline - Clock.monotonic(), () => @peers.wait())
-    @handle_events()
-  }
-}
-
-fn Server.show_output(edit self, take bytes: List<u8>) {
-  @lines.note_output(bytes)
-  replies = @pane.push(bytes)
-  if not replies.is_empty() and @peers.unsent_bytes(:program) < max_backlog_bytes {
-    _ = @peers.send(:program, replies)
-  }
-
-  @broadcast(:output(bytes))
-}
-
 fn Server.handle_message(edit self, id: Int, message: ToServer) {
   // Nobody can ask for, pass, give up or prolong a turn in somebody else's name.
   spec sender = (old self).name_of(id)
@@ -372,31 +315,4 @@ fn Server.handle_message(edit self, id: Int, message: ToServer) {
     (some(name), :point(none)) => _ = @marks.swap_remove(name)
     (none, _) | (some(_), :hello(..)) => @dismiss(id, :message_out_of_order)
   }
-}
-
-// Makes the screen as large as every viewer has room for.
-fn Server.fit_screen(edit self) {
-  rooms = @present().map(person => person.room)
-  columns = rooms.map(room => room.columns).min() else return
-  rows = rooms.map(room => room.rows).min() else return
-  if columns == @pane.columns and rows == @pane.rows { return }
-
-  for _, edit mark in @marks {
-    mark.spot.refresh(@resizes, spot.text_of(@pane, mark.spot.line))
-  }
-
-  // A new width wraps the lines again, and the alternate screen's are only numbered by their rows.
-  @resizes.add(renumbers: columns != @pane.columns or @lines.screen.is_alternate)
-  @pane.resize(columns, rows)
-  _ = Exec.resize(@terminal, rows, columns)  // It only fails once the terminal has closed.
-  @broadcast(@snapshot())
-}
-
-fn Server.snapshot(self) -> ToViewer {
-  :snapshot(Snapshot {
-    size: ScreenSize { columns: @pane.columns, rows: @pane.rows },
-    resizes: @resizes,
-    top_line: @pane.lines_scrolled,
-    bytes: @pane.snapshot(protocol.scrollback_lines),
-  })
 }
