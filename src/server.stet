@@ -21,8 +21,8 @@ import ./protocol {
 import ./rotation { Rotation }
 import ./spot { Resizes, Spot }
 
-part server_choices, server_links, server_screen, server_shutdown, server_turns
-part server_viewers
+part server_choices, server_links, server_pointers, server_screen, server_shutdown
+part server_turns, server_viewers
 
 // A viewer with more than this waiting skips ahead, and a program gets no more replies to queries.
 const max_backlog_bytes = 256 << 10
@@ -32,11 +32,6 @@ const max_connections = 1000
 const tick = 100ms
 
 type Peer = program | viewer(id: Int)
-
-// A pointer goes out after this long, since the text under it may have been drawn over.
-const pointer_time = 1m
-
-data Mark { spot: Spot, until: MonotonicTime }
 
 type Server {
   peers: Conns<Peer>,
@@ -48,10 +43,10 @@ type Server {
   journal: Journal,
   status: Status = Status {},  // This is what the viewers were last told.
   viewers: Map<Int, Viewer> = Map(),
-  marks: Map<Text, Mark> = Map(),  // Where each person is pointing.
-  links: Map<Text, Link> = Map(),  // This has the people whose terminals have answered.
-  fates: Map<Text, Fate> = Map(),  // These are of lines whose owners have yet to be told.
-  refused_for: Text? = none,       // Whose line the last key was refused for, if it was.
+  pointers: Map<Text, LitPointer> = Map(),  // Where each person is pointing.
+  links: Map<Text, Link> = Map(),           // This has the people whose terminals have answered.
+  fates: Map<Text, Fate> = Map(),           // These are of lines whose owners have yet to be told.
+  refused_for: Text? = none,                // Whose line the last key was refused for, if it was.
   next_id: Int = 0,
   was_terminal_closed: Bool = false,  // The program closed it, so `peers` no longer reads it.
   is_stopping: Bool = false,
@@ -150,7 +145,7 @@ pub fn run(place: Path, launch: Launch, announce: fn() fails io.Error) {
   var reason: Goodbye? = none
   while reason is none and not server.is_stopping and not tasks.is_canceled() {
     server.journal.flush() catch _ {}  // The next round tries again, and no key gets by meanwhile.
-    next_tick = if server.rotation.members.is_empty() and server.marks.is_empty() {
+    next_tick = if server.rotation.members.is_empty() and server.pointers.is_empty() {
       forever
     } else {
       tick
@@ -308,11 +303,8 @@ fn Server.handle_message(edit self, id: Int, message: ToServer) {
     (some(name), :choose(turn, choice)) => @choose(id, name, turn, choice)
     (some(name), :mid_input(turn, is_mid_input)) =>
       @rotation.note_mid_input(name, turn, is_mid_input and @lines.guarded_owner(name) is none)
-    (some(name), :point(some(pointed))) => @marks[name] = Mark {
-      spot: pointed,
-      until: Clock.monotonic() + pointer_time,
-    }
-    (some(name), :point(none)) => _ = @marks.swap_remove(name)
+    (some(name), :point(some(pointed))) => @light_pointer(name, pointed)
+    (some(name), :point(none)) => @clear_pointer(name)
     (none, _) | (some(_), :hello(..)) => @dismiss(id, :message_out_of_order)
   }
 }

@@ -20,9 +20,7 @@ fn Server.fit_screen(edit self) {
   rows = rooms.map(room => room.rows).min() else return
   if columns == @pane.columns and rows == @pane.rows { return }
 
-  for _, edit mark in @marks {
-    mark.spot.refresh(@resizes, spot.text_of(@pane, mark.spot.line))
-  }
+  @refresh_pointers()
 
   // A new width wraps the lines again, and the alternate screen's are only numbered by their rows.
   @resizes.add(renumbers: columns != @pane.columns or @lines.screen.is_alternate)

@@ -3,7 +3,7 @@ part of server
 
 fn Server.keep_time(edit self) {
   now = Clock.monotonic()
-  @marks.retain((_, mark) => now < mark.until)
+  @clear_old_pointers(now)
   while @rotation.first_overdue(now) is some(name) {
     @rotation.withdraw(name)
     @journal.note(:grace_expired, name)
@@ -202,7 +202,7 @@ fn Server.publish_status(edit self) {
       is_known: not @lines.is_unknown(),
     }),
     set_aside: if @rotation.turn is some(turn) { @fates.get(turn.holder) } else { none },
-    pointers: @marks.map((name, mark) => protocol.Pointer { name, spot: mark.spot }),
+    pointers: @pointers.map((name, lit) => protocol.Pointer { name, spot: lit.spot }),
     has_idle_limit: @rotation.timing.idle is not none,
   }
 

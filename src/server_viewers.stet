@@ -99,7 +99,7 @@ fn Server.remove_viewer(edit self, id: Int, how: journal.Event) {
 fn Server.note_departure(edit self, name: Str, how: journal.Event) {
   claim only_loses_viewers(old self, self)
 
-  _ = @marks.swap_remove(name)
+  @clear_pointer(name)
   @journal.note(how, name)
   @rotation.disconnect(name, Clock.monotonic())
   @fit_screen()
