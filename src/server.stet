@@ -21,8 +21,8 @@ import ./protocol {
 import ./rotation { Rotation }
 import ./spot { Resizes, Spot }
 
-part server_choices, server_links, server_pointers, server_screen, server_shutdown
-part server_turns, server_viewers
+part server_guard, server_keys, server_links, server_pointers, server_screen
+part server_shutdown, server_status, server_turns, server_viewers
 
 // A viewer with more than this waiting skips ahead, and a program gets no more replies to queries.
 const max_backlog_bytes = 256 << 10

@@ -1,8 +1,27 @@
-// How the server carries out the holder's choices about a half-typed line.
+// The guard on a half-typed line: which keys it refuses, and the holder's choices about that line.
 part of server
 
 // Ctrl-E and Ctrl-U, which go to the end of a shell's line and erase it.
 const clearing_keys: [u8] = "\u{5}\u{15}"
+
+// Returns how many of the first events the guard refuses.
+fn Server.count_refused(self, name: Str, events: [tui.Event]) -> Size {
+  claim result <= events.size
+  claim if @lines.guarded_owner(name) is not none {
+    (every event in events[..result] { @encode(event) != [0x03] })
+      and if result < events.size { @encode(events[result]) == [0x03] }
+  } else {
+    result == 0 or (result == 1 and @refused_for is not none and events[0] is :unknown(_))
+  }
+
+  if @lines.guarded_owner(name) is not none {
+    return events.find_where(event => @encode(event) == [cutter.ctrl_c]) else events.size
+  }
+
+  // A switch of screens can lift the guard in a silence inside a key, whose rest mustn't be typed.
+  is_rest_of_key = events is [first, ..] and key_names.is_rest_of_key(first)
+  if is_rest_of_key and @refused_for is not none { 1 } else { 0 }
+}
 
 fn Server.choose(edit self, id: Int, name: Str, turn: Int, choice: Choice) {
   @carry_out(name, turn, choice) catch e {
@@ -59,12 +78,4 @@ fn Server.carry_out(edit self, name: Str, turn: Int, choice: Choice) {
       _ = @fates.swap_remove(name)
     }
   }
-}
-
-// An owner is told for a whole turn that their line was set aside. They're told for another if they
-// were away at the end of that one, or still at a guard, which leaves little room for other news.
-fn Server.forget_told_fate(edit self) {
-  shown = @status.turn else return
-  is_told = not @status.away.has(shown.holder) and @status.open_line?.is_guarded != true
-  if is_told and shown.number != @rotation.turn?.number { _ = @fates.swap_remove(shown.holder) }
 }
