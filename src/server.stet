@@ -18,6 +18,7 @@ import ./program
 import ./protocol {
   Choice, Fate, Inbox, Name, Refusal, ScreenSize, Snapshot, Status, ToServer, ToViewer,
 }
+import ./reading { Reading }
 import ./rotation { Rotation }
 import ./spot { Resizes, Spot }
 
@@ -142,7 +143,7 @@ pub fn run(place: Path, launch: Launch, announce: fn() fails io.Error) {
   var server = Server.new(terminal, launch, log)
   announce()
 
-  var reason: Goodbye? = none
+  var reason: Goodbye? = none, reading = Reading.new(Clock.monotonic())
   while reason is none and not server.is_stopping and not tasks.is_canceled() {
     server.journal.flush() catch _ {}  // The next round tries again, and no key gets by meanwhile.
     next_tick = if server.rotation.members.is_empty() and server.pointers.is_empty() {
@@ -151,7 +152,7 @@ pub fn run(place: Path, launch: Launch, announce: fn() fails io.Error) {
       tick
     }
 
-    read_at = Clock.monotonic()
+    read_at = reading.begin_round(Clock.monotonic())
     (_, end, _) = tasks.race(
       () => server.wait([listener.id()]),
       () => exec.wait_for_end(child),

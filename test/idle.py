@@ -35,11 +35,11 @@ with cleaning_up("coffee"):
 
 with cleaning_up("stuck"):
     ann = host("stuck", "ann", "--turn", "1h", "--idle", "5s", "--", *RECORDER, greeting="recording")
-    server = server_of("stuck")
     join("stuck", "bob", "recording")
 
-    # A key that's pressed in time counts, however late the server reads it.
-    with frozen(server):
+    # A key that's pressed in time counts, however late the server reads it. Finding the server
+    # connects to it, so it's usually frozen in the middle of taking on a connection.
+    with frozen(server_of("stuck")):
         time.sleep(3)
         ann.type(b"a")
         time.sleep(3)
