@@ -29,7 +29,12 @@ pub fn Questions.new() -> Questions { Questions {} }
 // Returns the number of the first question that has yet to be asked.
 pub fn Questions.next_number(self) -> Size { @asked + 1 }
 
-pub fn Questions.owed(self) -> Size { @asked - @answered }
+// Other claims rest on this count, so it has one of its own.
+pub fn Questions.owed(self) -> Size {
+  claim @answered + result == @asked
+
+  @asked - @answered
+}
 
 pub fn Questions.oldest_owed(self) -> Size? {
   if @owed() > 0 { @answered + 1 } else { none }
